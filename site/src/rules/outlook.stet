@@ -59,3 +59,16 @@ pub fn Outlook.best_rating(self, turn: Turn, reserves: Fat, next: Row) -> Odds {
 
   best
 }
+
+pub proof fn a_worse_future_never_raises_a_rating(
+  prospect: Prospect,
+  turn: Turn,
+  threat: PerMille,
+  reserves: Fat,
+  worse: Row,
+  better: Row,
+) {
+  require every later: Fat { worse[later] <= better[later] }
+  claim prospect.rate(turn, threat, reserves, worse)
+    <= prospect.rate(turn, threat, reserves, better)
+}

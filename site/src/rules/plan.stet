@@ -2,7 +2,7 @@
 import ./fat { Fat, max_fat }
 import ./habitat { Turn, turns_per_day }
 import ./night { Odds }
-import ./outlook { Outlook, Row }
+import ./outlook { Outlook, Row, a_worse_future_never_raises_a_rating }
 
 // `rows[n][fat]` is the odds of seeing dawn with n turns of daylight left, for a bird that chooses
 // well from then on. The plan reaches back as far as the turn `from`.
@@ -90,4 +90,26 @@ fn Plan.yield(self, option: Size, turn: Turn) -> Int {
 
 pub proof fn a_colder_night_never_lowers_the_target(mild: Plan, cold: Plan) {
   claim if mild.outlook.forecast <= cold.outlook.forecast { mild.target() <= cold.target() }
+}
+
+// So at any hour, the least fat that gives a bird some level of safety is never lowered either.
+pub proof fn a_colder_night_never_improves_the_odds(mild: Plan, cold: Plan, left: Size) {
+  require mild.outlook.forecast <= cold.outlook.forecast
+  require cold.outlook == Outlook { ..mild.outlook, forecast: cold.outlook.forecast }
+  require left < mild.rows.size and left < cold.rows.size
+  claim every reserves: Fat { cold.rows[left][reserves] <= mild.rows[left][reserves] }
+
+  if left > 0 {
+    a_colder_night_never_improves_the_odds(mild, cold, left - 1)
+    turn = turns_per_day - left
+    (threat, worse, better) = (mild.outlook.threat(turn), cold.rows[left - 1], mild.rows[left - 1])
+    prove every reserves: Fat {
+      every prospect in mild.outlook.prospects {
+        prospect.rate(turn, threat, reserves, worse)
+          <= prospect.rate(turn, threat, reserves, better)
+      }
+    } by {
+      a_worse_future_never_raises_a_rating(prospect, turn, threat, reserves, worse, better)
+    }
+  }
 }
