@@ -1,0 +1,42 @@
+fn finds(edit field: Field, id: SiteId, searches: Int, edit rng: Rng) -> Int {
+  var found = 0
+  for _ in 0..searches {
+    if field.search(id, edit rng) { found += 1 }
+  }
+
+  found
+}
+
+test "a hedge is reliable at first, is picked over, and recovers overnight" {
+  var rng = random.new(1)
+  var field = Field(edit rng)
+  expect finds(edit field, :landmark(:holly), 20, edit rng) >= 18
+  _ = finds(edit field, :landmark(:holly), 300, edit rng)
+  expect finds(edit field, :landmark(:holly), 20, edit rng) <= 10
+  field.renew(edit rng)
+  expect finds(edit field, :landmark(:holly), 20, edit rng) >= 18
+}
+
+test "there's nothing to eat in the roost" {
+  var rng = random.new(1)
+  var field = Field(edit rng)
+  expect finds(edit field, :landmark(:spruce), 100, edit rng) == 0
+}
+
+test "a pile gives exactly the meals that were scattered, and is then gone" {
+  var rng = random.new(1)
+  var field = Field(edit rng)
+  pile = field.add_pile(50)
+  field.top_up(pile)
+  field.renew(edit rng)
+  expect finds(edit field, pile, 100, edit rng) == 40
+  expect not field.sites.has(pile)
+}
+
+test "one pile too many buries the oldest" {
+  var rng = random.new(1)
+  var field = Field(edit rng)
+  for _ in 0..9 { _ = field.add_pile(50) }
+  expect not field.sites.has(:pile(1))
+  expect field.sites.count((_, site) => site.habitat == :seed) == 8
+}
