@@ -1,5 +1,6 @@
 // What one bird believes, and how it rates one way to spend a turn.
 import ./fat { Fat, max_fat }
+import ./field { SiteId }
 import ./habitat { Exposure, Habitat, PerMille, Turn, sure_catch }
 import ./night { Forecast, Odds }
 
@@ -7,7 +8,7 @@ import ./night { Forecast, Odds }
 const alarmed_wariness = 250
 
 // A place as one bird knows it. `luck` is how often it expects to find a meal there.
-pub data Prospect { habitat: Habitat, exposure: Exposure, luck: PerMille }
+pub data Prospect { site: SiteId, habitat: Habitat, exposure: Exposure, luck: PerMille }
 
 // `wariness` is how often the bird expects a hawk to stoop at it, once `calm_from` has come.
 pub data Outlook {

@@ -9,9 +9,9 @@ fn usual(forecast: night.Forecast = 12) -> Outlook {
     forecast,
     wariness: 8,
     prospects: [
-      Prospect { habitat: :roost, exposure: 0, luck: 0 },
-      Prospect { habitat: :hedge, exposure: 4, luck: 880 },
-      Prospect { habitat: :clearing, exposure: 90, luck: 400 },
+      Prospect { site: :landmark(:spruce), habitat: :roost, exposure: 0, luck: 0 },
+      Prospect { site: :landmark(:holly), habitat: :hedge, exposure: 4, luck: 880 },
+      Prospect { site: :landmark(:stubble), habitat: :clearing, exposure: 90, luck: 400 },
     ],
   }
 }

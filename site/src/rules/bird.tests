@@ -1,0 +1,54 @@
+fn hatch(reserves: Fat) -> (Bird, Field, Rng) {
+  var rng = random.new(3)
+  land = Field(edit rng)
+  bird = Bird("Pip", reserves, 12, edit rng)
+  (bird, land, rng)
+}
+
+test "a meal in a hedge adds seven, the turn takes two, and the bird thinks better of the hedge" {
+  var (bird, land, rng) = hatch(20)
+  bird.begin_turn(0, 12, land, edit rng)
+  expect bird.place().habitat == :hedge
+  expect bird.end_turn(edit land, edit rng) == 7
+  expect bird.fat() == 25
+  expect bird.experience.prospects[bird.choice].luck > bird.place().luck
+}
+
+test "a bird leaves a hedge that has been picked bare" {
+  var (bird, land, rng) = hatch(20)
+  bird.begin_turn(0, 12, land, edit rng)
+  favorite = bird.place().site
+  for _ in 0..5000 { _ = land.search(favorite, edit rng) }
+  expect bird.end_turn(edit land, edit rng) == 0
+  bird.begin_turn(1, 12, land, edit rng)
+  expect bird.place().site != favorite
+}
+
+test "a hawk costs a bird in the open its meal and a dash" {
+  var (bird, land, rng) = hatch(70)
+  bird.begin_turn(28, 12, land, edit rng)
+  bird.see_hawk()
+  expect (bird.activity, bird.fat()) == (:hiding, 68)
+  expect bird.end_turn(edit land, edit rng) == 0
+  expect bird.fat() == 66
+}
+
+test "a bird in a hedge feeds on under a hawk, and stays warier until it has slept it off" {
+  var (bird, land, rng) = hatch(20)
+  bird.begin_turn(0, 12, land, edit rng)
+  bird.see_hawk()
+  expect (bird.activity, bird.fat()) == (:busy, 20)
+  expect bird.experience.wariness > bird.experience.temperament
+  for _ in 0..3 { bird.greet_dawn(edit rng) }
+  expect bird.experience.wariness == bird.experience.temperament
+}
+
+test "a hungry bird finds seed near cover, and forgets it once it's gone" {
+  var (bird, land, rng) = hatch(40)
+  pile = land.add_pile(12)
+  for _ in 0..20 { bird.begin_turn(22, 12, land, edit rng) }
+  expect bird.place().site == pile
+  for _ in 0..field.handful { _ = land.search(pile, edit rng) }
+  bird.begin_turn(23, 12, land, edit rng)
+  expect bird.plan.outlook.prospects.all(prospect => prospect.site != pile)
+}

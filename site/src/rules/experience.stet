@@ -1,0 +1,85 @@
+// What one bird has learned of the field. No two birds have had the same luck, so no two plans
+// are the same.
+import random { Rng }
+import ./field { Field, Landmark, SiteId }
+import ./habitat { Habitat, PerMille }
+import ./night { Forecast }
+import ./outlook { Outlook, Prospect }
+
+// Each search moves a belief this fraction of the way toward what was found.
+const memory = 6
+const alarm_turns = 2
+const chance_of_spotting_seed = 0.4
+
+pub type Experience {
+  pub readonly prospects: List<Prospect>,
+  pub readonly wariness: PerMille,
+  pub readonly calm_from: Int = 0,
+  // Wariness fades back to this, which is low in a bold bird and high in a timid one.
+  pub readonly temperament: PerMille,
+}
+
+table usual_luck(habitat: Habitat) -> PerMille {
+  :roost    => 0
+  :hedge    => 900
+  :clearing => 420
+  :seed     => 950
+}
+
+// A newcomer has only hunches.
+pub fn Experience.new(edit rng: Rng) -> Experience {
+  prospects = Landmark.all.map(mark => Prospect {
+    site: :landmark(mark),
+    habitat: mark.habitat,
+    exposure: mark.exposure,
+    luck: hunch(mark.habitat, edit rng),
+  })
+
+  temperament = rng.between(3, 14)
+  Experience { prospects, wariness: temperament, temperament }
+}
+
+fn hunch(habitat: Habitat, edit rng: Rng) -> PerMille {
+  usual = usual_luck(habitat)
+  doubt = min(usual, 1000 - usual) / 3
+  usual + rng.between(-doubt, doubt)
+}
+
+pub fn Experience.outlook(self, forecast: Forecast) -> Outlook {
+  Outlook { forecast, prospects: @prospects, wariness: @wariness, calm_from: @calm_from }
+}
+
+pub fn Experience.learn(edit self, site: SiteId, has_found: Bool) {
+  for edit prospect in @prospects {
+    if prospect.site == site {
+      prospect.luck += ((if has_found { 1000 } else { 0 }) - prospect.luck) / memory
+    }
+  }
+}
+
+// A bird forgets the piles that are gone, and may spot new ones.
+pub fn Experience.look_around(edit self, land: Field, edit rng: Rng) {
+  @prospects.retain(prospect => land.sites.has(prospect.site))
+  for id, site in land.sites {
+    if @prospects.any(prospect => prospect.site == id) { continue }
+    if rng.chance(chance_of_spotting_seed) {
+      luck = usual_luck(site.habitat)
+      @prospects.push(Prospect { site: id, habitat: site.habitat, exposure: site.exposure, luck })
+    }
+  }
+}
+
+pub fn Experience.see_hawk(edit self, next_turn: Int) {
+  @wariness = min(@wariness + 5, 80)
+  @calm_from = next_turn + alarm_turns
+}
+
+// The night's weather changes the field, so yesterday's lessons only count for a third.
+pub fn Experience.sleep(edit self, edit rng: Rng) {
+  for edit prospect in @prospects {
+    prospect.luck = (prospect.luck + 2 * hunch(prospect.habitat, edit rng)) / 3
+  }
+
+  @wariness = (@wariness + @temperament) / 2
+  @calm_from = 0
+}
