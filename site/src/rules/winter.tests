@@ -1,5 +1,3 @@
-import ./habitat { Habitat }
-
 // The percentage of the birds that are out feeding in these turns which are in a clearing.
 fn gambling(edit winter: Winter, turns: Int) -> Int {
   var feeding = 0, in_clearings = 0

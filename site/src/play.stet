@@ -1,0 +1,21 @@
+// The running world, and what the viewer can do to it.
+import ./scene/world { World }
+
+// A hidden tab gets no frames, so the gap between two is limited.
+const longest_frame = 0.25
+const longest_step = 0.02
+
+pub var world = World(2)
+
+task keep_time {
+  var last_frame = await Window.next_frame()
+  loop {
+    now = await Window.next_frame()
+    var unspent = min((now - last_frame) / 1000.0, longest_frame)
+    last_frame = now
+    while unspent > 0.0 {
+      @world.step(F32(min(unspent, longest_step)))
+      unspent -= longest_step
+    }
+  }
+}
