@@ -13,3 +13,12 @@ main { display: flex; height: 100dvh; }
   color: white; text-shadow: 0 1px 6px #14204c;
 }
 .no-gpu { position: absolute; inset: 40% 1rem auto; text-align: center; }
+
+aside { --gap: 0.8rem; box-sizing: border-box; width: 320px; padding: 1rem 1.1rem; overflow-y: auto; background: #111934; }
+aside h1 { font-size: 1.5rem; font-weight: 500; }
+
+@media (max-width: 760px) {
+  main { display: block; height: auto; }
+  .field { height: 72svh; min-height: 300px; }
+  aside { width: auto; }
+}

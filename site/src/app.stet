@@ -2,7 +2,7 @@
 import browser
 import gpu
 import graphics
-import ./paint/painter
+import ./paint/painter { Painter }
 import ./play
 import ./rules/clock
 
@@ -25,6 +25,7 @@ task find_gpu {
 task draw {
   run while @has_gpu == true and @screen is some(canvas)
 
+  painter = Painter()
   loop {
     _ = await Window.next_frame()
     graphics.resize_to_display(canvas)
@@ -47,5 +48,11 @@ view Page() {
         <p class="no-gpu">"This page needs WebGPU to draw the field."</p>
       }
     </div>
+    <aside class="stack">
+      <hgroup>
+        <h1>"Fat Enough by Dusk"</h1>
+        <p class="muted">"Too lean, and the night takes you. Too fat, and the hawk does."</p>
+      </hgroup>
+    </aside>
   </main>
 }

@@ -1,5 +1,5 @@
-import test_tabs { css, open_tab, wait }
-import ./tabs { brightness, color, look_after, open_field }
+import test_tabs { TestColor, css, open_tab, wait }
+import ./tabs { brightness, color, look_after, open_field, shows }
 
 with test_tabs
 
@@ -24,4 +24,21 @@ test "a browser with no GPU is told so" {
   tab = open_tab("/")
   wait(100ms)
   expect tab.is_visible("This page needs WebGPU to draw the field.")
+}
+
+fn is_evergreen(seen: TestColor) -> Bool { seen.g > seen.r + 15 and brightness(seen) < 80 }
+fn is_brown(seen: TestColor) -> Bool { seen.r > seen.b and seen.r < 215 }
+
+test "each landmark stands in its place, and the morning sun casts its shadow to the right" {
+  set_time_limit(120s)
+  tab = open_field()
+  look_after(tab, 12s)
+  expect shows(tab, (130, 150, 160, 170), is_evergreen)
+  expect shows(tab, (100, 525, 160, 540), is_evergreen)
+  expect shows(tab, (400, 210, 500, 230), is_brown)
+  expect shows(tab, (760, 290, 860, 315), is_brown)
+  expect shows(tab, (300, 380, 400, 420), is_brown, spacing: 3)
+  expect shows(tab, (480, 520, 600, 560), is_brown, spacing: 3)
+  expect shows(tab, (740, 440, 840, 480), is_brown, spacing: 3)
+  expect color(tab, 260.0, 425.0).r + 20 < color(tab, 30.0, 425.0).r
 }

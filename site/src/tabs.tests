@@ -22,3 +22,22 @@ pub fn look_after(tab: BrowserTab, time: Duration) {
 pub fn color(tab: BrowserTab, x: F64, y: F64) -> TestColor { tab.color_at(css("canvas"), x, y) }
 
 pub fn brightness(seen: TestColor) -> Int { (seen.r + seen.g + seen.b) / 3 }
+
+// Looks at a grid of points in a box, which is given by its left, top, right and bottom.
+pub fn shows(
+  tab: BrowserTab,
+  box: (Int, Int, Int, Int),
+  is_wanted: fn(TestColor) -> Bool,
+  spacing: Int = 5,
+) -> Bool {
+  (left, top, right, bottom) = box
+  for row in 0..=(bottom - top) / spacing {
+    for column in 0..=(right - left) / spacing {
+      if is_wanted(color(tab, F64(left + column * spacing), F64(top + row * spacing))) {
+        return true
+      }
+    }
+  }
+
+  false
+}

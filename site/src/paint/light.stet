@@ -24,8 +24,8 @@ const hours: List<(F32, Palette)> = [
   (0.15, palette(0x4f88d4, 0xe6e2e0, 0x80a3de, 0xcadcf8, 0xf6f4fa)),
   (0.5, palette(0x3f86da, 0xc8e2f6, 0x86ade6, 0xd4e7fd, 0xffffff)),
   (0.75, palette(0x4874c0, 0xf8d8a4, 0x7896d6, 0xd2d8f2, 0xfff0e0)),
-  (0.92, palette(0x37448e, 0xff9450, 0x5668b4, 0xb5a6d0, 0xf2c8c4)),
-  (1.0, palette(0x222a68, 0xdc5a58, 0x3f4e98, 0x6469b0, 0xa898c8)),
+  (0.92, palette(0x37448e, 0xff9450, 0x4f68b6, 0xa6a9da, 0xf2c8c4)),
+  (1.0, palette(0x222a68, 0xdc5a58, 0x374c9a, 0x5c6cb6, 0xa898c8)),
   (1.2, midnight),
   (1.8, midnight),
   (2.0, sunrise),

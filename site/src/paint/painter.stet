@@ -1,31 +1,48 @@
 // Draws the world, from far to near.
 import browser
-import graphics
-import shading { black }
+import gpu
+import graphics { RenderPass, Texture }
+import shading { black, transparent }
 import ../rules/night
 import ../scene/world { World }
+import ./brush { Stroke }
 import ./lens { Lens }
 import ./light { Light }
+import ./plants
 import ./sky
 import ./snow
 
 // A shader's clock starts over this often, since an F32 grows too coarse to animate by.
 const clock_seconds = 3600.0
 
-pub fn draw(world: World, canvas: HTMLCanvasElement) {
-  frame = graphics.Frame.new(canvas)
+// This is all that's kept on the GPU, so the world loses nothing if the GPU is taken away.
+pub type Painter { plants: gpu.Buffer<Stroke> }
+
+pub fn Painter.new() -> Painter { Painter { plants: gpu.Buffer.of(plants.strokes()) } }
+
+pub fn Painter.draw(self, world: World, canvas: HTMLCanvasElement) {
+  var frame = graphics.Frame.new(canvas)
   lens = Lens(F32(frame.width), F32(frame.height))
   cold = F32(world.winter.forecast) / night.coldest_forecast
   light = Light(world.phase(), cold, F32(world.time % clock_seconds))
+
+  (width, height) = (frame.width.ceil_div(2), frame.height.ceil_div(2))
+  shadows = frame.render_to_texture(width, height, transparent, format: :r8, (edit pass) => {
+    pass.camera = lens.camera()
+    brush.draw_shadows(edit pass, @plants, lens, light)
+  })
+
   frame.render_to_screen(black, (edit pass) => {
     pass.camera = lens.camera()
-    pass.fill(pixel => {
-      point = pixel.position_2d()
-      if point.y < lens.horizon() {
-        sky.color_at(point, lens, light)
-      } else {
-        snow.color_at(point, 0, lens, light)
-      }
-    })
+    draw_backdrop(edit pass, shadows, lens, light)
+    brush.draw(edit pass, @plants, lens, light)
+  })
+}
+
+fn draw_backdrop(edit pass: RenderPass, shadows: Texture, lens: Lens, light: Light) {
+  pass.fill(pixel => {
+    point = pixel.position_2d()
+    if point.y < lens.horizon() { return sky.color_at(point, lens, light) }
+    snow.color_at(point, shadows.sample(pixel.uv).r, lens, light)
   })
 }

@@ -1,5 +1,39 @@
 // Where things are. A place on the ground has x from left to right, and y from the horizon toward
 // the viewer.
-import shading { Vec2, vec2 }
+import math { tau }
+import random { Rng }
+import shading { Vec2, direction, mix, sqrt, vec2 }
+import ../rules/field { Landmark }
 
 pub const size: Vec2 = vec2(160, 80)
+
+// A hedge runs from `center - reach` to `center + reach`. For anything else, `reach` has the radii
+// of an ellipse.
+pub data Plot { center: Vec2, reach: Vec2 }
+
+pub fn plot(mark: Landmark) -> Plot {
+  match mark {
+    :spruce => Plot { center: vec2(24, 23), reach: vec2(12, 3) }
+    :holly => Plot { center: vec2(25, 54), reach: vec2(21, 4) }
+    :hawthorn => Plot { center: vec2(76, 10), reach: vec2(22, -1) }
+    :bramble => Plot { center: vec2(137, 21), reach: vec2(18, 4) }
+    :thistles => Plot { center: vec2(62, 33), reach: vec2(14, 7) }
+    :stubble => Plot { center: vec2(88, 55), reach: vec2(21, 10) }
+    :teasels => Plot { center: vec2(131, 47), reach: vec2(16, 8) }
+  }
+}
+
+pub fn between(low: F32, high: F32, edit rng: Rng) -> F32 { mix(low, high, F32(rng.float())) }
+
+pub fn Plot.somewhere_inside(self, edit rng: Rng) -> Vec2 {
+  angle = between(0, tau, edit rng)
+  @center + direction(angle) * @reach * sqrt(between(0, 1, edit rng))
+}
+
+// `t` runs from 0.0 at one end of a hedge to 1.0 at the other.
+pub fn Plot.along(self, t: F32) -> Vec2 { @center + @reach * (2 * t - 1) }
+
+pub const spruce_height = 50
+
+// How far the spruce's boughs reach to each side at this height.
+pub fn spruce_reach(height: F32) -> F32 { (spruce_height - height) * 0.36 }
