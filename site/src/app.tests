@@ -42,3 +42,21 @@ test "each landmark stands in its place, and the morning sun casts its shadow to
   expect shows(tab, (740, 440, 840, 480), is_brown, spacing: 3)
   expect color(tab, 260.0, 425.0).r + 20 < color(tab, 30.0, 425.0).r
 }
+
+fn is_bird(seen: TestColor) -> Bool { seen.r > 170 and seen.g > 135 and seen.b < 70 }
+
+const spruce = (60, 200, 230, 310)
+const under_the_holly = (30, 540, 280, 620)
+const stubble = (400, 480, 660, 620)
+
+test "birds feed by the hedges in the morning, in the open late, and roost in the spruce" {
+  set_time_limit(120s)
+  tab = open_field()
+  look_after(tab, 8s)
+  expect shows(tab, under_the_holly, is_bird)
+  look_after(tab, 70s)
+  expect shows(tab, stubble, is_bird)
+  look_after(tab, 21s)
+  expect shows(tab, spruce, is_bird)
+  expect not shows(tab, stubble, is_bird, spacing: 10)
+}

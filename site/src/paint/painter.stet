@@ -5,7 +5,8 @@ import graphics { RenderPass, Texture }
 import shading { black, transparent }
 import ../rules/night
 import ../scene/world { World }
-import ./brush { Stroke }
+import ./birds
+import ./brush { Brush, Stroke }
 import ./lens { Lens }
 import ./light { Light }
 import ./plants
@@ -25,17 +26,20 @@ pub fn Painter.draw(self, world: World, canvas: HTMLCanvasElement) {
   lens = Lens(F32(frame.width), F32(frame.height))
   cold = F32(world.winter.forecast) / night.coldest_forecast
   light = Light(world.phase(), cold, F32(world.time % clock_seconds))
+  actors = gpu.Buffer.of(moving_strokes(world, light))
 
   (width, height) = (frame.width.ceil_div(2), frame.height.ceil_div(2))
   shadows = frame.render_to_texture(width, height, transparent, format: :r8, (edit pass) => {
     pass.camera = lens.camera()
     brush.draw_shadows(edit pass, @plants, lens, light)
+    brush.draw_shadows(edit pass, actors, lens, light)
   })
 
   frame.render_to_screen(black, (edit pass) => {
     pass.camera = lens.camera()
     draw_backdrop(edit pass, shadows, lens, light)
     brush.draw(edit pass, @plants, lens, light)
+    brush.draw(edit pass, actors, lens, light)
   })
 }
 
@@ -45,4 +49,13 @@ fn draw_backdrop(edit pass: RenderPass, shadows: Texture, lens: Lens, light: Lig
     if point.y < lens.horizon() { return sky.color_at(point, lens, light) }
     snow.color_at(point, shadows.sample(pixel.uv).r, lens, light)
   })
+}
+
+fn moving_strokes(world: World, light: Light) -> List<Stroke> {
+  var pen = Brush()
+  for bird in world.figures.sorted_by(figure => figure.spot().place.y) {
+    birds.paint(edit pen, bird, light)
+  }
+
+  pen.strokes
 }

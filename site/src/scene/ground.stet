@@ -2,7 +2,8 @@
 // the viewer.
 import math { tau }
 import random { Rng }
-import shading { Vec2, direction, mix, sqrt, vec2 }
+import shading { Vec2, direction, fract, mix, sqrt, vec2 }
+import ../rules/clock { Seat, flock_size }
 import ../rules/field { Landmark }
 
 pub const size: Vec2 = vec2(160, 80)
@@ -37,3 +38,18 @@ pub const spruce_height = 50
 
 // How far the spruce's boughs reach to each side at this height.
 pub fn spruce_reach(height: F32) -> F32 { (spruce_height - height) * 0.36 }
+
+// A point in the air. `lift` is measured sideways and upward from `place`, at the scale of whatever
+// stands there, so a perch stays on its tree in a window of any shape.
+pub data Spot { place: Vec2, lift: Vec2 = Vec2.zero() }
+
+pub fn Spot.mix(self, other: Spot, t: F32) -> Spot {
+  Spot { place: @place.mix(other.place, t), lift: @lift.mix(other.lift, t) }
+}
+
+// Each bird has its own perch in the spruce. Steps of the golden ratio spread them evenly.
+pub fn perch(seat: Seat) -> Spot {
+  height = spruce_height - 44 * sqrt((F32(seat) + 1) / flock_size)
+  side = fract(F32(seat) * 0.618 + 0.5) * 2 - 1
+  Spot { place: plot(:spruce).center, lift: vec2(side * spruce_reach(height) * 0.88, height) }
+}

@@ -1,20 +1,60 @@
 // The winter as it's seen. This keeps time for the rules, and acts out what they decide.
-import ../rules/clock { day_ticks, night_ticks }
-import ../rules/winter { Winter }
+import random { Rng }
+import shading { vec2 }
+import ../rules/clock { Seat, day_ticks, flock_size, night_ticks }
+import ../rules/winter { Event, Winter }
+import ./figure { Errand, Figure }
+import ./ground { Spot, between }
 
 const tick_seconds: F32 = 0.125
 
-// `into_tick` runs from 0.0 to 1.0 between one tick of the rules and the next.
-pub type World { pub readonly winter: Winter, pub readonly time: F64 = 0.0, into_tick: F32 = 0.0 }
+// There's a figure for each seat in the flock. `into_tick` runs from 0.0 to 1.0 between one tick of
+// the rules and the next.
+pub type World {
+  pub readonly winter: Winter,
+  pub readonly figures: List<Figure>,
+  pub readonly time: F64 = 0.0,
+  into_tick: F32 = 0.0,
+  rng: Rng,
+}
 
-pub fn World.new(seed: Int) -> World { World { winter: Winter(seed) } }
+pub fn World.new(seed: Int) -> World {
+  season = Winter(seed)
+  figures = List.filled_by(flock_size, seat => Figure(ground.perch(seat), season.birds[seat].fat()))
+  World { winter: season, figures, rng: random.stream(seed, 1) }
+}
 
 pub fn World.step(edit self, seconds: F32) {
   @time += seconds
   @into_tick += seconds / tick_seconds
   while @into_tick >= 1 {
     @into_tick -= 1
-    _ = @winter.advance()
+    for event in @winter.advance() { @act_out(event) }
+  }
+
+  for seat, edit actor in @figures { actor.step(seconds, @winter.birds[seat].fat(), edit @rng) }
+}
+
+fn World.act_out(edit self, event: Event) {
+  match event {
+    :chose(seat) => @send(seat, @errand_of(seat))
+    :retired(seat) => @send(seat, :sit(ground.perch(seat)))
+    :starved(seat) => @send(seat, :die)
+    :arrived(seat) => {
+      beyond_the_edge = Spot { place: vec2(-8, between(10, 60, edit @rng)), lift: vec2(0, 20) }
+      @figures[seat] = Figure(beyond_the_edge, @winter.birds[seat].fat())
+    }
+    :ate(_, _) | :dawned(_) => {}
+  }
+}
+
+fn World.send(edit self, seat: Seat, errand: Errand) { @figures[seat].send(errand, edit @rng) }
+
+fn World.errand_of(self, seat: Seat) -> Errand {
+  match @winter.birds[seat].place().site {
+    :landmark(mark) if mark.habitat == :hedge => :glean(ground.plot(mark))
+    :landmark(mark) if mark.habitat == :clearing => :forage(ground.plot(mark))
+    else => :sit(ground.perch(seat))
   }
 }
 

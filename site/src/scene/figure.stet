@@ -1,0 +1,122 @@
+// A bird as it's seen: how it flies, hops and pecks on its way to what it has chosen.
+import math { pi }
+import random { Rng }
+import shading { Vec2, mix, sign, sin, smoothstep, vec2 }
+import ../rules/fat { Fat, max_fat }
+import ./ground { Plot, Spot, between }
+
+// A flight has to leave some of the turn for feeding.
+const longest_flight = 2.2
+
+pub type Errand = glean(hedge: Plot) | forage(patch: Plot) | sit(Spot) | die
+
+pub type Gait = standing | pecking | hopping | flying | falling
+
+// One hop, flight or pause. `progress` runs from 0.0 to 1.0.
+pub data Move { gait: Gait, from: Spot, to: Spot, seconds: F32, progress: F32 = 0 }
+
+// `plumpness` follows the bird's fat smoothly, from 0.0 to 1.0. `aim` is where it's hopping to.
+pub type Figure {
+  pub readonly errand: Errand,
+  pub readonly move: Move,
+  pub readonly plumpness: F32,
+  pub readonly facing: F32 = 1,
+  aim: Vec2 = Vec2.zero(),
+}
+
+pub fn Figure.new(spot: Spot, reserves: Fat) -> Figure {
+  Figure {
+    errand: :sit(spot),
+    move: Move { gait: :standing, from: spot, to: spot, seconds: 1 },
+    plumpness: F32(reserves) / max_fat,
+  }
+}
+
+pub fn Figure.spot(self) -> Spot {
+  t = @move.progress
+  (along, rise) = match @move.gait {
+    :standing | :pecking => (t, F32(0))
+    :hopping => (t, sin(t * pi) * 0.8)
+    :falling => (t * t, F32(0))
+
+    // Small birds bound through the air, dipping between bursts of wingbeats.
+    :flying => (
+      mix(t, smoothstep(0, 1, t), 0.6),
+      sin(t * pi) * (1.5 + @move.seconds * 3 + sin(t * @move.seconds * 11)),
+    )
+  }
+
+  between_ends = @move.from.mix(@move.to, along)
+  Spot { ..between_ends, lift: between_ends.lift + vec2(0, rise) }
+}
+
+pub fn Figure.send(edit self, errand: Errand, edit rng: Rng) {
+  if errand == @errand { return }
+  @errand = errand
+  here = @spot().place
+  @aim = @next_aim(edit rng)
+  match errand {
+    :glean(_) => @fly(Spot { place: @aim })
+
+    // It lands short and runs in, so its tracks show which way it came.
+    :forage(_) => @fly(Spot { place: toward(@aim, here, 12) })
+    :sit(perch) => @fly(perch)
+    :die => @begin(:falling, Spot { place: here + vec2(0, 2), lift: vec2(@spot().lift.x, 0) }, 1.2)
+  }
+}
+
+pub fn Figure.step(edit self, seconds: F32, reserves: Fat, edit rng: Rng) {
+  @plumpness = mix(@plumpness, F32(reserves) / max_fat, min(seconds * 2, 1))
+  @move.progress = min(@move.progress + seconds / @move.seconds, 1)
+  if @move.progress < 1 { return }
+  match @errand {
+    :glean(_) => @search(1.3, 0.4, edit rng)
+    :forage(_) => @search(1.9, 0.08, edit rng)
+    :sit(perch) => {
+      if rng.chance(0.3) { @facing = -@facing }
+      @begin(:standing, perch, between(1, 3, edit rng))
+    }
+    :die => {}
+  }
+}
+
+// A bird dawdles under a hedge, and hurries in the open.
+fn Figure.search(edit self, stride: F32, chance_of_pausing: F64, edit rng: Rng) {
+  here = @move.to
+  has_arrived = (@aim - here.place).length() < 0.1
+  if has_arrived { @aim = @next_aim(edit rng) }
+  if has_arrived or rng.chance(chance_of_pausing) {
+    gait: Gait = if rng.chance(0.7) { :pecking } else { :standing }
+    @begin(gait, here, between(0.25, 0.45, edit rng))
+  } else {
+    @begin(:hopping, Spot { place: toward(here.place, @aim, stride) }, 0.13 + @plumpness * 0.07)
+  }
+}
+
+fn Figure.next_aim(self, edit rng: Rng) -> Vec2 {
+  match @errand {
+    :glean(hedge) => {
+      foot = hedge.along(between(0, 1, edit rng))
+      foot + vec2(0, between(2, 8, edit rng))
+    }
+    :forage(patch) => patch.somewhere_inside(edit rng)
+    :sit(_) | :die => @aim
+  }
+}
+
+fn Figure.fly(edit self, to: Spot) {
+  from = @spot()
+  distance = (to.place - from.place).length() + (to.lift - from.lift).length() * 0.5
+  @begin(:flying, to, min(0.2 + distance / mix(75, 35, @plumpness), longest_flight))
+}
+
+fn Figure.begin(edit self, gait: Gait, to: Spot, seconds: F32) {
+  from = @spot()
+  across = to.place.x + to.lift.x - from.place.x - from.lift.x
+  if across.abs() > 0.1 { @facing = sign(across) }
+  @move = Move { gait, from, to, seconds }
+}
+
+fn toward(from: Vec2, to: Vec2, most: F32) -> Vec2 {
+  from + (to - from).normalize_or_zero() * min(most, (to - from).length())
+}

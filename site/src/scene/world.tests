@@ -1,0 +1,26 @@
+fn run(edit world: World, seconds: F64) {
+  for _ in 0..(seconds * 50.0).to_int_clamped() { world.step(0.02) }
+}
+
+test "before its turn ends, each bird has landed at the place that it chose" {
+  var world = World(1)
+  run(edit world, 3.0)
+  while world.winter.tick < 32 * 24 {
+    run(edit world, 0.12)
+    seat = world.winter.tick % 24
+    bird = world.winter.birds[seat]
+    if bird.activity != :busy { continue }
+    :landmark(mark) = bird.place().site else panic("nobody scattered seed")
+    expect world.figures[seat].move.gait != :flying
+    expect (world.figures[seat].spot().place - ground.plot(mark).center).length() < 30
+  }
+}
+
+test "a fat bird flies more slowly than a lean one" {
+  var rng = random.new(1)
+  start = Spot { place: vec2(80, 40) }
+  var lean = Figure(start, 20), heavy = Figure(start, 220)
+  lean.send(:sit(ground.perch(9)), edit rng)
+  heavy.send(:sit(ground.perch(9)), edit rng)
+  expect heavy.move.seconds > lean.move.seconds * 1.5
+}
