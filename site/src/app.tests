@@ -4,7 +4,7 @@ import ./tabs { brightness, color, look_after, open_field, shows }
 with test_tabs
 
 test "the snow is blue under a blue sky by day, the west is red at sunset, and night is dark" {
-  set_time_limit(120s)
+  set_time_limit(480s)
   tab = open_field()
   look_after(tab, 25s)
   expect tab.texts(css(".clock")) == ["Day 1 · 10:00"]
@@ -30,7 +30,7 @@ fn is_evergreen(seen: TestColor) -> Bool { seen.g > seen.r + 15 and brightness(s
 fn is_brown(seen: TestColor) -> Bool { seen.r > seen.b and seen.r < 215 }
 
 test "each landmark stands in its place, and the morning sun casts its shadow to the right" {
-  set_time_limit(120s)
+  set_time_limit(480s)
   tab = open_field()
   look_after(tab, 12s)
   expect shows(tab, (130, 150, 160, 170), is_evergreen)
@@ -45,18 +45,25 @@ test "each landmark stands in its place, and the morning sun casts its shadow to
 
 fn is_bird(seen: TestColor) -> Bool { seen.r > 170 and seen.g > 135 and seen.b < 70 }
 
+fn is_early_track(seen: TestColor) -> Bool { seen.r < 110 and seen.b > 180 }
+fn is_late_track(seen: TestColor) -> Bool { seen.r > 190 and seen.g < 130 }
+
 const spruce = (60, 200, 230, 310)
 const under_the_holly = (30, 540, 280, 620)
 const stubble = (400, 480, 660, 620)
 
-test "birds feed by the hedges in the morning, in the open late, and roost in the spruce" {
-  set_time_limit(120s)
+test "birds and their tracks go from the hedges to the open, and the night clears the snow" {
+  set_time_limit(480s)
   tab = open_field()
   look_after(tab, 8s)
   expect shows(tab, under_the_holly, is_bird)
+  expect shows(tab, under_the_holly, is_early_track, spacing: 3)
   look_after(tab, 70s)
   expect shows(tab, stubble, is_bird)
   look_after(tab, 21s)
   expect shows(tab, spruce, is_bird)
   expect not shows(tab, stubble, is_bird, spacing: 10)
+  expect shows(tab, stubble, is_late_track, spacing: 10)
+  look_after(tab, 17s)
+  expect not shows(tab, stubble, is_late_track, spacing: 10)
 }

@@ -24,6 +24,7 @@ pub fn paint(edit pen: Brush, bird: Figure, light: Light) {
     facing: bird.facing,
     tilt: tilt(bird),
     glow: warmth,
+    alpha: 1 - bird.faded,
   }
 
   is_flying = bird.move.gait == :flying

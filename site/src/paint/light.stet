@@ -45,8 +45,16 @@ fn palette_at(phase: F32) -> Palette {
 }
 
 // `orb` is the sun or the moon. Its x runs from 0.0 to 1.0 across the sky, and its y from 0.0 at
-// the horizon to 1.0 at its highest. `dark` and `cold` run from 0.0 to 1.0 too.
-pub data Light { colors: Palette, orb: Vec2, is_moon: Bool, dark: F32, cold: F32, time: F32 }
+// the horizon to 1.0 at its highest. `dark`, `cold` and `fresh_snow` run from 0.0 to 1.0 too.
+pub data Light {
+  colors: Palette,
+  orb: Vec2,
+  is_moon: Bool,
+  dark: F32,
+  cold: F32,
+  fresh_snow: F32,
+  time: F32,
+}
 
 pub fn Light.new(phase: F32, cold: F32, time: F32) -> Light {
   Light {
@@ -55,6 +63,7 @@ pub fn Light.new(phase: F32, cold: F32, time: F32) -> Light {
     is_moon: phase >= 1,
     dark: smoothstep(0.93, 1.2, phase) * smoothstep(2, 1.8, phase),
     cold,
+    fresh_snow: smoothstep(1.35, 1.98, phase),
     time,
   }
 }

@@ -12,14 +12,18 @@ import ./light { Light }
 import ./plants
 import ./sky
 import ./snow
+import ./snowfall { Flake }
+import ./tracks
 
 // A shader's clock starts over this often, since an F32 grows too coarse to animate by.
 const clock_seconds = 3600.0
 
 // This is all that's kept on the GPU, so the world loses nothing if the GPU is taken away.
-pub type Painter { plants: gpu.Buffer<Stroke> }
+pub type Painter { plants: gpu.Buffer<Stroke>, flakes: gpu.Buffer<Flake> }
 
-pub fn Painter.new() -> Painter { Painter { plants: gpu.Buffer.of(plants.strokes()) } }
+pub fn Painter.new() -> Painter {
+  Painter { plants: gpu.Buffer.of(plants.strokes()), flakes: snowfall.flakes() }
+}
 
 pub fn Painter.draw(self, world: World, canvas: HTMLCanvasElement) {
   var frame = graphics.Frame.new(canvas)
@@ -38,8 +42,10 @@ pub fn Painter.draw(self, world: World, canvas: HTMLCanvasElement) {
   frame.render_to_screen(black, (edit pass) => {
     pass.camera = lens.camera()
     draw_backdrop(edit pass, shadows, lens, light)
+    tracks.draw(edit pass, gpu.Buffer.of(world.tracks), lens, light)
     brush.draw(edit pass, @plants, lens, light)
     brush.draw(edit pass, actors, lens, light)
+    snowfall.draw(edit pass, @flakes, lens, light)
   })
 }
 

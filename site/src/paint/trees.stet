@@ -56,17 +56,21 @@ fn bough(edit brush: Brush, base: Vec2, span: Vec2, edit rng: Rng) {
 
 fn snow_clump(edit brush: Brush, from: Vec2, to: Vec2, edit rng: Rng) {
   count = ((to - from).length() * 3).to_int_clamped(5, 30)
+  along = vec2(0.28, 0)
   lumps = List.filled_by(count, lump => {
     t = F32(lump) / F32(count - 1)
     jitter = vec2(between(-0.6, 0.6, edit rng), between(-0.15, 0.15, edit rng))
-    (from.mix(to, t) + jitter, between(0.12, 0.26, edit rng) + t * (1 - t))
+    (from.mix(to, t) + jitter, between(0.06, 0.22, edit rng) + t * (1 - t))
   })
 
   for (at, radius) in lumps {
-    brush.line(at, at - vec2(0, radius), radius, radius * 0.6, shaded_snow)
+    brush.line(at - along, at + along, radius, radius, shaded_snow)
   }
 
-  for (at, radius) in lumps { brush.dot(at + vec2(0, 0.12), radius, snow) }
+  for (at, radius) in lumps {
+    top = at + vec2(0, 0.16)
+    brush.line(top - along, top + along, radius, radius * 0.7, snow)
+  }
 }
 
 // A bough sags near the trunk, and levels out at its tip.

@@ -1,7 +1,7 @@
 // A bird as it's seen: how it flies, hops and pecks on its way to what it has chosen.
 import math { pi }
 import random { Rng }
-import shading { Vec2, mix, sign, sin, smoothstep, vec2 }
+import shading { Vec2, direction, mix, sign, sin, smoothstep, vec2 }
 import ../rules/fat { Fat, max_fat }
 import ./ground { Plot, Spot, between }
 
@@ -15,13 +15,16 @@ pub type Gait = standing | pecking | hopping | flying | falling
 // One hop, flight or pause. `progress` runs from 0.0 to 1.0.
 pub data Move { gait: Gait, from: Spot, to: Spot, seconds: F32, progress: F32 = 0 }
 
-// `plumpness` follows the bird's fat smoothly, from 0.0 to 1.0. `aim` is where it's hopping to.
+// `plumpness` follows the bird's fat smoothly, from 0.0 to 1.0. `faded` goes the same way once it
+// has died. `aim` is where it's hopping to, and `veer` is the angle by which it's straying.
 pub type Figure {
   pub readonly errand: Errand,
   pub readonly move: Move,
   pub readonly plumpness: F32,
   pub readonly facing: F32 = 1,
+  pub readonly faded: F32 = 0,
   aim: Vec2 = Vec2.zero(),
+  veer: F32 = 0,
 }
 
 pub fn Figure.new(spot: Spot, reserves: Fat) -> Figure {
@@ -65,13 +68,21 @@ pub fn Figure.send(edit self, errand: Errand, edit rng: Rng) {
   }
 }
 
-pub fn Figure.step(edit self, seconds: F32, reserves: Fat, edit rng: Rng) {
+// Returns the move that has just ended, if one has.
+pub fn Figure.step(edit self, seconds: F32, reserves: Fat, edit rng: Rng) -> Move? {
   @plumpness = mix(@plumpness, F32(reserves) / max_fat, min(seconds * 2, 1))
+  if @errand == :die { @faded = min(@faded + seconds / 9, 1) }
   @move.progress = min(@move.progress + seconds / @move.seconds, 1)
-  if @move.progress < 1 { return }
+  if @move.progress < 1 { return none }
+  ended = @move
+  @carry_on(edit rng)
+  ended
+}
+
+fn Figure.carry_on(edit self, edit rng: Rng) {
   match @errand {
-    :glean(_) => @search(1.3, 0.4, edit rng)
-    :forage(_) => @search(1.9, 0.08, edit rng)
+    :glean(_) => @search(1.4, 0.55, edit rng)
+    :forage(_) => @search(2, 0.18, edit rng)
     :sit(perch) => {
       if rng.chance(0.3) { @facing = -@facing }
       @begin(:standing, perch, between(1, 3, edit rng))
@@ -83,21 +94,23 @@ pub fn Figure.step(edit self, seconds: F32, reserves: Fat, edit rng: Rng) {
 // A bird dawdles under a hedge, and hurries in the open.
 fn Figure.search(edit self, stride: F32, chance_of_pausing: F64, edit rng: Rng) {
   here = @move.to
-  has_arrived = (@aim - here.place).length() < 0.1
+  has_arrived = (@aim - here.place).length() < stride
   if has_arrived { @aim = @next_aim(edit rng) }
   if has_arrived or rng.chance(chance_of_pausing) {
     gait: Gait = if rng.chance(0.7) { :pecking } else { :standing }
     @begin(gait, here, between(0.25, 0.45, edit rng))
   } else {
-    @begin(:hopping, Spot { place: toward(here.place, @aim, stride) }, 0.13 + @plumpness * 0.07)
+    hop = (@aim - here.place).normalize_or_zero().rotate(direction(@veer)) * stride
+    @veer = (@veer + between(-0.45, 0.45, edit rng)).clamp(-0.8, 0.8)
+    @begin(:hopping, Spot { place: here.place + hop }, 0.13 + @plumpness * 0.07)
   }
 }
 
 fn Figure.next_aim(self, edit rng: Rng) -> Vec2 {
   match @errand {
     :glean(hedge) => {
-      foot = hedge.along(between(0, 1, edit rng))
-      foot + vec2(0, between(2, 8, edit rng))
+      t = between(0, 1, edit rng)
+      hedge.along(t) + vec2(0, between(2, 4 + t * (1 - t) * 28, edit rng))
     }
     :forage(patch) => patch.somewhere_inside(edit rng)
     :sit(_) | :die => @aim

@@ -1,6 +1,6 @@
 // The winter as it's seen. This keeps time for the rules, and acts out what they decide.
 import random { Rng }
-import shading { vec2 }
+import shading { Vec2, smoothstep, vec2 }
 import ../rules/clock { Seat, day_ticks, flock_size, night_ticks }
 import ../rules/winter { Event, Winter }
 import ./figure { Errand, Figure }
@@ -8,11 +8,15 @@ import ./ground { Spot, between }
 
 const tick_seconds: F32 = 0.125
 
+// One hop through the snow. Its `heat` is 0.0 near cover, and rises to 1.0 in the open at dusk.
+pub data Track { from: Vec2, to: Vec2, heat: F32 }
+
 // There's a figure for each seat in the flock. `into_tick` runs from 0.0 to 1.0 between one tick of
 // the rules and the next.
 pub type World {
   pub readonly winter: Winter,
   pub readonly figures: List<Figure>,
+  pub readonly tracks: List<Track> = [],
   pub readonly time: F64 = 0.0,
   into_tick: F32 = 0.0,
   rng: Rng,
@@ -32,7 +36,15 @@ pub fn World.step(edit self, seconds: F32) {
     for event in @winter.advance() { @act_out(event) }
   }
 
-  for seat, edit actor in @figures { actor.step(seconds, @winter.birds[seat].fat(), edit @rng) }
+  for seat in 0..flock_size { @move_bird(seat, seconds) }
+}
+
+fn World.move_bird(edit self, seat: Seat, seconds: F32) {
+  ended = @figures[seat].step(seconds, @winter.birds[seat].fat(), edit @rng) else return
+  if ended.gait == :hopping {
+    openness = smoothstep(5, 60, F32(@winter.birds[seat].place().exposure))
+    @tracks.push(Track { from: ended.from.place, to: ended.to.place, heat: openness * @phase() })
+  }
 }
 
 fn World.act_out(edit self, event: Event) {
@@ -44,7 +56,8 @@ fn World.act_out(edit self, event: Event) {
       beyond_the_edge = Spot { place: vec2(-8, between(10, 60, edit @rng)), lift: vec2(0, 20) }
       @figures[seat] = Figure(beyond_the_edge, @winter.birds[seat].fat())
     }
-    :ate(_, _) | :dawned(_) => {}
+    :dawned(_) => @tracks.clear()
+    :ate(_, _) => {}
   }
 }
 

@@ -24,3 +24,16 @@ test "a fat bird flies more slowly than a lean one" {
   heavy.send(:sit(ground.perch(9)), edit rng)
   expect heavy.move.seconds > lean.move.seconds * 1.5
 }
+
+test "the morning's tracks keep to the hedges, late ones cross the stubble, and dawn has none" {
+  var world = World(1)
+  run(edit world, 24.0)
+  expect world.tracks.size > 100
+  expect world.tracks.all(track => track.heat == 0 and not is_in_stubble(track))
+  run(edit world, 76.0)
+  expect world.tracks.count(track => track.heat > 0.6 and is_in_stubble(track)) > 50
+  run(edit world, 17.1)
+  expect world.tracks.is_empty()
+}
+
+fn is_in_stubble(track: Track) -> Bool { (track.to - vec2(88, 55)).length() < 15 }
