@@ -6,13 +6,19 @@ body { margin: 0; }
 main { display: flex; height: 100dvh; }
 
 .field { position: relative; flex: 1; min-width: 0; }
-.field canvas { position: absolute; inset: 0; width: 100%; height: 100%; touch-action: none; }
+.field canvas { position: absolute; inset: 0; width: 100%; height: 100%; cursor: crosshair; }
 .clock {
   position: absolute; top: 0.8rem; right: 1rem; margin: 0; pointer-events: none;
   font: 1.35rem var(--font-heading); font-variant-numeric: tabular-nums lining-nums;
   color: white; text-shadow: 0 1px 6px #14204c;
 }
 .no-gpu { position: absolute; inset: 40% 1rem auto; text-align: center; }
+
+.controls {
+  position: absolute; inset: auto 0 0.8rem; width: fit-content; max-width: calc(100% - 1rem); margin: auto;
+  --gap: 0.4rem 0.6rem; justify-content: center; padding: 0.45rem 0.6rem; border-radius: 0.9rem;
+  background: #111934e6; box-shadow: 0 2px 14px #14204c55;
+}
 
 aside { --gap: 0.8rem; box-sizing: border-box; width: 320px; padding: 1rem 1.1rem; overflow-y: auto; background: #111934; }
 aside h1 { font-size: 1.5rem; font-weight: 500; }

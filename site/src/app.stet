@@ -5,6 +5,7 @@ import graphics
 import ./paint/painter { Painter }
 import ./play
 import ./rules/clock
+import ./views/controls { Controls }
 
 var screen: HTMLCanvasElement? = none
 var has_gpu: Bool? = none
@@ -40,10 +41,12 @@ view Page() {
         role="img"
         aria-label="A snowy field with an old spruce, three hedges and three clearings, where a flock of small birds feeds."
         on.mount={@screen = element}
+        on.click={play.touch(event)}
       ></canvas>
       <p class="clock">
         "Day {play.world.winter.today.day} · {clock.label(play.world.winter.tick)}"
       </p>
+      <Controls/>
       if @has_gpu == false {
         <p class="no-gpu">"This page needs WebGPU to draw the field."</p>
       }

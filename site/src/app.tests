@@ -67,3 +67,15 @@ test "birds and their tracks go from the hedges to the open, and the night clear
   look_after(tab, 17s)
   expect not shows(tab, stubble, is_late_track, spacing: 10)
 }
+
+test "seed lands where the snow is touched" {
+  set_time_limit(480s)
+  tab = open_field()
+  look_after(tab, 1s)
+  expect not shows(tab, (790, 595, 810, 605), is_brown, spacing: 2)
+  tab.point_at(css(".field canvas"), 800.0, 600.0)
+  tab.pointer_down()
+  tab.pointer_up()
+  look_after(tab, 1s)
+  expect shows(tab, (790, 595, 810, 605), is_brown, spacing: 2)
+}

@@ -1,4 +1,6 @@
 // The running world, and what the viewer can do to it.
+import shading { vec2 }
+import ./paint/lens { Lens }
 import ./scene/world { World }
 
 // A hidden tab gets no frames, so the gap between two is limited.
@@ -19,3 +21,11 @@ task keep_time {
     }
   }
 }
+
+pub fn touch(event: PointerEvent) {
+  lens = Lens(F32(event.width), F32(event.height))
+  point = vec2(F32(event.x), F32(event.y)) * lens.pixel
+  @world.scatter(lens.ground_at(point))
+}
+
+pub fn scatter() { @world.scatter_anywhere() }

@@ -19,7 +19,9 @@ pub fn look_after(tab: BrowserTab, time: Duration) {
   tab.set_gpu_drawing(false)
 }
 
-pub fn color(tab: BrowserTab, x: F64, y: F64) -> TestColor { tab.color_at(css("canvas"), x, y) }
+pub fn color(tab: BrowserTab, x: F64, y: F64) -> TestColor {
+  tab.color_at(css(".field canvas"), x, y)
+}
 
 pub fn brightness(seen: TestColor) -> Int { (seen.r + seen.g + seen.b) / 3 }
 

@@ -9,6 +9,7 @@ import ./birds
 import ./brush { Brush, Stroke }
 import ./lens { Lens }
 import ./light { Light }
+import ./litter
 import ./plants
 import ./sky
 import ./snow
@@ -59,9 +60,11 @@ fn draw_backdrop(edit pass: RenderPass, shadows: Texture, lens: Lens, light: Lig
 
 fn moving_strokes(world: World, light: Light) -> List<Stroke> {
   var pen = Brush()
+  for (place, meals) in world.piles() { litter.pile(edit pen, place, meals) }
   for bird in world.figures.sorted_by(figure => figure.spot().place.y) {
     birds.paint(edit pen, bird, light)
   }
 
+  for speck in world.specks { litter.speck(edit pen, speck) }
   pen.strokes
 }

@@ -55,7 +55,7 @@ pub fn Bird.begin_turn(edit self, turn: Turn, forecast: Forecast, land: Field, e
   claim @plan.outlook == @experience.outlook(forecast)
   claim @reserve == old @reserve
 
-  @experience.look_around(land, edit rng)
+  @experience.look_around(turn, land, edit rng)
   @plan = Plan(@experience.outlook(forecast), turn)
   @choice = @plan.best(turn, @reserve.fat)
   @activity = :busy

@@ -52,3 +52,10 @@ test "a hungry bird finds seed near cover, and forgets it once it's gone" {
   bird.begin_turn(23, 12, land, edit rng)
   expect bird.plan.outlook.prospects.all(prospect => prospect.site != pile)
 }
+
+test "a bird eats seed while it's there, and doesn't save it for later" {
+  var (bird, land, rng) = hatch(40)
+  pile = land.add_pile(4)
+  for _ in 0..20 { bird.begin_turn(6, 12, land, edit rng) }
+  expect bird.place().site == pile
+}

@@ -2,14 +2,14 @@
 // are the same.
 import random { Rng }
 import ./field { Field, Landmark, SiteId }
-import ./habitat { Habitat, PerMille }
+import ./habitat { Habitat, PerMille, Turn }
 import ./night { Forecast }
 import ./outlook { Outlook, Prospect }
 
 // Each search moves a belief this fraction of the way toward what was found.
 const memory = 6
 const alarm_turns = 2
-const chance_of_spotting_seed = 0.4
+const chance_of_spotting_seed = 0.5
 
 pub type Experience {
   pub readonly prospects: List<Prospect>,
@@ -58,7 +58,7 @@ pub fn Experience.learn(edit self, site: SiteId, has_found: Bool) {
 }
 
 // A bird forgets the piles that are gone, and may spot new ones.
-pub fn Experience.look_around(edit self, land: Field, edit rng: Rng) {
+pub fn Experience.look_around(edit self, turn: Turn, land: Field, edit rng: Rng) {
   @prospects.retain(prospect => land.sites.has(prospect.site))
   for id, site in land.sites {
     if @prospects.any(prospect => prospect.site == id) { continue }
@@ -66,6 +66,12 @@ pub fn Experience.look_around(edit self, land: Field, edit rng: Rng) {
       luck = usual_luck(site.habitat)
       @prospects.push(Prospect { site: id, habitat: site.habitat, exposure: site.exposure, luck })
     }
+  }
+
+  // Others will finish a pile, so a bird never counts on one beyond this turn. If it did, it would
+  // doze in the spruce and mean to eat later.
+  for edit prospect in @prospects {
+    if prospect.habitat == :seed { prospect.lasts_until = turn + 1 }
   }
 }
 

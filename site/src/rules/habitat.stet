@@ -25,7 +25,7 @@ pub fn Habitat.meal(self, turn: Turn) -> Fat {
     :roost => 0
     :hedge => 7
     :clearing => 16 + turn * turn / 30
-    :seed => 16
+    :seed => 20
   }
 }
 

@@ -1,14 +1,21 @@
 // What one bird believes, and how it rates one way to spend a turn.
 import ./fat { Fat, max_fat }
 import ./field { SiteId }
-import ./habitat { Exposure, Habitat, PerMille, Turn, sure_catch }
+import ./habitat { Exposure, Habitat, PerMille, Turn, sure_catch, turns_per_day }
 import ./night { Forecast, Odds }
 
 // A bird that has just seen a hawk expects a stoop in this many turns out of a thousand.
 const alarmed_wariness = 250
 
-// A place as one bird knows it. `luck` is how often it expects to find a meal there.
-pub data Prospect { site: SiteId, habitat: Habitat, exposure: Exposure, luck: PerMille }
+// A place as one bird knows it. `luck` is how often it expects to find a meal there, in any
+// turn before `lasts_until`.
+pub data Prospect {
+  site: SiteId,
+  habitat: Habitat,
+  exposure: Exposure,
+  luck: PerMille,
+  lasts_until: Int = turns_per_day,
+}
 
 // `wariness` is how often the bird expects a hawk to stoop at it, once `calm_from` has come.
 pub data Outlook {
@@ -30,7 +37,8 @@ pub fn Prospect.rate(self, turn: Turn, threat: PerMille, reserves: Fat, next: Ro
   cost = fat.turn_cost(@habitat.effort, reserves)
   fed = next[fat.after(reserves, @habitat.meal(turn), cost)]
   unfed = next[fat.after(reserves, 0, cost)]
-  spared(blend(fed, unfed, @luck), threat * habitat.catch_chance(@exposure, reserves))
+  luck = if turn < @lasts_until { @luck } else { 0 }
+  spared(blend(fed, unfed, luck), threat * habitat.catch_chance(@exposure, reserves))
 }
 
 fn blend(fed: Odds, unfed: Odds, luck: PerMille) -> Odds {

@@ -6,7 +6,7 @@ import ../rules/fat { Fat, max_fat }
 import ./ground { Plot, Spot, between }
 
 // A flight has to leave some of the turn for feeding.
-const longest_flight = 2.2
+const longest_flight = 1.9
 
 pub type Errand = glean(hedge: Plot) | forage(patch: Plot) | sit(Spot) | die
 
@@ -49,8 +49,7 @@ pub fn Figure.spot(self) -> Spot {
     )
   }
 
-  between_ends = @move.from.mix(@move.to, along)
-  Spot { ..between_ends, lift: between_ends.lift + vec2(0, rise) }
+  @move.from.mix(@move.to, along).raised(rise)
 }
 
 pub fn Figure.send(edit self, errand: Errand, edit rng: Rng) {
@@ -62,7 +61,7 @@ pub fn Figure.send(edit self, errand: Errand, edit rng: Rng) {
     :glean(_) => @fly(Spot { place: @aim })
 
     // It lands short and runs in, so its tracks show which way it came.
-    :forage(_) => @fly(Spot { place: toward(@aim, here, 12) })
+    :forage(patch) => @fly(Spot { place: toward(@aim, here, patch.reach.y) })
     :sit(perch) => @fly(perch)
     :die => @begin(:falling, Spot { place: here + vec2(0, 2), lift: vec2(@spot().lift.x, 0) }, 1.2)
   }
@@ -120,7 +119,7 @@ fn Figure.next_aim(self, edit rng: Rng) -> Vec2 {
 fn Figure.fly(edit self, to: Spot) {
   from = @spot()
   distance = (to.place - from.place).length() + (to.lift - from.lift).length() * 0.5
-  @begin(:flying, to, min(0.2 + distance / mix(75, 35, @plumpness), longest_flight))
+  @begin(:flying, to, min(0.2 + distance / mix(80, 38, @plumpness), longest_flight))
 }
 
 fn Figure.begin(edit self, gait: Gait, to: Spot, seconds: F32) {

@@ -2,9 +2,10 @@
 // the viewer.
 import math { tau }
 import random { Rng }
-import shading { Vec2, direction, fract, mix, sqrt, vec2 }
+import shading { Vec2, direction, fract, mix, smoothstep, sqrt, vec2 }
 import ../rules/clock { Seat, flock_size }
 import ../rules/field { Landmark }
+import ../rules/habitat { Exposure }
 
 pub const size: Vec2 = vec2(160, 80)
 
@@ -47,9 +48,31 @@ pub fn Spot.mix(self, other: Spot, t: F32) -> Spot {
   Spot { place: @place.mix(other.place, t), lift: @lift.mix(other.lift, t) }
 }
 
+pub fn Spot.raised(self, height: F32) -> Spot {
+  Spot { place: @place, lift: @lift + vec2(0, height) }
+}
+
 // Each bird has its own perch in the spruce. Steps of the golden ratio spread them evenly.
 pub fn perch(seat: Seat) -> Spot {
   height = spruce_height - 44 * sqrt((F32(seat) + 1) / flock_size)
   side = fract(F32(seat) * 0.618 + 0.5) * 2 - 1
   Spot { place: plot(:spruce).center, lift: vec2(side * spruce_reach(height) * 0.88, height) }
+}
+
+// The nearest place that's under a hedge or the spruce.
+pub fn cover_near(place: Vec2) -> Vec2 {
+  var nearest = plot(:spruce).center
+  for mark in Landmark.all {
+    if mark.habitat != :hedge { continue }
+    hedge = plot(mark)
+    t = (place - hedge.center).dot(hedge.reach) / hedge.reach.length_squared()
+    candidate = hedge.center + hedge.reach * t.clamp(-1, 1)
+    if (candidate - place).length() < (nearest - place).length() { nearest = candidate }
+  }
+
+  nearest
+}
+
+pub fn exposure_at(place: Vec2) -> Exposure {
+  mix(4, 100, smoothstep(6, 32, (cover_near(place) - place).length())).to_int_clamped(0, 100)
 }

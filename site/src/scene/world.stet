@@ -2,11 +2,14 @@
 import random { Rng }
 import shading { Vec2, smoothstep, vec2 }
 import ../rules/clock { Seat, day_ticks, flock_size, night_ticks }
+import ../rules/field { SiteId }
 import ../rules/winter { Event, Winter }
 import ./figure { Errand, Figure }
-import ./ground { Spot, between }
+import ./ground { Plot, Spot, between }
+import ./specks { Speck }
 
 const tick_seconds: F32 = 0.125
+const pile_reach: Vec2 = vec2(6, 3)
 
 // One hop through the snow. Its `heat` is 0.0 near cover, and rises to 1.0 in the open at dusk.
 pub data Track { from: Vec2, to: Vec2, heat: F32 }
@@ -17,7 +20,9 @@ pub type World {
   pub readonly winter: Winter,
   pub readonly figures: List<Figure>,
   pub readonly tracks: List<Track> = [],
+  pub readonly specks: List<Speck> = [],
   pub readonly time: F64 = 0.0,
+  pile_places: Map<SiteId, Vec2> = Map(),
   into_tick: F32 = 0.0,
   rng: Rng,
 }
@@ -37,6 +42,7 @@ pub fn World.step(edit self, seconds: F32) {
   }
 
   for seat in 0..flock_size { @move_bird(seat, seconds) }
+  specks.drift(edit @specks, seconds)
 }
 
 fn World.move_bird(edit self, seat: Seat, seconds: F32) {
@@ -57,17 +63,22 @@ fn World.act_out(edit self, event: Event) {
       @figures[seat] = Figure(beyond_the_edge, @winter.birds[seat].fat())
     }
     :dawned(_) => @tracks.clear()
-    :ate(_, _) => {}
+    :ate(seat, meal) => @burst(:crumb, @figures[seat].spot().raised(2), meal / 3)
   }
 }
 
 fn World.send(edit self, seat: Seat, errand: Errand) { @figures[seat].send(errand, edit @rng) }
 
+fn World.burst(edit self, kind: specks.Kind, spot: Spot, count: Size) {
+  @specks.append(specks.burst(kind, spot, count, edit @rng))
+}
+
 fn World.errand_of(self, seat: Seat) -> Errand {
   match @winter.birds[seat].place().site {
     :landmark(mark) if mark.habitat == :hedge => :glean(ground.plot(mark))
     :landmark(mark) if mark.habitat == :clearing => :forage(ground.plot(mark))
-    else => :sit(ground.perch(seat))
+    :landmark(_) => :sit(ground.perch(seat))
+    :pile(number) => :forage(Plot { center: @place_of_pile(:pile(number)), reach: pile_reach })
   }
 }
 
@@ -75,4 +86,36 @@ fn World.errand_of(self, seat: Seat) -> Errand {
 pub fn World.phase(self) -> F32 {
   ticks = F32(@winter.tick) + @into_tick
   if @winter.is_night() { 1 + (ticks - day_ticks) / night_ticks } else { ticks / day_ticks }
+}
+
+// ## Seed
+
+// Seed that's thrown at the sky or past an edge lands as near as it can.
+pub fn World.scatter(edit self, aim: Vec2) {
+  place = aim.max(pile_reach * 1.5).min(ground.size - pile_reach * 1.5)
+  @burst(:grain, Spot { place }.raised(6), 30)
+  @pile_places.retain((id, _) => @winter.field.sites.has(id))
+  for id, other in @pile_places {
+    if (other - place).length() < pile_reach.y {
+      @winter.field.top_up(id)
+      return
+    }
+  }
+
+  @pile_places[@winter.field.add_pile(ground.exposure_at(place))] = place
+}
+
+pub fn World.scatter_anywhere(edit self) {
+  @scatter(Plot { center: ground.size / 2, reach: ground.size / 3 }.somewhere_inside(edit @rng))
+}
+
+// Each pile's place, and how many meals it has left.
+pub fn World.piles(self) -> List<(Vec2, Int)> {
+  @winter.field.sites
+    .filter((id, _) => id is :pile(_))
+    .map((id, site) => (@place_of_pile(id), Int(site.stock)))
+}
+
+fn World.place_of_pile(self, id: SiteId) -> Vec2 {
+  @pile_places.get(id) else panic("every pile is put somewhere when it's scattered")
 }

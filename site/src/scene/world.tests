@@ -37,3 +37,21 @@ test "the morning's tracks keep to the hedges, late ones cross the stubble, and 
 }
 
 fn is_in_stubble(track: Track) -> Bool { (track.to - vec2(88, 55)).length() < 15 }
+
+test "seed is as exposed as it's far from cover, and a second handful joins the first" {
+  var world = World(1)
+  for aim in [vec2(25, 58), vec2(95, 60), vec2(96, 60), vec2(-50, -50)] { world.scatter(aim) }
+  expect world.piles() == [(vec2(25, 58), 20), (vec2(95, 60), 40), (vec2(9, 4.5), 20)]
+  expect world.winter.field.sites.get(:pile(1))?.exposure == 4
+  expect world.winter.field.sites.get(:pile(2))?.exposure == 100
+}
+
+test "birds come to seed beside a hedge, and finish it" {
+  var world = World(1)
+  run(edit world, 50.0)
+  world.scatter(vec2(50, 60))
+  run(edit world, 5.0)
+  expect world.figures.count(bird => (bird.spot().place - vec2(50, 60)).length() < 7) >= 3
+  run(edit world, 20.0)
+  expect world.piles().is_empty()
+}

@@ -1,0 +1,38 @@
+// Seed on the snow, and specks in the air.
+import shading { Vec2, direction, random, smoothstep, sqrt, srgb, vec2 }
+import ../scene/specks { Speck }
+import ./brush { Brush, Pose }
+
+const millet = srgb(0xe08a1c)
+const sunflower = srgb(0x3c2a20)
+const spark = srgb(0xffb428)
+
+const grains_per_meal = 5
+const golden_angle = 2.4
+
+// The grains lie in a spiral, so a pile shrinks from its edge as it's eaten.
+pub fn pile(edit pen: Brush, place: Vec2, meals: Int) {
+  for grain in 0..meals * grains_per_meal {
+    distance = sqrt(F32(grain)) * (0.22 + random(grain) * 0.26)
+    pen.pose = Pose {
+      root: place + direction(F32(grain) * golden_angle + place.x) * vec2(1, 0.5) * distance,
+    }
+
+    color = if grain % 3 == 0 { sunflower } else { millet }
+    pen.line(Vec2.zero(), direction(F32(grain)) * 0.25, 0.17, 0.08, color)
+  }
+}
+
+pub fn speck(edit pen: Brush, bit: Speck) {
+  pen.pose = Pose {
+    root: bit.spot.place,
+    lift: bit.spot.lift,
+    alpha: smoothstep(1, 0.6, bit.age),
+    glow: 0.5,
+  }
+
+  match bit.kind {
+    :grain => pen.dot(Vec2.zero(), 0.18, millet)
+    :crumb => pen.line(Vec2.zero(), bit.velocity * -0.06, 0.19, 0.05, spark)
+  }
+}
