@@ -19,6 +19,7 @@ main { display: flex; height: 100dvh; }
   --gap: 0.4rem 0.6rem; justify-content: center; padding: 0.45rem 0.6rem; border-radius: 0.9rem;
   background: #111934e6; box-shadow: 0 2px 14px #14204c55;
 }
+.toasts { --toasts-inset: 3rem calc(320px + 1rem) auto auto; }
 
 aside { --gap: 0.8rem; box-sizing: border-box; width: 320px; padding: 1rem 1.1rem; overflow-y: auto; background: #111934; }
 aside h1 { font-size: 1.5rem; font-weight: 500; }
@@ -27,4 +28,5 @@ aside h1 { font-size: 1.5rem; font-weight: 500; }
   main { display: block; height: auto; }
   .field { height: 72svh; min-height: 300px; }
   aside { width: auto; }
+  .toasts { --toasts-inset: auto 1rem 1rem auto; }
 }

@@ -2,6 +2,7 @@
 import browser
 import gpu
 import graphics
+import widgets/toasts
 import ./paint/painter { Painter }
 import ./play
 import ./rules/clock
@@ -41,7 +42,7 @@ view Page() {
         role="img"
         aria-label="A snowy field with an old spruce, three hedges and three clearings, where a flock of small birds feeds."
         on.mount={@screen = element}
-        on.click={play.touch(event)}
+        on.pointerup={play.touch(event)}
       ></canvas>
       <p class="clock">
         "Day {play.world.winter.today.day} · {clock.label(play.world.winter.tick)}"
@@ -57,5 +58,6 @@ view Page() {
         <p class="muted">"Too lean, and the night takes you. Too fat, and the hawk does."</p>
       </hgroup>
     </aside>
+    <toasts.ToastList/>
   </main>
 }

@@ -79,3 +79,20 @@ test "seed lands where the snow is touched" {
   look_after(tab, 1s)
   expect shows(tab, (790, 595, 810, 605), is_brown, spacing: 2)
 }
+
+test "a hawk crosses the sky, and the page says how its stoop ended" {
+  set_time_limit(480s)
+  tab = open_field()
+  look_after(tab, 24s)
+  left = (200, 60, 330, 170)
+  right = (630, 60, 760, 170)
+  expect not (shows(tab, left, is_hawk, spacing: 10) or shows(tab, right, is_hawk, spacing: 10))
+  tab.click("Send a hawk")
+  look_after(tab, 750ms)
+  expect shows(tab, left, is_hawk, spacing: 10) or shows(tab, right, is_hawk, spacing: 10)
+  expect tab.is_disabled("Send a hawk")
+  wait(2s)
+  expect tab.has_text(css(".toast"), "got away.")
+}
+
+fn is_hawk(seen: TestColor) -> Bool { is_brown(seen) and brightness(seen) < 100 }

@@ -1,7 +1,9 @@
 // The running world, and what the viewer can do to it.
 import shading { vec2 }
+import widgets/toasts
 import ./paint/lens { Lens }
 import ./scene/world { World }
+import ./views/words
 
 // A hidden tab gets no frames, so the gap between two is limited.
 const longest_frame = 0.25
@@ -19,6 +21,8 @@ task keep_time {
       @world.step(F32(min(unspent, longest_step)))
       unspent -= longest_step
     }
+
+    for news in @world.take_news() { toasts.show(words.tell(news)) }
   }
 }
 
@@ -29,3 +33,5 @@ pub fn touch(event: PointerEvent) {
 }
 
 pub fn scatter() { @world.scatter_anywhere() }
+
+pub fn send_hawk() { @world.send_hawk() }

@@ -1,11 +1,12 @@
 // Seed on the snow, and specks in the air.
-import shading { Vec2, direction, random, smoothstep, sqrt, srgb, vec2 }
+import shading { Vec2, direction, random, sin, smoothstep, sqrt, srgb, vec2, white }
 import ../scene/specks { Speck }
 import ./brush { Brush, Pose }
 
 const millet = srgb(0xe08a1c)
 const sunflower = srgb(0x3c2a20)
 const spark = srgb(0xffb428)
+const down = srgb(0xffe488)
 
 const grains_per_meal = 5
 const golden_angle = 2.4
@@ -34,5 +35,10 @@ pub fn speck(edit pen: Brush, bit: Speck) {
   match bit.kind {
     :grain => pen.dot(Vec2.zero(), 0.18, millet)
     :crumb => pen.line(Vec2.zero(), bit.velocity * -0.06, 0.19, 0.05, spark)
+    :powder => pen.dot(Vec2.zero(), 0.45 - bit.age * 0.3, white)
+    :feather => {
+      rocking = sin(bit.age * 16 + bit.spot.lift.x * 5)
+      pen.line(Vec2.zero(), direction(rocking) * 0.8, 0.22, 0.05, down)
+    }
   }
 }

@@ -7,6 +7,7 @@ import ../rules/night
 import ../scene/world { World }
 import ./birds
 import ./brush { Brush, Stroke }
+import ./hawks
 import ./lens { Lens }
 import ./light { Light }
 import ./litter
@@ -65,6 +66,7 @@ fn moving_strokes(world: World, light: Light) -> List<Stroke> {
     birds.paint(edit pen, bird, light)
   }
 
+  if world.hawk is some(hawk) { hawks.paint(edit pen, hawk) }
   for speck in world.specks { litter.speck(edit pen, speck) }
   pen.strokes
 }

@@ -10,7 +10,7 @@ import ./plan { Plan }
 
 const dash_cost = 2
 
-// A bird that's no more exposed than this is as good as in cover, and only freezes for a hawk.
+// A bird that's no more exposed than this is as good as in cover, and feeds on under a hawk.
 const near_cover = 10
 
 // A bird that's `busy` is doing what it chose. One that's `hiding` was chased from there, and has
@@ -82,6 +82,8 @@ pub fn Bird.end_turn(edit self, edit land: Field, edit rng: Rng) -> Fat {
   @reserve.burn(cost)
   meal
 }
+
+pub fn Bird.is_in_view(self) -> Bool { @activity == :busy and @place().exposure > 0 }
 
 pub fn Bird.is_in_the_open(self) -> Bool { @activity == :busy and @place().exposure > near_cover }
 

@@ -6,6 +6,7 @@ pub const flock_size = 24
 
 // Each bird has a seat in the flock, which says at which tick of a turn it acts.
 pub type Seat = Int where 0 <= it < flock_size
+pub const seats: List<Seat> = List.filled_by(flock_size, seat => seat)
 
 // In the extra round at dusk, each bird ends its last turn and goes to roost.
 pub const day_ticks = (turns_per_day + 1) * flock_size

@@ -18,6 +18,7 @@ pub data Report { day: Int, chill: Chill = 0, caught: Int = 0, starved: Int = 0,
 pub type Event =
   | ate(Seat, Fat)
   | chose(Seat)
+  | fled(Seat)
   | retired(Seat)
   | starved(Seat)
   | arrived(Seat)
@@ -64,10 +65,15 @@ pub fn Winter.advance(edit self) -> List<Event> {
     @pass_watch(edit events)
   }
 
+  @count_the_starved(events)
   @tick = (@tick + 1) % (day_ticks + night_ticks)
   if @tick == day_ticks { @fall_night() }
   if @tick == 0 { @break_day(edit events) }
   events
+}
+
+fn Winter.count_the_starved(edit self, events: [Event]) {
+  @today.starved += events.count(event => event is :starved(_))
 }
 
 fn Winter.act(edit self, seat: Seat, edit events: List<Event>) {
@@ -75,10 +81,7 @@ fn Winter.act(edit self, seat: Seat, edit events: List<Event>) {
   if member.activity is :busy | :hiding {
     meal = member.end_turn(edit @field, edit @rng)
     if meal > 0 { events.push(:ate(seat, meal)) }
-    if not member.is_alive() {
-      @today.starved += 1
-      events.push(:starved(seat))
-    }
+    if not member.is_alive() { events.push(:starved(seat)) }
   }
 
   if not member.is_alive() { return }
@@ -100,10 +103,7 @@ fn Winter.pass_watch(edit self, edit events: List<Event>) {
   for seat, edit member in @birds {
     if not member.is_alive() { continue }
     member.shiver(@today.chill)
-    if not member.is_alive() {
-      @today.starved += 1
-      events.push(:starved(seat))
-    }
+    if not member.is_alive() { events.push(:starved(seat)) }
   }
 }
 
@@ -126,7 +126,18 @@ fn Winter.break_day(edit self, edit events: List<Event>) {
 
 // ## The hawk
 
-pub fn Winter.startle(edit self, seat: Seat) { @birds[seat].see_hawk() }
+pub fn Winter.raise_alarm(edit self) -> List<Event> {
+  var events = List<Event>()
+  for seat, edit member in @birds {
+    if not member.is_alive() { continue }
+    if member.is_in_the_open() { events.push(:fled(seat)) }
+    member.see_hawk()
+    if not member.is_alive() { events.push(:starved(seat)) }
+  }
+
+  @count_the_starved(events)
+  events
+}
 
 // Says whether the hawk caught the bird. Its chance is the one that the bird planned with.
 pub fn Winter.stoop_at(edit self, seat: Seat) -> Bool {

@@ -86,7 +86,7 @@ fn meddle(edit winter: Winter, edit rng: Rng) {
   match rng.below(40) {
     0 => _ = winter.field.add_pile(rng.between(0, 100))
     1 => winter.forecast = rng.between(0, 30)
-    2 => winter.startle(rng.below(24))
+    2 => _ = winter.raise_alarm()
     3 => _ = winter.stoop_at(rng.below(24))
     else => {}
   }

@@ -67,6 +67,11 @@ pub fn Figure.send(edit self, errand: Errand, edit rng: Rng) {
   }
 }
 
+pub fn Figure.be_carried(edit self, spot: Spot) {
+  @errand = :die
+  @move = Move { gait: :falling, from: spot, to: spot, seconds: 1, progress: 1 }
+}
+
 // Returns the move that has just ended, if one has.
 pub fn Figure.step(edit self, seconds: F32, reserves: Fat, edit rng: Rng) -> Move? {
   @plumpness = mix(@plumpness, F32(reserves) / max_fat, min(seconds * 2, 1))

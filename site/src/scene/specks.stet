@@ -7,6 +7,8 @@ import ./ground { Spot, between }
 pub table Kind | seconds: F32 | speed: F32 | weight: F32 | drag: F32 {
   grain        | 0.8          | 9          | 50          | 1
   crumb        | 0.9          | 13         | 6           | 3.5
+  powder       | 1            | 34         | 20          | 3
+  feather      | 5            | 26         | 3           | 3.5
 }
 
 // `age` runs from 0.0 to 1.0.

@@ -2,10 +2,12 @@
 import random { Rng }
 import shading { Vec2, smoothstep, vec2 }
 import ../rules/clock { Seat, day_ticks, flock_size, night_ticks }
+import ../rules/fat { Fat }
 import ../rules/field { SiteId }
-import ../rules/winter { Event, Winter }
+import ../rules/winter { Event, Report, Winter }
 import ./figure { Errand, Figure }
 import ./ground { Plot, Spot, between }
+import ./hawk { Hawk }
 import ./specks { Speck }
 
 const tick_seconds: F32 = 0.125
@@ -14,6 +16,8 @@ const pile_reach: Vec2 = vec2(6, 3)
 // One hop through the snow. Its `heat` is 0.0 near cover, and rises to 1.0 in the open at dusk.
 pub data Track { from: Vec2, to: Vec2, heat: F32 }
 
+pub type News = caught(name: Text, load: Fat) | escaped(name: Text) | dawned(Report)
+
 // There's a figure for each seat in the flock. `into_tick` runs from 0.0 to 1.0 between one tick of
 // the rules and the next.
 pub type World {
@@ -21,8 +25,11 @@ pub type World {
   pub readonly figures: List<Figure>,
   pub readonly tracks: List<Track> = [],
   pub readonly specks: List<Speck> = [],
+  pub readonly hawk: Hawk? = none,
   pub readonly time: F64 = 0.0,
   pile_places: Map<SiteId, Vec2> = Map(),
+  news: List<News> = [],
+  until_wild_hawk: F32 = 64,
   into_tick: F32 = 0.0,
   rng: Rng,
 }
@@ -43,7 +50,10 @@ pub fn World.step(edit self, seconds: F32) {
 
   for seat in 0..flock_size { @move_bird(seat, seconds) }
   specks.drift(edit @specks, seconds)
+  @hunt(seconds)
 }
+
+pub fn World.take_news(edit self) -> List<News> { replace(edit @news, []) }
 
 fn World.move_bird(edit self, seat: Seat, seconds: F32) {
   ended = @figures[seat].step(seconds, @winter.birds[seat].fat(), edit @rng) else return
@@ -57,12 +67,16 @@ fn World.act_out(edit self, event: Event) {
   match event {
     :chose(seat) => @send(seat, @errand_of(seat))
     :retired(seat) => @send(seat, :sit(ground.perch(seat)))
+    :fled(seat) => @flee(seat)
     :starved(seat) => @send(seat, :die)
     :arrived(seat) => {
       beyond_the_edge = Spot { place: vec2(-8, between(10, 60, edit @rng)), lift: vec2(0, 20) }
       @figures[seat] = Figure(beyond_the_edge, @winter.birds[seat].fat())
     }
-    :dawned(_) => @tracks.clear()
+    :dawned(report) => {
+      @tracks.clear()
+      @news.push(:dawned(report))
+    }
     :ate(seat, meal) => @burst(:crumb, @figures[seat].spot().raised(2), meal / 3)
   }
 }
@@ -118,4 +132,81 @@ pub fn World.piles(self) -> List<(Vec2, Int)> {
 
 fn World.place_of_pile(self, id: SiteId) -> Vec2 {
   @pile_places.get(id) else panic("every pile is put somewhere when it's scattered")
+}
+
+// ## The hawk
+
+pub fn World.can_send_hawk(self) -> Bool { @hawk is none and not @winter.is_night() }
+
+pub fn World.send_hawk(edit self) {
+  if not @can_send_hawk() { return }
+  @hawk = Hawk(edit @rng)
+  @until_wild_hawk = between(50, 130, edit @rng)
+}
+
+fn World.hunt(edit self, seconds: F32) {
+  if @can_send_hawk() { @until_wild_hawk -= seconds }
+  if @until_wild_hawk <= 0 { @send_hawk() }
+  var hunter = @hawk.take() else return
+  match hunter.stage {
+    :searching => {
+      hunter.soar(0, seconds)
+      if hunter.seconds > 1.4 { hunter.stage = @pick_quarry(hunter) }
+    }
+    :stooping(seat) => if hunter.dive(@figures[seat].spot(), seconds) < 20 {
+      hunter.stage = @strike(seat)
+    }
+    :seizing(seat) => if hunter.dive(@figures[seat].spot(), seconds) < 2 {
+      @burst(:feather, hunter.spot, 22)
+      hunter.stage = :leaving(seat)
+    }
+    :missing(spot) => if hunter.dive(spot, seconds) == 0 {
+      @burst(:powder, spot, 50)
+      hunter.stage = :leaving(none)
+    }
+    :leaving(prey) => {
+      hunter.soar(0.4, seconds)
+      if prey is some(seat) { @figures[seat].be_carried(hunter.spot) }
+    }
+  }
+
+  if not hunter.is_gone() { @hawk = hunter }
+}
+
+// The hawk likes a bird that's far from cover, and somewhat ahead of it.
+fn World.pick_quarry(edit self, hunter: Hawk) -> hawk.Stage {
+  ahead = hunter.spot.place + vec2(hunter.heading.x * 50, 0)
+  quarry = clock.seats.filter(seat => @winter.birds[seat].is_in_view()).max_by(seat => {
+    detour = (@figures[seat].spot().place - ahead).length().to_int_clamped()
+    @winter.birds[seat].place().exposure - detour / 2
+  })
+
+  if quarry is some(seat) { return :stooping(seat) }
+  @raise_alarm()
+  :leaving(none)
+}
+
+fn World.strike(edit self, seat: Seat) -> hawk.Stage {
+  is_caught = @winter.stoop_at(seat)
+  @raise_alarm()
+  quarry = @winter.birds[seat]
+  if not is_caught {
+    if quarry.is_alive() { @news.push(:escaped(quarry.name)) }
+    return :missing(Spot { place: @figures[seat].spot().place })
+  }
+
+  @news.push(:caught(quarry.name, quarry.fat()))
+  @flee(seat)
+  :seizing(seat)
+}
+
+fn World.raise_alarm(edit self) {
+  for event in @winter.raise_alarm() { @act_out(event) }
+}
+
+fn World.flee(edit self, seat: Seat) {
+  cover = ground.cover_near(@figures[seat].spot().place)
+  sideways = between(-4, 4, edit @rng)
+  height = between(0.5, 4, edit @rng)
+  @send(seat, :sit(Spot { place: cover, lift: vec2(sideways, height) }))
 }

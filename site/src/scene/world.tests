@@ -55,3 +55,30 @@ test "birds come to seed beside a hedge, and finish it" {
   run(edit world, 20.0)
   expect world.piles().is_empty()
 }
+
+test "a hawk empties the clearings, takes one bird at most, and leaves" {
+  var world = World(each(1..=4))
+  run(edit world, 58.0)
+  before = world.winter.living()
+  expect world.winter.birds.any(bird => bird.is_in_the_open())
+  world.send_hawk()
+  while world.news.is_empty() { world.step(0.02) }
+  expect not world.winter.birds.any(bird => bird.is_in_the_open())
+  expect world.figures.all(bird => bird.errand is not :forage(_))
+  run(edit world, 7.0)
+  expect world.hawk is none
+  caught = world.take_news().count(news => news is :caught(_, _))
+  expect caught <= 1 and world.winter.living() == before - caught
+  expect world.figures.count(bird => bird.errand == :die) == caught
+}
+
+test "a hawk that's sent as night falls finds nobody, and none flies after it" {
+  var world = World(1)
+  run(edit world, 98.9)
+  before = world.winter.today.caught
+  world.send_hawk()
+  expect world.hawk is not none
+  run(edit world, 6.0)
+  world.send_hawk()
+  expect world.hawk is none and world.winter.today.caught == before
+}

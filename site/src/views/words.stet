@@ -1,0 +1,23 @@
+// How the world's numbers and news are put into words.
+import ../rules/fat { Fat }
+import ../scene/world { News }
+
+pub fn grams(amount: Fat) -> Text { "{amount / 100}.{(amount % 100).zero_pad(2)} g" }
+
+pub fn temperature(chill: Int) -> Text {
+  if chill > 0 { "−{chill} °C" } else { "{-chill} °C" }
+}
+
+pub fn tell(news: News) -> Text {
+  match news {
+    :caught(name, load) => "The hawk took {name}, who was carrying {grams(load)} of fat."
+    :escaped(name) => "The hawk stooped at {name}, who got away."
+    :dawned(report) => {
+      toll = if report.starved == 0 { "Nobody" } else { report.starved.with_noun("bird", "birds") }
+      "The night fell to {temperature(report.chill)}. {toll} ran out of fat, and {report.survived} saw the dawn."
+    }
+  }
+}
+
+expect [grams(5), grams(137)] == ["0.05 g", "1.37 g"]
+expect [temperature(12), temperature(0), temperature(-3)] == ["−12 °C", "0 °C", "3 °C"]
