@@ -19,6 +19,7 @@ main { display: flex; height: 100dvh; }
   --gap: 0.4rem 0.6rem; justify-content: center; padding: 0.45rem 0.6rem; border-radius: 0.9rem;
   background: #111934e6; box-shadow: 0 2px 14px #14204c55;
 }
+.forecast { width: 15rem; gap: 0; text-align: center; white-space: nowrap; }
 .toasts { --toasts-inset: 3rem calc(320px + 1rem) auto auto; }
 
 aside { --gap: 0.8rem; box-sizing: border-box; width: 320px; padding: 1rem 1.1rem; overflow-y: auto; background: #111934; }

@@ -96,3 +96,17 @@ test "a hawk crosses the sky, and the page says how its stoop ended" {
 }
 
 fn is_hawk(seen: TestColor) -> Bool { is_brown(seen) and brightness(seen) < 100 }
+
+test "the controls raise the target with the chill, and stop or hurry the clock" {
+  tab = open_tab("/")
+  tab.set_frame_rate(4)
+  expect tab.is_visible("Forecast −12 °C · target 1.37 g")
+  tab.type("Forecast chill", "25")
+  expect tab.is_visible("Forecast −25 °C · target 1.89 g")
+  tab.click("Pause")
+  wait(5s)
+  expect tab.texts(css(".clock")) == ["Day 1 · 08:00"]
+  tab.click("Fast")
+  wait(2500ms)
+  expect tab.texts(css(".clock")) == ["Day 1 · 08:30"]
+}

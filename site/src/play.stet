@@ -2,6 +2,7 @@
 import shading { vec2 }
 import widgets/toasts
 import ./paint/lens { Lens }
+import ./rules/night { Forecast }
 import ./scene/world { World }
 import ./views/words
 
@@ -9,13 +10,20 @@ import ./views/words
 const longest_frame = 0.25
 const longest_step = 0.02
 
+pub table Pace | label: Str | speed: F64 {
+  paused       | "Pause"    | 0.0
+  normal       | "Play"     | 1.0
+  fast         | "Fast"     | 3.0
+}
+
 pub var world = World(2)
+pub var pace = Pace.normal
 
 task keep_time {
   var last_frame = await Window.next_frame()
   loop {
     now = await Window.next_frame()
-    var unspent = min((now - last_frame) / 1000.0, longest_frame)
+    var unspent = min((now - last_frame) / 1000.0, longest_frame) * @pace.speed
     last_frame = now
     while unspent > 0.0 {
       @world.step(F32(min(unspent, longest_step)))
@@ -35,3 +43,7 @@ pub fn touch(event: PointerEvent) {
 pub fn scatter() { @world.scatter_anywhere() }
 
 pub fn send_hawk() { @world.send_hawk() }
+
+pub fn set_forecast(forecast: Forecast) { @world.set_forecast(forecast) }
+
+pub fn set_pace(chosen: Pace) { @pace = chosen }

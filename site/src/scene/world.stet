@@ -4,6 +4,7 @@ import shading { Vec2, smoothstep, vec2 }
 import ../rules/clock { Seat, day_ticks, flock_size, night_ticks }
 import ../rules/fat { Fat }
 import ../rules/field { SiteId }
+import ../rules/night { Forecast }
 import ../rules/winter { Event, Report, Winter }
 import ./figure { Errand, Figure }
 import ./ground { Plot, Spot, between }
@@ -52,6 +53,8 @@ pub fn World.step(edit self, seconds: F32) {
   specks.drift(edit @specks, seconds)
   @hunt(seconds)
 }
+
+pub fn World.set_forecast(edit self, forecast: Forecast) { @winter.forecast = forecast }
 
 pub fn World.take_news(edit self) -> List<News> { replace(edit @news, []) }
 

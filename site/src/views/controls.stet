@@ -1,12 +1,36 @@
 // The bar of things that the viewer can do.
 import icons { Icon }
 import ../play
+import ../rules/night
+import ./words
 
 pub view Controls() {
+  live forecast = play.world.winter.forecast
+
   <div class="controls row">
     <button on.click={play.scatter()}><Icon name={icons.wheat}/>"Scatter seed"</button>
     <button disabled={not play.world.can_send_hawk()} on.click={play.send_hawk()}>
       <Icon name={icons.feather}/>"Send a hawk"
     </button>
+    <label class="forecast">
+      <span>
+        "Forecast {words.temperature(@forecast)} · target {words.grams(night.target(@forecast))}"
+      </span>
+      <input
+        type="range"
+        aria-label="Forecast chill"
+        min="0"
+        max={night.coldest_forecast}
+        value={@forecast}
+        on.input={play.set_forecast(value)}
+      />
+    </label>
+    <div class="segmented" role="group" aria-label="Pace">
+      for pace in play.Pace.all {
+        <button aria-pressed={play.pace == pace} on.click={play.set_pace(pace)}>
+          {pace.label}
+        </button>
+      }
+    </div>
   </div>
 }
