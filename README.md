@@ -5,6 +5,7 @@ Twenty-four small birds have one short winter day to put on the fat that the nig
 - **Touch the snow** to scatter seed. It's safe beside a hedge, and a lure in the open.
 - **Send a hawk.** One also comes unasked now and then.
 - **Change the forecast,** and every bird plans for it at its next turn.
+- **Pick a bird's name** to follow it, and see a map of its plan.
 
 To run it, in a browser that has WebGPU:
 

@@ -24,6 +24,23 @@ main { display: flex; height: 100dvh; }
 
 aside { --gap: 0.8rem; box-sizing: border-box; width: 320px; padding: 1rem 1.1rem; overflow-y: auto; background: #111934; }
 aside h1 { font-size: 1.5rem; font-weight: 500; }
+.notebook { --gap: 0.4rem; }
+.doing { min-height: 3em; }
+.kind-roost { --kind: #2b5a58; }
+.kind-hedge { --kind: #4f7fd8; }
+.kind-clearing { --kind: #e8683c; }
+.kind-seed { --kind: #f0d078; }
+.chart { width: 100%; overflow: visible; }
+.chart rect { fill: var(--kind, white); shape-rendering: crispEdges; }
+.chart text { fill: white; font-size: 18px; }
+.chart circle { fill: #ffd23c; stroke: #121828; stroke-width: 3; }
+.legend span::before { content: "■ "; color: var(--kind); }
+.flock { display: grid; grid-template-columns: repeat(4, 1fr); gap: 2px; }
+.flock button { display: block; padding: 0.3rem 0.4rem; border-radius: 5px; font-size: 12px; text-align: left; }
+.flock button[aria-pressed="true"] { background: #2c3c74; }
+.flock span { display: block; height: 3px; background: #e8683c; transition: width 0.4s; }
+.flock .enough { background: #ffd23c; }
+.flock .lost { opacity: 0.45; text-decoration: line-through; }
 
 @media (max-width: 760px) {
   main { display: block; height: auto; }

@@ -7,6 +7,7 @@ import ./paint/painter { Painter }
 import ./play
 import ./rules/clock
 import ./views/controls { Controls }
+import ./views/notebook { Flock, Notebook }
 
 var screen: HTMLCanvasElement? = none
 var has_gpu: Bool? = none
@@ -31,7 +32,7 @@ task draw {
   loop {
     _ = await Window.next_frame()
     graphics.resize_to_display(canvas)
-    painter.draw(play.world, canvas)
+    painter.draw(play.world, play.followed, canvas)
   }
 }
 
@@ -57,6 +58,11 @@ view Page() {
         <h1>"Fat Enough by Dusk"</h1>
         <p class="muted">"Too lean, and the night takes you. Too fat, and the hawk does."</p>
       </hgroup>
+      <Notebook/>
+      <Flock/>
+      <small class="muted">
+        "Touch the snow to scatter seed. Blue tracks are careful, and orange ones are late gambles."
+      </small>
     </aside>
     <toasts.ToastList/>
   </main>

@@ -110,3 +110,15 @@ test "the controls raise the target with the chill, and stop or hurry the clock"
   wait(2500ms)
   expect tab.texts(css(".clock")) == ["Day 1 · 08:30"]
 }
+
+test "the notebook follows the bird that's picked, and maps its plan" {
+  set_time_limit(120s)
+  tab = open_tab("/")
+  tab.set_frame_rate(4)
+  tab.click("Tuft")
+  wait(2s)
+  expect tab.has_text(css(".notebook h2"), "Tuft · 0.")
+  expect tab.has_text(css(".doing"), "hedge. Rates its odds of dawn at 9")
+  expect tab.attribute(css(".chart .target"), "y") == "103"
+  expect tab.count(css(".chart .kind-clearing")) > 10
+}

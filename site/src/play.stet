@@ -2,6 +2,7 @@
 import shading { vec2 }
 import widgets/toasts
 import ./paint/lens { Lens }
+import ./rules/clock { Seat }
 import ./rules/night { Forecast }
 import ./scene/world { World }
 import ./views/words
@@ -17,6 +18,7 @@ pub table Pace | label: Str | speed: F64 {
 }
 
 pub var world = World(2)
+pub var followed: Seat = 0
 pub var pace = Pace.normal
 
 task keep_time {
@@ -47,3 +49,5 @@ pub fn send_hawk() { @world.send_hawk() }
 pub fn set_forecast(forecast: Forecast) { @world.set_forecast(forecast) }
 
 pub fn set_pace(chosen: Pace) { @pace = chosen }
+
+pub fn follow(seat: Seat) { @followed = seat }

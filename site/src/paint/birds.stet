@@ -80,3 +80,11 @@ fn open_wing(edit pen: Brush, beat: F32) {
     pen.line(vec2(-0.1, 0.3), tip, 0.42, 0.16, slate.mix(cheek, F32(feather) * 0.04))
   }
 }
+
+// A pointer over the bird that the viewer is following.
+pub fn mark(edit pen: Brush, bird: Figure) {
+  spot = bird.spot().raised(4.6)
+  pen.pose = Pose { root: spot.place, lift: spot.lift, glow: 1, alpha: 1 - bird.faded }
+  pen.line(vec2(0, 1.7), Vec2.zero(), 0.85, 0.2, ink)
+  pen.line(vec2(0, 1.7), Vec2.zero(), 0.66, 0.04, cheek)
+}

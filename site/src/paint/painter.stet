@@ -3,6 +3,7 @@ import browser
 import gpu
 import graphics { RenderPass, Texture }
 import shading { black, transparent }
+import ../rules/clock { Seat }
 import ../rules/night
 import ../scene/world { World }
 import ./birds
@@ -27,12 +28,12 @@ pub fn Painter.new() -> Painter {
   Painter { plants: gpu.Buffer.of(plants.strokes()), flakes: snowfall.flakes() }
 }
 
-pub fn Painter.draw(self, world: World, canvas: HTMLCanvasElement) {
+pub fn Painter.draw(self, world: World, followed: Seat, canvas: HTMLCanvasElement) {
   var frame = graphics.Frame.new(canvas)
   lens = Lens(F32(frame.width), F32(frame.height))
   cold = F32(world.winter.forecast) / night.coldest_forecast
   light = Light(world.phase(), cold, F32(world.time % clock_seconds))
-  actors = gpu.Buffer.of(moving_strokes(world, light))
+  actors = gpu.Buffer.of(moving_strokes(world, followed, light))
 
   (width, height) = (frame.width.ceil_div(2), frame.height.ceil_div(2))
   shadows = frame.render_to_texture(width, height, transparent, format: :r8, (edit pass) => {
@@ -59,13 +60,14 @@ fn draw_backdrop(edit pass: RenderPass, shadows: Texture, lens: Lens, light: Lig
   })
 }
 
-fn moving_strokes(world: World, light: Light) -> List<Stroke> {
+fn moving_strokes(world: World, followed: Seat, light: Light) -> List<Stroke> {
   var pen = Brush()
   for (place, meals) in world.piles() { litter.pile(edit pen, place, meals) }
   for bird in world.figures.sorted_by(figure => figure.spot().place.y) {
     birds.paint(edit pen, bird, light)
   }
 
+  birds.mark(edit pen, world.figures[followed])
   if world.hawk is some(hawk) { hawks.paint(edit pen, hawk) }
   for speck in world.specks { litter.speck(edit pen, speck) }
   pen.strokes

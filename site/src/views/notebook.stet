@@ -1,0 +1,60 @@
+// What the followed bird is thinking, and how the rest of the flock is doing.
+import ../play
+import ../rules/bird { Bird }
+import ../rules/habitat { Habitat }
+import ../rules/night
+import ./chart { Chart }
+import ./words
+
+fn doing(member: Bird) -> Text {
+  if member.fat() == 0 { return "Ran out of fat." }
+  match member.activity {
+    :caught => "Taken by the hawk."
+    :hiding => "Hiding from the hawk."
+    :idle => "Roosting."
+    :busy => {
+      place = if member.place().site is :landmark(mark) { mark.title } else { "Your seed" }
+      odds = member.plan.odds(member.plan.from, member.fat()) * 100 / night.certain
+      "{place}. Rates its odds of dawn at {odds}%."
+    }
+  }
+}
+
+pub view Notebook() {
+  live member = play.world.winter.birds[play.followed]
+  live beliefs = @member.plan.outlook
+
+  <section class="notebook stack">
+    <h2>"{@member.name} · {words.grams(@member.fat())} of fat"</h2>
+    <p class="doing">{doing(@member)}</p>
+    <Chart beliefs={@beliefs} turn={@member.plan.from} reserves={@member.fat()}/>
+    <small class="row legend">
+      for kind in Habitat.all { <span class="kind-{kind.name}">{kind.name}</span> }
+    </small>
+    <small class="muted">
+      "Where its plan would send it, from sunrise (left) to sunset, and from lean (bottom) to fat."
+    </small>
+  </section>
+}
+
+// Each bird's bar fills as it nears the target.
+pub view Flock() {
+  live target = night.target(play.world.winter.forecast)
+
+  <div class="flock" role="group" aria-label="Follow a bird">
+    for seat, member in play.world.winter.birds key seat {
+      <button
+        class="plain"
+        class.lost={not member.is_alive()}
+        aria-pressed={seat == play.followed}
+        on.click={play.follow(seat)}
+      >
+        {member.name}
+        <span
+          class.enough={member.fat() >= @target}
+          style.width="{min(100 * member.fat() / @target, 100)}%"
+        ></span>
+      </button>
+    }
+  </div>
+}
