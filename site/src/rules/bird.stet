@@ -96,7 +96,12 @@ pub fn Bird.see_hawk(edit self) {
     @reserve.burn(dash_cost)
   }
 
-  @experience.see_hawk(@plan.from + 1)
+  @experience.see_hawk(@next_turn())
+}
+
+// A bird at its roost still holds yesterday's plan, but its next turn is the first of a day.
+fn Bird.next_turn(self) -> Int {
+  if @activity == :idle { 0 } else { @plan.from + 1 }
 }
 
 pub fn Bird.be_caught(edit self) {

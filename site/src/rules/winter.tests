@@ -100,3 +100,14 @@ test "through two days of meddling, birds plan for the present and only a meal a
     check_one_tick(edit winter)
   }
 }
+
+test "a hawk at sunrise alarms a bird that's still roosting for two turns, and not all day" {
+  var winter = Winter(1)
+  _ = until_dawn(edit winter)
+  _ = winter.raise_alarm()
+  for _ in 0..flock_size { _ = winter.advance() }
+  for member in winter.birds.filter(other => other.is_alive()) {
+    beliefs = member.plan.outlook
+    expect [beliefs.threat(0), beliefs.threat(1), beliefs.threat(2)] == [250, 250, beliefs.wariness]
+  }
+}
