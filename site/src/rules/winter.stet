@@ -78,14 +78,15 @@ fn Winter.count_the_starved(edit self, events: [Event]) {
 
 fn Winter.act(edit self, seat: Seat, edit events: List<Event>) {
   edit member = @birds[seat]
+  if not member.is_alive() { return }
   if member.activity is :busy | :hiding {
     meal = member.end_turn(edit @field, edit @rng)
     if meal > 0 { events.push(:ate(seat, meal)) }
-    if not member.is_alive() { events.push(:starved(seat)) }
   }
 
-  if not member.is_alive() { return }
-  if Turn.of(@tick / flock_size) is some(turn) {
+  if not member.is_alive() {
+    events.push(:starved(seat))
+  } else if Turn.of(@tick / flock_size) is some(turn) {
     member.begin_turn(turn, @forecast, @field, edit @rng)
     events.push(:chose(seat))
   } else {

@@ -111,3 +111,16 @@ test "a hawk at sunrise alarms a bird that's still roosting for two turns, and n
     expect [beliefs.threat(0), beliefs.threat(1), beliefs.threat(2)] == [250, 250, beliefs.wariness]
   }
 }
+
+test "a bird whose dash from a hawk takes the last of its fat is counted as starved once" {
+  var winter = Winter(1)
+  while winter.tick < 30 * flock_size { _ = winter.advance() }
+  winter.birds[0] = Bird("Last", 2, winter.forecast, edit winter.rng)
+  _ = winter.advance()
+  expect winter.birds[0].is_in_the_open()
+
+  var events = winter.raise_alarm()
+  for _ in 0..flock_size { events.append(winter.advance()) }
+  expect events.count(event => event == :starved(0)) == 1
+  expect winter.today.starved == flock_size - winter.living()
+}
