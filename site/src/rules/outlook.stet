@@ -32,13 +32,14 @@ pub fn Outlook.threat(self, turn: Turn) -> PerMille {
   if turn < @calm_from { alarmed_wariness } else { @wariness }
 }
 
+pub fn Prospect.luck_in(self, turn: Turn) -> PerMille { if turn < @lasts_until { @luck } else { 0 } }
+
 // The odds of seeing dawn for a bird that spends this turn here, and then has the odds in `next`.
 pub fn Prospect.rate(self, turn: Turn, threat: PerMille, reserves: Fat, next: Row) -> Odds {
   cost = fat.turn_cost(@habitat.effort, reserves)
   fed = next[fat.after(reserves, @habitat.meal(turn), cost)]
   unfed = next[fat.after(reserves, 0, cost)]
-  luck = if turn < @lasts_until { @luck } else { 0 }
-  spared(blend(fed, unfed, luck), threat * habitat.catch_chance(@exposure, reserves))
+  spared(blend(fed, unfed, @luck_in(turn)), threat * habitat.catch_chance(@exposure, reserves))
 }
 
 fn blend(fed: Odds, unfed: Odds, luck: PerMille) -> Odds {

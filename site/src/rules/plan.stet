@@ -85,7 +85,7 @@ pub fn Plan.best(self, turn: Turn, reserves: Fat) -> Size {
 
 fn Plan.yield(self, option: Size, turn: Turn) -> Int {
   prospect = @outlook.prospects[option]
-  prospect.luck * prospect.habitat.meal(turn)
+  prospect.luck_in(turn) * prospect.habitat.meal(turn)
 }
 
 pub proof fn a_colder_night_never_lowers_the_target(mild: Plan, cold: Plan) {

@@ -3,6 +3,7 @@ import ./outlook { Prospect }
 const roost = 0
 const hedge = 1
 const clearing = 2
+const pile = 3
 
 fn usual(forecast: night.Forecast = 12) -> Outlook {
   Outlook {
@@ -56,4 +57,19 @@ test "the plan agrees with a search of every future" (reserves: Fat) {
   for turn in 27..32 {
     expect (F64(plan.odds(turn, reserves)) / 1e9 - searched(turn, reserves)).abs() < 1e-7
   }
+}
+
+test "a bird with no hope left doesn't plan on a pile that will be gone" {
+  var beliefs = usual(forecast: 30)
+  beliefs.prospects.push(Prospect {
+    site: :pile(1),
+    habitat: :seed,
+    exposure: 4,
+    luck: 950,
+    lasts_until: 30,
+  })
+
+  plan = Plan(beliefs, 29)
+  expect (plan.odds(29, 10), plan.best(29, 10)) == (0, pile)
+  expect (plan.odds(30, 10), plan.best(30, 10)) == (0, clearing)
 }
