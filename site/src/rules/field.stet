@@ -25,8 +25,49 @@ pub type SiteId = landmark(Landmark) | pile(Int)
 pub data Site { habitat: Habitat, exposure: Exposure, stock: PerMille = 0 }
 
 pub type Field { pub readonly sites: Map<SiteId, Site>, piles_made: Int = 0 }
+  claim every mark: Landmark { @sites.has(:landmark(mark)) }
+  claim every id, site in @sites {
+    match id {
+      :landmark(mark) => site.habitat == mark.habitat and site.exposure == mark.exposure
+      :pile(number) => site.habitat == :seed and site.stock > 0 and number <= @piles_made
+    }
+  }
+  // No place ever changes its kind or its exposure, and a pile's number is never used again.
+  claim every method {
+    every id: SiteId {
+      every kind: Habitat {
+        every exposure: Exposure {
+          if (old self).agrees(id, kind, exposure) { @agrees(id, kind, exposure) }
+        }
+      }
+    }
+  }
+
+// The place is of this kind and this exposure, or else it's a pile that has gone.
+pub spec fn Field.agrees(self, id: SiteId, kind: Habitat, exposure: Exposure) -> Bool {
+  match @sites.get(id) {
+    some(site) => site.habitat == kind and site.exposure == exposure
+    none => id is :pile(number) and number <= @piles_made
+  }
+}
+
+// The hedges are full, and each clearing has a meal for 20 to 75 searches in a hundred.
+pub spec fn Field.is_fresh(self) -> Bool {
+  every _, site in @sites {
+    match site.habitat {
+      :hedge => site.stock == 1000
+      :clearing => 200 <= site.stock <= 750
+      :roost | :seed => true
+    }
+  }
+}
+
+// The meals that are left in a pile, or the luck of a search anywhere else.
+pub spec fn Field.stock(self, id: SiteId) -> Int { @sites.get(id)?.stock else 0 }
 
 pub fn Field.new(edit rng: Rng) -> Field {
+  claim result.is_fresh()
+
   var field = Field {
     sites: Map.of(
       Landmark.all,
@@ -41,6 +82,9 @@ pub fn Field.new(edit rng: Rng) -> Field {
 // Hedges are the same every morning. The night's wind may have swept a clearing bare of snow, or
 // buried it.
 pub fn Field.renew(edit self, edit rng: Rng) {
+  claim @is_fresh()
+  claim every number: Int { @sites.get(:pile(number)) == (old @sites).get(:pile(number)) }
+
   for _, edit site in @sites {
     match site.habitat {
       :hedge => site.stock = 1000
@@ -52,10 +96,17 @@ pub fn Field.renew(edit self, edit rng: Rng) {
 
 // Says whether a turn's search finds a meal. Each one that's found leaves less for the next bird.
 pub fn Field.search(edit self, id: SiteId, edit rng: Rng) -> Bool {
+  claim if result { @stock(id) < old @stock(id) } else { @stock(id) == old @stock(id) }
+  claim if id is :pile(_) {
+    result == (old @stock(id) > 0) and @stock(id) == max(old @stock(id) - 1, 0)
+  }
+
+  claim every other: SiteId { other == id or @sites.get(other) == (old @sites).get(other) }
+
   edit site = @sites.get(id) else return false
   if site.habitat == :seed {
     site.stock -= 1
-    if site.stock == 0 { @remove(id) }
+    if site.stock == 0 { remove(edit @sites, id) }
     return true
   }
 
@@ -65,8 +116,11 @@ pub fn Field.search(edit self, id: SiteId, edit rng: Rng) -> Bool {
 }
 
 pub fn Field.add_pile(edit self, exposure: Exposure) -> SiteId {
+  claim not (old @sites).has(result)
+  claim @sites.get(result) == Site { habitat: :seed, exposure, stock: handful }
+
   piles = @sites.keys().filter(id => id is :pile(_))
-  if piles.size >= max_piles { @remove(piles[0]) }
+  if piles.size >= max_piles { remove(edit @sites, piles[0]) }
   @piles_made += 1
   @sites[:pile(@piles_made)] = Site { habitat: :seed, exposure, stock: handful }
   :pile(@piles_made)
@@ -79,4 +133,4 @@ pub fn Field.top_up(edit self, id: SiteId) {
 }
 
 // This keeps the piles in order of age.
-fn Field.remove(edit self, id: SiteId) { @sites.retain((other, _) => other != id) }
+fn remove(edit sites: Map<SiteId, Site>, id: SiteId) { sites.retain((other, _) => other != id) }

@@ -40,3 +40,15 @@ test "one pile too many buries the oldest" {
   expect not field.sites.has(:pile(1))
   expect field.sites.count((_, site) => site.habitat == :seed) == 8
 }
+
+test "a pile holds three handfuls at most, and a hedge can't be topped up" {
+  var rng = random.new(1)
+  var field = Field(edit rng)
+  pile = field.add_pile(50)
+  for _ in 0..5 { field.top_up(pile) }
+  expect finds(edit field, pile, 100, edit rng) == 60
+  before = copy field
+  field.top_up(:landmark(:holly))
+  field.top_up(pile)
+  expect field == before
+}

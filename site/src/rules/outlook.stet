@@ -32,7 +32,9 @@ pub fn Outlook.threat(self, turn: Turn) -> PerMille {
   if turn < @calm_from { alarmed_wariness } else { @wariness }
 }
 
-pub fn Prospect.luck_in(self, turn: Turn) -> PerMille { if turn < @lasts_until { @luck } else { 0 } }
+pub fn Prospect.luck_in(self, turn: Turn) -> PerMille {
+  if turn < @lasts_until { @luck } else { 0 }
+}
 
 // The odds of seeing dawn for a bird that spends this turn here, and then has the odds in `next`.
 pub fn Prospect.rate(self, turn: Turn, threat: PerMille, reserves: Fat, next: Row) -> Odds {
