@@ -1,17 +1,17 @@
 // One bird's life, a turn at a time.
 import random { Rng }
-import ./experience { Experience }
+import ./experience { Experience, alarm_turns }
 import ./fat { Fat, Reserve }
 import ./field { Field }
 import ./habitat { Turn }
 import ./night { Chill, Forecast }
-import ./outlook { Prospect }
+import ./outlook { Outlook, Prospect }
 import ./plan { Plan }
 
-const dash_cost = 2
+pub const dash_cost = 2
 
 // A bird that's no more exposed than this is as good as in cover, and feeds on under a hawk.
-const near_cover = 10
+pub const near_cover = 10
 
 // A bird that's `busy` is doing what it chose. One that's `hiding` was chased from there, and has
 // lost the rest of its turn. It is `idle` between turns and all night.
@@ -35,7 +35,15 @@ pub type Bird {
     }
   }
 
+// What the bird believes of each place, and what it planned with, agree with the real field.
+pub spec fn Bird.is_true_to(self, land: Field) -> Bool {
+  @experience.is_true_to(land) and land.agrees(@place().site, @place().habitat, @place().exposure)
+}
+
 pub fn Bird.new(name: Str, reserves: Fat, forecast: Forecast, edit rng: Rng) -> Bird {
+  claim result.activity == :idle and result.reserve.fat == reserves
+  claim every land: Field { result.is_true_to(land) }
+
   hunches = Experience(edit rng)
   plan = Plan(hunches.outlook(forecast), 0)
   Bird { name, reserve: Reserve(reserves), experience: hunches, plan }
@@ -52,8 +60,17 @@ pub fn Bird.place(self) -> Prospect { @plan.outlook.prospects[@choice] }
 pub fn Bird.begin_turn(edit self, turn: Turn, forecast: Forecast, land: Field, edit rng: Rng) {
   require @is_alive()
   claim @activity == :busy and @plan.from == turn
-  claim @plan.outlook == @experience.outlook(forecast)
+  claim @plan.outlook == Outlook {
+    forecast,
+    prospects: @experience.prospects,
+    wariness: old @experience.wariness,
+    calm_from: old @experience.calm_from,
+  }
+
+  claim @experience.calm_from == old @experience.calm_from
   claim @reserve == old @reserve
+  claim land.sites.has(@place().site)
+  claim if (old self).is_true_to(land) { @is_true_to(land) }
 
   @experience.look_around(turn, land, edit rng)
   @plan = Plan(@experience.outlook(forecast), turn)
@@ -64,8 +81,24 @@ pub fn Bird.begin_turn(edit self, turn: Turn, forecast: Forecast, land: Field, e
 // Returns the meal that the bird found, which is 0 if it found none.
 pub fn Bird.end_turn(edit self, edit land: Field, edit rng: Rng) -> Fat {
   require @activity is :busy | :hiding
+  spec site = old @place().site
   spec kind = old @place().habitat
-  claim result == 0 or (old @activity == :busy and result == kind.meal(@plan.from))
+
+  // It eats just when it has taken a meal from the place that it chose.
+  claim result
+    == if land.stock(site) < (old land).stock(site) { kind.meal(old @plan.from) } else { 0 }
+  claim if old @activity == :hiding { identical(land, old land) and @experience == old @experience }
+  claim if old @activity == :busy and site is :pile(_) and (old land).sites.has(site) {
+    result == kind.meal(old @plan.from)
+  }
+
+  claim @experience.prospects.size == old @experience.prospects.size
+  claim every i, was in old @experience.prospects {
+    was.site == site or @experience.prospects[i] == was
+  }
+
+  claim @activity == :idle
+  claim if (old self).is_true_to(old land) { @is_true_to(land) }
   claim @fat() == fat.after(old @fat(), result, fat.turn_cost(kind.effort, old @fat()))
 
   place = @place()
@@ -89,7 +122,15 @@ pub fn Bird.is_in_the_open(self) -> Bool { @activity == :busy and @place().expos
 
 // The dash for cover is a reflex, and the one thing that a bird does without asking its plan.
 pub fn Bird.see_hawk(edit self) {
-  claim @fat() == if old @is_in_the_open() { max(old @fat() - dash_cost, 0) } else { old @fat() }
+  claim if old @activity == :busy and old @place().exposure > near_cover {
+    @activity == :hiding and @fat() == max(old @fat() - dash_cost, 0)
+  } else {
+    @activity == old @activity and @reserve == old @reserve
+  }
+
+  // The alarm runs from its next turn, which at its roost is the first of a day.
+  claim @experience.calm_from
+    == (if old @activity == :idle { 0 } else { old @plan.from + 1 }) + alarm_turns
 
   if @is_in_the_open() {
     @activity = :hiding

@@ -59,3 +59,24 @@ test "a bird eats seed while it's there, and doesn't save it for later" {
   for _ in 0..20 { bird.begin_turn(6, 12, land, edit rng) }
   expect bird.place().site == pile
 }
+
+test "a bird that has just seen a hawk keeps out of the open for two turns, and then goes back" {
+  var (calm, land, rng) = hatch(50)
+  calm.begin_turn(16, 12, land, edit rng)
+  var alarmed = copy calm
+  alarmed.see_hawk()
+  for turn in 17..=19 {
+    calm.begin_turn(turn, 12, land, edit rng)
+    alarmed.begin_turn(turn, 12, land, edit rng)
+    expect calm.is_in_the_open()
+    expect alarmed.is_in_the_open() == (turn == 19)
+  }
+}
+
+test "a bird with time in hand takes seed beside a hedge, and leaves the same seed in the open" {
+  exposure = each(4, 100)
+  var (bird, land, rng) = hatch(40)
+  pile = land.add_pile(exposure)
+  for _ in 0..20 { bird.begin_turn(0, 2, land, edit rng) }
+  expect (bird.place().site == pile) == (exposure == 4)
+}
