@@ -1,11 +1,11 @@
 // The flock and the field, through one day and night after another. Nothing here knows where
 // anything is on the screen.
 import random { Rng }
-import ./bird { Bird }
+import ./bird { Bird, dash_cost, near_cover }
 import ./clock { Seat, Tick, day_ticks, flock_size, night_ticks, watch_ticks }
 import ./fat { Fat }
-import ./field { Field }
-import ./habitat { Turn }
+import ./field { Field, SiteId }
+import ./habitat { Exposure, Turn, turns_per_day }
 import ./names
 import ./night { Chill, Forecast, max_surprise }
 
@@ -26,38 +26,104 @@ pub type Event =
 
 pub type Winter {
   pub readonly birds: List<Bird>,
-  pub field: Field,
+  pub readonly field: Field,
   pub forecast: Forecast = usual_forecast,
   pub readonly tick: Tick = 0,
   pub readonly today: Report = Report { day: 1 },
   arrivals: Size = 0,
   rng: Rng,
 }
+  claim @birds.size == flock_size
+  // A bird's plan and the hawk both go by a place's real distance from cover.
+  claim every member in @birds { member.is_true_to(@field) }
+  // The clock and the night's chill are in the hands of `advance` and its helpers alone.
+  claim every method except [advance, fall_night, break_day] {
+    @tick == old @tick and @today.chill == old @today.chill
+  }
+  // Only time and a hawk's alarm can change a bird's fat, whatever methods are added later.
+  claim every method except [advance, act, pass_watch, break_day, raise_alarm] {
+    every seat: Seat { @birds[seat].reserve == (old @birds[seat]).reserve }
+  }
 
 pub fn Winter.new(seed: Int) -> Winter {
   var rng = random.new(seed)
   land = Field(edit rng)
-  var winter = Winter { birds: [], field: land, rng }
-  for _ in 0..flock_size {
-    newcomer = winter.newcomer()
-    winter.birds.push(newcomer)
+  var birds = List<Bird>()
+  for arrivals in 0..flock_size {
+    birds.push(newcomer(birds, arrivals, usual_forecast, edit rng))
   }
 
-  winter
+  Winter { birds, field: land, arrivals: flock_size, rng }
 }
 
-fn Winter.newcomer(edit self) -> Bird {
-  name = names.next(@arrivals, @birds.map(other => other.name))
-  @arrivals += 1
-  Bird(name, @rng.between(14, 40), @forecast, edit @rng)
+fn newcomer(flock: [Bird], arrivals: Size, forecast: Forecast, edit rng: Rng) -> Bird {
+  name = names.next(arrivals, flock.map(other => other.name))
+  Bird(name, rng.between(14, 40), forecast, edit rng)
 }
 
 pub fn Winter.is_night(self) -> Bool { @tick >= day_ticks }
 
 pub fn Winter.living(self) -> Int { @birds.count(member => member.is_alive()) }
 
+// What a bird's own tick does to its fat. It may eat the meal of the place that it chose, and pays
+// for the turn that it spent there.
+spec fn pays_for_its_turn(was: Bird, now: Bird, land_was: Field, land_now: Field) -> Bool {
+  if not was.is_alive() or was.activity == :idle { return now.reserve == was.reserve }
+  place = was.place()
+  has_eaten = was.activity == :busy and land_now.stock(place.site) < land_was.stock(place.site)
+  meal = if has_eaten { place.habitat.meal(was.plan.from) } else { 0 }
+  now.fat() == fat.after(was.fat(), meal, fat.turn_cost(place.habitat.effort, was.fat()))
+}
+
+// What this tick takes from each living bird at its roost.
+spec fn Winter.night_charge(self) -> Int {
+  is_watch = (@tick - day_ticks) % watch_ticks == watch_ticks / 2
+  if is_watch { night.watch_cost(@today.chill) } else { 0 }
+}
+
 // Moves on by one tick, and says what happened.
 pub fn Winter.advance(edit self) -> List<Event> {
+  spec by_day = old @tick < day_ticks
+  spec acting = old @tick % flock_size
+  spec turn = old @tick / flock_size
+  claim @tick == (old @tick + 1) % (day_ticks + night_ticks) and @forecast == old @forecast
+
+  // By day, one bird acts, and nothing at all happens to the others.
+  claim if by_day {
+    pays_for_its_turn(old @birds[acting], @birds[acting], old @field, @field)
+  }
+
+  claim every seat, was in old @birds {
+    if by_day and seat != acting { @birds[seat] == was }
+  }
+
+  // By night, the living all pay the same.
+  claim every seat, was in old @birds {
+    if not by_day and was.is_alive() {
+      @birds[seat].fat() == max(was.fat() - old @night_charge(), 0)
+        and @birds[seat].activity == was.activity
+    }
+  }
+
+  // The dead stay as they are, until a newcomer takes the seat at dawn.
+  claim every seat, was in old @birds {
+    if not was.is_alive() {
+      @birds[seat] == was or (@tick == 0 and result.has(:arrived(seat)))
+    }
+  }
+
+  // A living bird plans at each of its ticks, for the time that's really left and today's forecast.
+  claim if turn < turns_per_day and @birds[acting].is_alive() {
+    @birds[acting].activity == :busy
+      and @birds[acting].plan.from == turn
+      and @birds[acting].plan.outlook.forecast == @forecast
+  }
+
+  // The night's chill is settled at nightfall, and the field recovers at dawn.
+  claim if @tick == day_ticks { (@today.chill - @forecast).abs() <= max_surprise }
+  claim if @tick > day_ticks { @today.chill == old @today.chill }
+  claim if @tick == 0 { @field.is_fresh() }
+
   var events = List<Event>()
   if not @is_night() {
     @act(@tick % flock_size, edit events)
@@ -119,15 +185,36 @@ fn Winter.break_day(edit self, edit events: List<Event>) {
       @birds[seat].greet_dawn(edit @rng)
     } else if room > 0 {
       room -= 1
-      @birds[seat] = @newcomer()
+      @birds[seat] = newcomer(@birds, @arrivals, @forecast, edit @rng)
+      @arrivals += 1
       events.push(:arrived(seat))
     }
   }
 }
 
+// ## Seed
+
+pub fn Winter.add_pile(edit self, exposure: Exposure) -> SiteId {
+  claim @field.sites.get(result)?.exposure == exposure
+
+  @field.add_pile(exposure)
+}
+
+pub fn Winter.top_up(edit self, id: SiteId) { @field.top_up(id) }
+
 // ## The hawk
 
 pub fn Winter.raise_alarm(edit self) -> List<Event> {
+  // A bird in the open pays for one dash, and no other bird pays anything.
+  claim every seat, was in old @birds {
+    now = @birds[seat]
+    if was.is_alive() and was.activity == :busy and was.place().exposure > near_cover {
+      now.activity == :hiding and now.fat() == max(was.fat() - dash_cost, 0)
+    } else {
+      now.activity == was.activity and now.reserve == was.reserve
+    }
+  }
+
   var events = List<Event>()
   for seat, edit member in @birds {
     if not member.is_alive() { continue }
@@ -143,6 +230,13 @@ pub fn Winter.raise_alarm(edit self) -> List<Event> {
 // Says whether the hawk caught the bird. Its chance is the one that the bird planned with.
 pub fn Winter.stoop_at(edit self, seat: Seat) -> Bool {
   claim if result { old @birds[seat].place().exposure > 0 }
+  claim if result {
+    old @birds[seat].activity == :busy and @birds[seat].activity == :caught
+  }
+
+  claim every other: Seat {
+    (result and other == seat) or @birds[other] == old @birds[other]
+  }
 
   edit quarry = @birds[seat]
   chance = habitat.catch_chance(quarry.place().exposure, quarry.fat())

@@ -84,7 +84,7 @@ fn check_one_tick(edit winter: Winter) {
 
 fn meddle(edit winter: Winter, edit rng: Rng) {
   match rng.below(40) {
-    0 => _ = winter.field.add_pile(rng.between(0, 100))
+    0 => _ = winter.add_pile(rng.between(0, 100))
     1 => winter.forecast = rng.between(0, 30)
     2 => _ = winter.raise_alarm()
     3 => _ = winter.stoop_at(rng.below(24))

@@ -114,12 +114,12 @@ pub fn World.scatter(edit self, aim: Vec2) {
   @pile_places.retain((id, _) => @winter.field.sites.has(id))
   for id, other in @pile_places {
     if (other - place).length() < pile_reach.y {
-      @winter.field.top_up(id)
+      @winter.top_up(id)
       return
     }
   }
 
-  @pile_places[@winter.field.add_pile(ground.exposure_at(place))] = place
+  @pile_places[@winter.add_pile(ground.exposure_at(place))] = place
 }
 
 pub fn World.scatter_anywhere(edit self) {
