@@ -1,3 +1,4 @@
+import ./habitat { Exposure, Habitat, PerMille }
 import ./outlook { Prospect }
 
 const roost = 0
@@ -72,4 +73,74 @@ test "a bird with no hope left doesn't plan on a pile that will be gone" {
   plan = Plan(beliefs, 29)
   expect (plan.odds(29, 10), plan.best(29, 10)) == (0, pile)
   expect (plan.odds(30, 10), plan.best(30, 10)) == (0, clearing)
+}
+
+// ## Any beliefs, against a plain model
+
+type Hour = Int where 0 <= it <= 34
+data Place { kind: Habitat, exposure: Exposure, luck: PerMille, lasts_until: Hour }
+type Places = List<Place> where 1 <= it.size <= 4
+data Beliefs { forecast: night.Forecast, wariness: PerMille, calm_from: Hour, places: Places }
+
+fn Beliefs.outlook(self) -> Outlook {
+  prospects = @places.map(place => Prospect {
+    site: :pile(1),
+    habitat: place.kind,
+    exposure: place.exposure,
+    luck: place.luck,
+    lasts_until: place.lasts_until,
+  })
+
+  Outlook { forecast: @forecast, wariness: @wariness, calm_from: @calm_from, prospects }
+}
+
+// The model calls nothing from the rules, so that no slip can be in both.
+fn Beliefs.odds_at_sunset(self, reserves: Int) -> F64 {
+  var survived = 0
+  for throw in 0..25 {
+    if reserves > 72 + 4 * (@forecast + throw / 5 - throw % 5) { survived += 1 }
+  }
+
+  F64(survived) / 25.0
+}
+
+fn Beliefs.odds_at(self, place: Place, turn: Int, reserves: Int, next: [F64]) -> F64 {
+  if reserves == 0 { return 0.0 }
+  (effort, meal) = match place.kind {
+    :roost => (1, 0)
+    :hedge => (2, 7)
+    :clearing => (2, 16 + turn * turn / 30)
+    :seed => (2, 20)
+  }
+
+  cost = effort + reserves / 80
+  (fed, unfed) = (next[max(min(reserves + meal, 240) - cost, 0)], next[max(reserves - cost, 0)])
+  luck = if turn < place.lasts_until { F64(place.luck) / 1000.0 } else { 0.0 }
+  stoops = if turn < @calm_from { 0.25 } else { F64(@wariness) / 1000.0 }
+  caught = stoops * F64(place.exposure) / 100.0 * (0.1 + 0.003 * F64(reserves))
+  (1.0 - caught) * (luck * fed + (1.0 - luck) * unfed)
+}
+
+// A plan rounds down twice in each of its 32 turns, by less than a billionth each time.
+fn is_close(rated: Odds, odds: F64) -> Bool { (F64(rated) / 1e9 - odds).abs() < 64e-9 }
+
+test "every rating, at every hour and weight, is the true odds under the bird's beliefs" (
+  beliefs: Beliefs,
+) {
+  plan = Plan(beliefs.outlook(), 0)
+  var next = List.filled_by(241, reserves => beliefs.odds_at_sunset(reserves))
+  for turn in reverse 0..32 {
+    var row = List.filled(241, 0.0)
+    for reserves in 0..=240 {
+      for option, place in beliefs.places {
+        odds = beliefs.odds_at(place, turn, reserves, next)
+        expect is_close(plan.rating(option, turn, reserves), odds)
+        row[reserves] = max(row[reserves], odds)
+      }
+
+      expect is_close(plan.odds(turn, reserves), row[reserves])
+    }
+
+    next = row
+  }
 }
