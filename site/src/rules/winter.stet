@@ -3,6 +3,7 @@
 import random { Rng }
 import ./bird { Bird, dash_cost, near_cover }
 import ./clock { Seat, Tick, day_ticks, flock_size, night_ticks, watch_ticks }
+import ./experience { alarm_turns }
 import ./fat { Fat }
 import ./field { Field, SiteId }
 import ./habitat { Exposure, Turn, turns_per_day }
@@ -112,17 +113,25 @@ pub fn Winter.advance(edit self) -> List<Event> {
     }
   }
 
-  // A living bird plans at each of its ticks, for the time that's really left and today's forecast.
+  // A living bird plans at each of its ticks, for the time that's really left and today's forecast,
+  // from what it has learned and any hawk that it has seen.
   claim if turn < turns_per_day and @birds[acting].is_alive() {
     @birds[acting].activity == :busy
       and @birds[acting].plan.from == turn
       and @birds[acting].plan.outlook.forecast == @forecast
+      and @birds[acting].plan.outlook.prospects == @birds[acting].experience.prospects
+      and @birds[acting].plan.outlook.calm_from == old @birds[acting].experience.calm_from
   }
 
   // The night's chill is settled at nightfall, and the field recovers at dawn.
   claim if @tick == day_ticks { (@today.chill - @forecast).abs() <= max_surprise }
   claim if @tick > day_ticks { @today.chill == old @today.chill }
   claim if @tick == 0 { @field.is_fresh() }
+
+  // No alarm outlasts the night.
+  claim every seat, was in old @birds {
+    if @tick == 0 and was.is_alive() { @birds[seat].experience.calm_from == 0 }
+  }
 
   var events = List<Event>()
   if not @is_night() {
@@ -213,6 +222,12 @@ pub fn Winter.raise_alarm(edit self) -> List<Event> {
     } else {
       now.activity == was.activity and now.reserve == was.reserve
     }
+  }
+
+  // Every living bird sees the hawk.
+  claim every seat, was in old @birds {
+    next_turn = if was.activity == :idle { 0 } else { was.plan.from + 1 }
+    if was.is_alive() { @birds[seat].experience.calm_from == next_turn + alarm_turns }
   }
 
   var events = List<Event>()

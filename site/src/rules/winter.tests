@@ -124,3 +124,82 @@ test "a bird whose dash from a hawk takes the last of its fat is counted as star
   expect events.count(event => event == :starved(0)) == 1
   expect winter.today.starved == flock_size - winter.living()
 }
+
+// ## What the flock reports
+
+data Glimpse { is_alive: Bool, is_in_the_open: Bool, eaten: Int }
+
+fn glimpse(winter: Winter) -> List<Glimpse> {
+  winter.birds.map(member => Glimpse {
+    is_alive: member.is_alive(),
+    is_in_the_open: member.is_in_the_open(),
+    eaten: member.reserve.eaten,
+  })
+}
+
+// The scene and the news go by the events, so each has to be told once, and only if it happened.
+fn check_events(before: [Glimpse], winter: Winter, events: [Event], is_alarm: Bool) {
+  for seat, was in before {
+    member = winter.birds[seat]
+    if events.has(:arrived(seat)) {
+      expect not was.is_alive and 14 <= member.fat() <= 40
+      expect winter.birds.count(other => other.name == member.name) == 1
+      continue
+    }
+
+    expect events.count(event => event == :starved(seat)) == Int(was.is_alive and member.fat() == 0)
+    expect events.count(event => event == :fled(seat)) == Int(is_alarm and was.is_in_the_open)
+    expect events.any(event => event is :ate(eater, _) and eater == seat)
+      == (member.reserve.eaten > was.eaten)
+  }
+}
+
+test "through three hard days, each event is told once, and each dawn's report adds up" {
+  seed = each(1..=3)
+  var winter = Winter(seed), rng = random.new(-seed), at_sunrise = flock_size
+  winter.forecast = 10 * seed
+  while winter.today.day < 4 {
+    if rng.chance(0.01) { _ = winter.add_pile(rng.between(0, 100)) }
+    if rng.chance(0.1) { _ = winter.stoop_at(rng.below(24)) }
+    (before, is_alarm) = (glimpse(winter), rng.chance(0.02))
+    events = if is_alarm { winter.raise_alarm() } else { winter.advance() }
+    check_events(before, winter, events, is_alarm)
+    if winter.is_night() {
+      expect winter.birds.all(member => member.activity == :idle or not member.is_alive())
+    }
+
+    for event in events {
+      :dawned(report) = event else continue
+      expect report.survived == before.count(was => was.is_alive)
+      expect report.caught + report.starved + report.survived == at_sunrise
+      at_sunrise = winter.living()
+    }
+  }
+}
+
+test "nights fall around the forecast as often as the birds' plans expect" {
+  var winter = Winter(1), nights = List.filled(9, 0)
+  for _ in 0..25_000 {
+    winter.fall_night()
+    nights[winter.today.chill - usual_forecast + 4] += 1
+  }
+
+  expect nights.map(count => (count + 500) / 1000) == [1, 2, 3, 4, 5, 4, 3, 2, 1]
+}
+
+test "a hawk catches a bird at a pile as often as the pile is far from cover" {
+  exposure = each(4, 100)
+  var winter = Winter(1)
+  pile = winter.add_pile(exposure)
+  var quarry = Bird("Lured", 60, 12, edit winter.rng)
+  for _ in 0..20 { quarry.begin_turn(20, 12, winter.field, edit winter.rng) }
+  expect quarry.place().site == pile
+  for _ in 0..4000 {
+    winter.birds[0] = quarry
+    _ = winter.stoop_at(0)
+  }
+
+  // With 0.60 g of fat, 28 stoops in a hundred succeed in the middle of a field.
+  expected = 4000 * 28 * exposure / 10_000
+  expect (winter.today.caught - expected).abs() < expected / 10 + 15
+}
