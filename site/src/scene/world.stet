@@ -34,6 +34,11 @@ pub type World {
   into_tick: F32 = 0.0,
   rng: Rng,
 }
+  // Only time and the hawk's flight reach a bird. Nothing that the viewer does changes one
+  // directly.
+  claim every method except [step, hunt, pick_quarry, strike, raise_alarm] {
+    @winter.birds == old @winter.birds
+  }
 
 pub fn World.new(seed: Int) -> World {
   season = Winter(seed)

@@ -82,3 +82,66 @@ test "a hawk that's sent as night falls finds nobody, and none flies after it" {
   world.send_hawk()
   expect world.hawk is none and world.winter.today.caught == before
 }
+
+test "at any frame rate, the scene runs eight ticks of the rules a second, and does no more to them" {
+  frames_a_second = each(8, 64, 128)
+  var world = World(1), plain = Winter(1)
+  for _ in 0..60 * frames_a_second { world.step(1 / F32(frames_a_second)) }
+  for _ in 0..60 * 8 { _ = plain.advance() }
+  expect (world.winter.tick, world.winter.field) == (plain.tick, plain.field)
+  expect world.winter.birds == plain.birds
+}
+
+test "a hawk comes unasked, and stoops once" {
+  var world = World(1)
+  run(edit world, 63.0)
+  expect world.hawk is none and world.news.is_empty()
+  run(edit world, 12.0)
+  expect world.take_news().count(news => news is :caught(_, _) | :escaped(_)) == 1
+}
+
+test "a hawk passes over the birds in the hedges for one in the open" {
+  var world = World(each(1..=4))
+  run(edit world, 58.0)
+  world.send_hawk()
+  while world.hawk?.stage == :searching { world.step(0.02) }
+  some(:stooping(seat)) = world.hawk?.stage else panic("it found nobody")
+  expect world.winter.birds[seat].place().habitat == :clearing
+  expect world.winter.birds.any(bird => bird.activity == :busy and bird.place().habitat == :hedge)
+}
+
+// The viewer may touch the sky, or beyond an edge.
+fn meddle(edit world: World, edit rng: Rng) {
+  match rng.below(60) {
+    0 | 1 => world.scatter(vec2(between(-20, 180, edit rng), between(-30, 90, edit rng)))
+    2 => world.scatter_anywhere()
+    3 => world.send_hawk()
+    4 => world.set_forecast(rng.between(0, 30))
+    else => {}
+  }
+}
+
+fn check_figure(world: World, seat: Seat) {
+  (bird, errand) = (world.winter.birds[seat], world.figures[seat].errand)
+  if not bird.is_alive() {
+    expect errand == :die or world.hawk?.stage is some(:seizing(_) | :leaving(some(_)))
+  } else if bird.activity != :busy or bird.place().habitat == :roost {
+    expect errand is :sit(_)
+  } else if bird.place().site is :landmark(mark) {
+    expect errand is :glean(plot) | :forage(plot) and plot == ground.plot(mark)
+  } else {
+    expect errand is :forage(plot) and ground.exposure_at(plot.center) == bird.place().exposure
+  }
+}
+
+test "whatever the viewer does for two days, each bird is shown where the rules have it" {
+  set_time_limit(120s)
+  seed = each(1..=3)
+  var world = World(seed), rng = random.new(-seed)
+  while world.winter.today.day < 3 {
+    meddle(edit world, edit rng)
+    run(edit world, 0.1)
+    for seat in clock.seats { check_figure(world, seat) }
+    expect world.piles().size <= 8
+  }
+}
