@@ -1,4 +1,6 @@
-import test_tabs { TestColor, css, open_tab, wait }
+import test_tabs { BrowserTab, TestColor, css, open_tab, wait }
+import ./rules/plan { Plan }
+import ./rules/winter { Winter }
 import ./tabs { brightness, color, look_after, open_field, shows }
 
 with test_tabs
@@ -121,4 +123,57 @@ test "the notebook follows the bird that's picked, and maps its plan" {
   expect tab.has_text(css(".doing"), "hedge. Rates its odds of dawn at 9")
   expect tab.attribute(css(".chart .target"), "y") == "103"
   expect tab.count(css(".chart .kind-clearing")) > 10
+}
+
+// Opens the page and pauses it partway through a tick, and runs the rules alone up to that tick.
+fn open_beside_the_rules(forecast: Int, seconds: Int) -> (BrowserTab, Winter) {
+  tab = open_tab("/")
+  tab.set_frame_rate(5)
+  tab.type("Forecast chill", "{forecast}")
+  wait(Duration.from_ms(seconds * 1000 + 500))
+  tab.click("Pause")
+
+  var season = Winter(2)
+  season.forecast = forecast
+  for _ in 0..seconds * 8 + 1 { _ = season.advance() }
+  (tab, season)
+}
+
+fn number(tab: BrowserTab, target: Str, name: Str) -> Int {
+  tab.attribute(target, name)?.to_int() else panic("{target} has no whole {name}")
+}
+
+// The class that the map gives each turn and each weight, from the fattest down.
+fn read_map(tab: BrowserTab) -> List<List<Text>> {
+  var cells = List.filled(32, List.filled(240, Text()))
+  for nth in 1..=tab.count(css(".chart rect:not(.target)")) {
+    band = css(".chart rect:nth-of-type({nth})")
+    (x, top, height) = (number(tab, band, "x"), number(tab, band, "y"), number(tab, band, "height"))
+    expect x % 14 == 0 and number(tab, band, "width") == 14
+    kind = tab.attribute(band, "class") else ""
+    for y in top..top + height { cells[x / 14][y].add(kind) }
+  }
+
+  cells
+}
+
+test "the map shows what the followed bird's plan would choose, and where the bird is on it" {
+  set_time_limit(240s)
+  (tab, season) = open_beside_the_rules(20, 13)
+  tab.click("Fitch")
+  fitch = season.birds[4]
+  expect tab.texts(css(".notebook h2")) == ["Fitch · 0.{fitch.fat()} g of fat"]
+  expect tab.attribute(css(".chart"), "viewBox") == "0 0 448 240"
+  expect number(tab, css(".chart .target"), "y") == 240 - 169
+  expect number(tab, css(".chart circle"), "cx") == 4 * 14 + 7
+  expect number(tab, css(".chart circle"), "cy") == 240 - fitch.fat()
+
+  (cells, whole_day) = (read_map(tab), Plan(fitch.plan.outlook, 0))
+  expect cells[4][240 - fitch.fat()] == "kind-{fitch.place().habitat.name}"
+  for turn, column in cells {
+    for y, shown in column {
+      chosen = whole_day.outlook.prospects[whole_day.best(turn, 240 - y)]
+      expect shown == "kind-{chosen.habitat.name}"
+    }
+  }
 }
