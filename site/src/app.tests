@@ -135,7 +135,9 @@ fn open_beside_the_rules(forecast: Int, seconds: Int) -> (BrowserTab, Winter) {
 
   var season = Winter(2)
   season.forecast = forecast
-  for _ in 0..seconds * 8 + 1 { _ = season.advance() }
+
+  // A second has eight ticks, and the frames of the last half second have three more.
+  for _ in 0..seconds * 8 + 3 { _ = season.advance() }
   (tab, season)
 }
 
@@ -176,4 +178,88 @@ test "the map shows what the followed bird's plan would choose, and where the bi
       expect shown == "kind-{chosen.habitat.name}"
     }
   }
+}
+
+test "each bird's bar shows its share of the target, and turns gold once it has enough" {
+  set_time_limit(240s)
+  (tab, season) = open_beside_the_rules(20, 55)
+  expect tab.texts(css(".flock button")) == season.birds.map(bird => bird.name)
+  expect season.birds.any(bird => bird.fat() < 89) and season.birds.any(bird => bird.fat() > 89)
+  for (forecast, target) in [("0", 89), ("30", 209)] {
+    tab.type("Forecast chill", forecast)
+    for seat, bird in season.birds {
+      bar = ".flock button:nth-child({seat + 1}) span"
+      expect tab.attribute(css(bar), "style") == "width: {min(100 * bird.fat() / target, 100)}%;"
+      expect tab.count(css("{bar}.enough")) == Int(bird.fat() >= target)
+    }
+  }
+}
+
+test "the birds that a bitter night takes are struck out, and the dawn's news counts the rest" {
+  set_time_limit(240s)
+  tab = open_tab("/")
+  tab.set_frame_rate(4)
+  tab.type("Forecast chill", "30")
+  tab.click("Fast")
+  expect tab.count(css(".flock .lost")) == 0
+  wait(38750ms)
+  lost = tab.texts(css(".flock .lost"))
+  expect 4 < lost.size < 24
+  tab.click(lost[0])
+  expect tab.texts(css(".doing")) == ["Ran out of fat."]
+  wait(1s)
+  expect tab.has_text(css(".toasts"), ", and {24 - lost.size} saw the dawn.")
+  expect tab.count(css(".flock .lost")) == lost.size - 4
+}
+
+// Just above two of the perches in the spruce.
+const over_pip = (140, 48, 148, 56)
+const over_lichen = (177, 267, 185, 275)
+
+// Nothing else on the ground is pure white.
+fn is_marker(seen: TestColor) -> Bool { min(seen.r, min(seen.g, seen.b)) > 252 }
+
+test "the marker is over the followed bird alone, and goes where it goes" {
+  set_time_limit(480s)
+  tab = open_field()
+  tab.click("Pause")
+  look_after(tab, 0s)
+  expect shows(tab, over_pip, is_marker, spacing: 4)
+  expect not shows(tab, over_lichen, is_marker, spacing: 4)
+
+  tab.click("Lichen")
+  look_after(tab, 0s)
+  expect shows(tab, over_lichen, is_marker, spacing: 4)
+  expect not shows(tab, over_pip, is_marker, spacing: 4)
+
+  tab.click("Pip")
+  tab.click("Play")
+  wait(8s)
+  tab.click("Pause")
+  look_after(tab, 0s)
+  expect tab.has_text(css(".doing"), "Hawthorn hedge.")
+  expect shows(tab, (300, 210, 630, 290), is_marker)
+  expect not shows(tab, over_pip, is_marker, spacing: 4)
+}
+
+test "the winter goes on while the GPU is away, and is drawn again when it's back" {
+  set_time_limit(480s)
+  notice = "This page needs WebGPU to draw the field."
+  tab = open_field()
+  look_after(tab, 1s)
+  expect not tab.is_visible(notice)
+  expect not shows(tab, (790, 595, 810, 605), is_brown, spacing: 2)
+
+  tab.lose_gpu(missing_for: 5s)
+  wait(3s)
+  expect tab.is_visible(notice)
+  tab.point_at(css(".field canvas"), 800.0, 600.0)
+  tab.pointer_down()
+  tab.pointer_up()
+
+  look_after(tab, 5s)
+  expect not tab.is_visible(notice)
+  expect tab.texts(css(".clock")) == ["Day 1 · 08:45"]
+  expect shows(tab, (130, 150, 160, 170), is_evergreen)
+  expect shows(tab, (790, 595, 810, 605), is_brown, spacing: 2)
 }
