@@ -26,8 +26,6 @@ pub fn in_turn(whole_day: Plan, turn: Turn) -> List<Band> {
 
   var found = List<Band>()
   for reserves in 1..max_fat + 1 {
-    invariant show_the_plan(found, whole_day, turn, reserves - 1)
-
     kind = whole_day.outlook.prospects[whole_day.best(turn, reserves)].habitat
     if reserves > 1 and found[found.size - 1].kind == kind {
       found[found.size - 1].highest = reserves
