@@ -80,3 +80,13 @@ test "a bird with time in hand takes seed beside a hedge, and leaves the same se
   for _ in 0..20 { bird.begin_turn(0, 2, land, edit rng) }
   expect (bird.place().site == pile) == (exposure == 4)
 }
+
+test "a bird at seed that's close to cover feeds on under a hawk, and one a step further out flees" {
+  exposure = each(10, 11)
+  var (bird, land, rng) = hatch(40)
+  pile = land.add_pile(exposure)
+  for _ in 0..20 { bird.begin_turn(22, 12, land, edit rng) }
+  expect bird.place().site == pile
+  bird.see_hawk()
+  expect (bird.activity, bird.fat()) == if exposure == 10 { (:busy, 40) } else { (:hiding, 38) }
+}

@@ -52,3 +52,12 @@ test "a pile holds three handfuls at most, and a hedge can't be topped up" {
   field.top_up(pile)
   expect field == before
 }
+
+test "a hedge is picked over twice as fast as a clearing" {
+  (mark, loss) = each((Landmark.holly, 4), (Landmark.stubble, 2))
+  var rng = random.new(1)
+  var field = Field(edit rng)
+  at_dawn = field.sites[:landmark(mark)].stock
+  found = finds(edit field, :landmark(mark), 50, edit rng)
+  expect found > 0 and field.sites[:landmark(mark)].stock == at_dawn - loss * found
+}

@@ -148,6 +148,12 @@ fn check_events(before: [Glimpse], winter: Winter, events: [Event], is_alarm: Bo
     }
 
     expect events.count(event => event == :starved(seat)) == Int(was.is_alive and member.fat() == 0)
+
+    // A bird this far from full has swallowed the whole meal.
+    if member.reserve.eaten > was.eaten and member.fat() < 200 {
+      expect events.has(:ate(seat, member.reserve.eaten - was.eaten))
+    }
+
     expect events.count(event => event == :fled(seat)) == Int(is_alarm and was.is_in_the_open)
     expect events.any(event => event is :ate(eater, _) and eater == seat)
       == (member.reserve.eaten > was.eaten)

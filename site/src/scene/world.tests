@@ -145,3 +145,15 @@ test "whatever the viewer does for two days, each bird is shown where the rules 
     expect world.piles().size <= 8
   }
 }
+
+test "a hawk that finds nobody to stoop at is still seen" {
+  var world = World(1)
+  run(edit world, 98.9)
+  before = world.winter.birds.map(bird => bird.experience.wariness)
+  world.send_hawk()
+  run(edit world, 2.0)
+  expect world.hawk?.stage == :leaving(none)
+  for seat, bird in world.winter.birds {
+    if bird.is_alive() { expect bird.experience.wariness == before[seat] + 5 }
+  }
+}
