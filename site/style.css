@@ -5,7 +5,8 @@
 body { margin: 0; }
 main { display: flex; height: 100dvh; }
 
-.field { position: relative; flex: 1; min-width: 0; }
+.stage { display: flex; flex-direction: column; flex: 1; min-width: 0; }
+.field { position: relative; flex: 1; }
 .field canvas { position: absolute; inset: 0; width: 100%; height: 100%; cursor: crosshair; }
 .clock {
   position: absolute; top: 0.8rem; right: 1rem; margin: 0; pointer-events: none;
@@ -15,9 +16,8 @@ main { display: flex; height: 100dvh; }
 .no-gpu { position: absolute; inset: 40% 1rem auto; text-align: center; }
 
 .controls {
-  position: absolute; inset: auto 0 0.8rem; width: fit-content; max-width: calc(100% - 1rem); margin: auto;
-  --gap: 0.4rem 0.6rem; justify-content: center; padding: 0.45rem 0.6rem; border-radius: 0.9rem;
-  background: #111934e6; box-shadow: 0 2px 14px #14204c55;
+  --gap: 0.4rem 0.6rem; box-sizing: border-box; min-height: 64px; padding: 0.45rem 0.6rem;
+  justify-content: center; background: #111934;
 }
 .forecast { width: 15rem; gap: 0; text-align: center; white-space: nowrap; }
 .toasts { --toasts-inset: 3rem calc(320px + 1rem) auto auto; }
@@ -44,7 +44,7 @@ aside h1 { font-size: 1.5rem; font-weight: 500; }
 
 @media (max-width: 760px) {
   main { display: block; height: auto; }
-  .field { height: 72svh; min-height: 300px; }
+  .stage { height: 80svh; min-height: 320px; }
   aside { width: auto; }
   .toasts { --toasts-inset: auto 1rem 1rem auto; }
 }

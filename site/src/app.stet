@@ -38,20 +38,22 @@ task draw {
 
 view Page() {
   <main class="dark">
-    <div class="field">
-      <canvas
-        role="img"
-        aria-label="A snowy field with an old spruce, three hedges and three clearings, where a flock of small birds feeds."
-        on.mount={@screen = element}
-        on.pointerup={play.touch(event)}
-      ></canvas>
-      <p class="clock">
-        "Day {play.world.winter.today.day} · {clock.label(play.world.winter.tick)}"
-      </p>
+    <div class="stage">
+      <div class="field">
+        <canvas
+          role="img"
+          aria-label="A snowy field with an old spruce, three hedges and three clearings, where a flock of small birds feeds."
+          on.mount={@screen = element}
+          on.pointerup={play.touch(event)}
+        ></canvas>
+        <p class="clock">
+          "Day {play.world.winter.today.day} · {clock.label(play.world.winter.tick)}"
+        </p>
+        if @has_gpu == false {
+          <p class="no-gpu">"This page needs WebGPU to draw the field."</p>
+        }
+      </div>
       <Controls/>
-      if @has_gpu == false {
-        <p class="no-gpu">"This page needs WebGPU to draw the field."</p>
-      }
     </div>
     <aside class="stack">
       <hgroup>

@@ -1,11 +1,12 @@
 // Helpers for the tests that open the page.
 import test_tabs { BrowserTab, TestColor, css, open_blank_tab, wait }
 
-// The GPU is drawn in software, so it only draws when a test looks.
+// Beside the notebook and above the controls, this window leaves 960 by 720 for the field. The GPU
+// is drawn in software, so it only draws when a test looks.
 pub fn open_field() -> BrowserTab {
   tab = open_blank_tab()
   tab.add_gpu()
-  tab.resize(1280, 720)
+  tab.resize(1280, 784)
   tab.set_frame_rate(4)
   tab.visit("/")
   tab.set_gpu_drawing(false)
