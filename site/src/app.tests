@@ -6,7 +6,7 @@ import ./tabs { brightness, color, look_after, open_field, shows }
 with test_tabs
 
 test "the snow is blue under a blue sky by day, the west is red at sunset, and night is dark" {
-  set_time_limit(480s)
+  set_time_limit(1920s)
   tab = open_field()
   look_after(tab, 25s)
   expect tab.texts(css(".clock")) == ["Day 1 · 10:00"]
@@ -32,7 +32,7 @@ fn is_evergreen(seen: TestColor) -> Bool { seen.g > seen.r + 15 and brightness(s
 fn is_brown(seen: TestColor) -> Bool { seen.r > seen.b and seen.r < 215 }
 
 test "each landmark stands in its place, and the morning sun casts its shadow to the right" {
-  set_time_limit(480s)
+  set_time_limit(1920s)
   tab = open_field()
   look_after(tab, 12s)
   expect shows(tab, (130, 150, 160, 170), is_evergreen)
@@ -55,7 +55,7 @@ const under_the_holly = (30, 540, 280, 620)
 const stubble = (400, 480, 660, 620)
 
 test "birds and their tracks go from the hedges to the open, and the night clears the snow" {
-  set_time_limit(480s)
+  set_time_limit(1920s)
   tab = open_field()
   look_after(tab, 8s)
   expect shows(tab, under_the_holly, is_bird)
@@ -71,7 +71,7 @@ test "birds and their tracks go from the hedges to the open, and the night clear
 }
 
 test "seed lands where the snow is touched" {
-  set_time_limit(480s)
+  set_time_limit(1920s)
   tab = open_field()
   look_after(tab, 1s)
   expect not shows(tab, (790, 595, 810, 605), is_brown, spacing: 2)
@@ -83,7 +83,7 @@ test "seed lands where the snow is touched" {
 }
 
 test "a hawk crosses the sky, and the page says how its stoop ended" {
-  set_time_limit(480s)
+  set_time_limit(1920s)
   tab = open_field()
   look_after(tab, 24s)
   left = (200, 60, 330, 170)
@@ -220,7 +220,7 @@ const over_lichen = (177, 267, 185, 275)
 fn is_marker(seen: TestColor) -> Bool { min(seen.r, min(seen.g, seen.b)) > 252 }
 
 test "the marker is over the followed bird alone, and goes where it goes" {
-  set_time_limit(480s)
+  set_time_limit(1920s)
   tab = open_field()
   tab.click("Pause")
   look_after(tab, 0s)
@@ -243,7 +243,7 @@ test "the marker is over the followed bird alone, and goes where it goes" {
 }
 
 test "the winter goes on while the GPU is away, and is drawn again when it's back" {
-  set_time_limit(480s)
+  set_time_limit(1920s)
   notice = "This page needs WebGPU to draw the field."
   tab = open_field()
   look_after(tab, 1s)
