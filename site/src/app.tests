@@ -242,6 +242,15 @@ test "the marker is over the followed bird alone, and goes where it goes" {
   expect not shows(tab, over_pip, is_marker, spacing: 4)
 }
 
+test "in a wide window, the bird at the top of the spruce is still in the picture" {
+  set_time_limit(1920s)
+  tab = open_field()
+  tab.click("Pause")
+  tab.resize(1600, 560)
+  look_after(tab, 0s)
+  expect shows(tab, (192, 0, 192, 60), is_marker, spacing: 2)
+}
+
 test "the winter goes on while the GPU is away, and is drawn again when it's back" {
   set_time_limit(1920s)
   notice = "This page needs WebGPU to draw the field."
