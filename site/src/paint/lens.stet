@@ -4,13 +4,17 @@ import shading { Camera2d, Vec2, mix, sqrt, vec2 }
 import ../scene/ground
 
 const picture_area = 15_000
+
+// With less height or width than this, the birds in the spruce would be over the edge.
+const shortest_side = 100
 const sky_share = 0.27
 
 // `pixel` is the width of one pixel, in the picture's units.
 pub data Lens { size: Vec2, pixel: F32 }
 
 pub fn Lens.new(width: F32, height: F32) -> Lens {
-  pixel = sqrt(picture_area / max(width * height, 1))
+  usual = sqrt(picture_area / max(width * height, 1))
+  pixel = max(usual, shortest_side / max(min(width, height), 1))
   Lens { size: vec2(width, height) * pixel, pixel }
 }
 
