@@ -82,6 +82,30 @@ test "seed lands where the snow is touched" {
   expect shows(tab, (790, 595, 810, 605), is_brown, spacing: 2)
 }
 
+fn has_seed(tab: BrowserTab, x: Int, y: Int) -> Bool {
+  shows(tab, (x - 10, y - 4, x + 10, y + 4), is_brown, spacing: 2)
+}
+
+test "a tap scatters seed, but a right click doesn't, nor does a drag that ends on the snow" {
+  set_time_limit(1920s)
+  (tab, field) = (open_field(), css(".field canvas"))
+  tab.click("Pause")
+  tab.finger_down(field, 400.0, 660.0)
+  tab.finger_up()
+
+  tab.point_at(field, 500.0, 660.0)
+  tab.right_click(field)
+  for (start, x) in [("Send a hawk", 600.0), (css("h1"), 700.0)] {
+    tab.hover(start)
+    tab.pointer_down()
+    tab.point_at(field, x, 660.0)
+    tab.pointer_up()
+  }
+
+  look_after(tab, 0s)
+  expect [400, 500, 600, 700].filter(x => has_seed(tab, x, 660)) == [400]
+}
+
 test "a hawk crosses the sky, and the page says how its stoop ended" {
   set_time_limit(1920s)
   tab = open_field()
