@@ -44,7 +44,7 @@ view Page() {
           role="img"
           aria-label="A snowy field with an old spruce, three hedges and three clearings, where a flock of small birds feeds."
           on.mount={@screen = element}
-          on.pointerup={play.touch(event)}
+          on.click={play.touch(event)}
         ></canvas>
         <p class="clock">
           "Day {play.world.winter.today.day} · {clock.label(play.world.winter.tick)}"
