@@ -106,6 +106,27 @@ test "a tap scatters seed, but a right click doesn't, nor does a drag that ends 
   expect [400, 500, 600, 700].filter(x => has_seed(tab, x, 660)) == [400]
 }
 
+test "the keyboard alone can put seed in a chosen place, which a ring marks" {
+  set_time_limit(1920s)
+  tab = open_field()
+  expect not tab.is_visible(css(".aim"))
+  tab.press("tab")
+
+  // The ring stops short of the right edge, and then takes three steps back.
+  for (key, times) in [("right", 12), ("left", 3), ("down", 7), ("up", 1)] {
+    for _ in 0..times { tab.press(key) }
+  }
+
+  tab.press("enter")
+  look_after(tab, 0s)
+  expect has_seed(tab, 768, 648)
+  ring = tab.bounding_box(css(".aim"))
+  expect (ring.x + ring.width / 2.0, ring.y + ring.height / 2.0) == (768.0, 648.0)
+
+  tab.press("tab")
+  expect tab.is_focused("Scatter seed") and not tab.is_visible(css(".aim"))
+}
+
 test "a hawk crosses the sky, and the page says how its stoop ended" {
   set_time_limit(1920s)
   tab = open_field()
