@@ -8,6 +8,12 @@ main { display: flex; height: 100dvh; }
 .stage { display: flex; flex-direction: column; flex: 1; min-width: 0; }
 .field { position: relative; flex: 1; }
 .field canvas { position: absolute; inset: 0; width: 100%; height: 100%; cursor: crosshair; }
+.field canvas:focus-visible { outline-offset: -2px; }
+.aim {
+  display: none; position: absolute; width: 36px; height: 20px; translate: -50% -50%; pointer-events: none;
+  border: 2px solid #111934; border-radius: 50%; box-shadow: 0 0 0 2px white;
+}
+canvas:focus-visible + .aim { display: block; }
 .clock {
   position: absolute; top: 0.8rem; right: 1rem; margin: 0; pointer-events: none;
   font: 1.35rem var(--font-heading); font-variant-numeric: tabular-nums lining-nums;

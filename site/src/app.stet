@@ -41,11 +41,14 @@ view Page() {
     <div class="stage">
       <div class="field">
         <canvas
-          role="img"
-          aria-label="A snowy field with an old spruce, three hedges and three clearings, where a flock of small birds feeds."
+          role="button"
+          tabindex="0"
+          aria-label="A snowy field with an old spruce, three hedges and three clearings, where a flock of small birds feeds. The arrow keys aim, and Enter scatters seed."
           on.mount={@screen = element}
           on.click={play.touch(event)}
+          on.keydown={play.press(event)}
         ></canvas>
+        <div class="aim" style.left="{play.aim.left}%" style.top="{play.aim.top}%"></div>
         <p class="clock">
           "Day {play.world.winter.today.day} · {clock.label(play.world.winter.tick)}"
         </p>
@@ -63,7 +66,8 @@ view Page() {
       <Notebook/>
       <Flock/>
       <small class="muted">
-        "Touch the snow to scatter seed. Blue tracks are careful, and orange ones are late gambles."
+        "Touch the snow to scatter seed, or Tab to it and use the arrows and Enter. "
+        "Blue tracks are careful, and orange ones are late gambles."
       </small>
     </aside>
     <toasts.ToastList/>

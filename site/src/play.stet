@@ -17,9 +17,14 @@ pub table Pace | label: Str | speed: F64 {
   fast         | "Fast"     | 3.0
 }
 
+// Where the keyboard would put seed, in percent of the picture's width and height.
+pub data Aim { left: Int, top: Int }
+const aim_step = 5
+
 pub var world = World(2)
 pub var followed: Seat = 0
 pub var pace = Pace.normal
+pub var aim = Aim { left: 50, top: 60 }
 
 task keep_time {
   var last_frame = await Window.next_frame()
@@ -36,10 +41,26 @@ task keep_time {
   }
 }
 
-pub fn touch(event: PointerEvent) {
-  lens = Lens(F32(event.width), F32(event.height))
-  point = vec2(F32(event.x), F32(event.y)) * lens.pixel
-  @world.scatter(lens.ground_at(point))
+pub fn touch(event: PointerEvent) { scatter_at(event.x, event.y, event.width, event.height) }
+
+// The arrows move the aim over the snow, and Enter or the space bar scatters seed there.
+pub fn press(event: KeyEvent) {
+  if event.alt or event.ctrl or event.meta { return }
+  match event.key {
+    "ArrowLeft" => @aim.left = max(@aim.left - aim_step, 5)
+    "ArrowRight" => @aim.left = min(@aim.left + aim_step, 95)
+    "ArrowUp" => @aim.top = max(@aim.top - aim_step, 30)
+    "ArrowDown" => @aim.top = min(@aim.top + aim_step, 95)
+    "Enter" | " " => scatter_at(F64(@aim.left), F64(@aim.top), 100.0, 100.0)
+    else => return
+  }
+
+  event.prevent_default()
+}
+
+fn scatter_at(x: F64, y: F64, width: F64, height: F64) {
+  lens = Lens(F32(width), F32(height))
+  @world.scatter(lens.ground_at(vec2(F32(x), F32(y)) * lens.pixel))
 }
 
 pub fn scatter() { @world.scatter_anywhere() }
