@@ -225,6 +225,34 @@ test "the map shows what the followed bird's plan would choose, and where the bi
   }
 }
 
+test "the map doesn't show seed in the hours before it was scattered" {
+  set_time_limit(240s)
+  tab = open_tab("/")
+  tab.set_frame_rate(4)
+  wait(40s)
+  tab.point_at(css(".field canvas"), 330.0, 550.0)
+  tab.click(css(".field canvas"))
+  wait(6s)
+  tab.click("Pause")
+  expect tab.texts(css(".clock")) == ["Day 1 · 11:45"]
+  cells = read_map(tab)
+  for turn, column in cells { expect column.has("kind-seed") == (turn == 15) }
+}
+
+test "the map doesn't show a hawk's alarm in the hours before the hawk came" {
+  set_time_limit(240s)
+  tab = open_tab("/")
+  tab.set_frame_rate(4)
+  wait(68s)
+  tab.click("Pause")
+  expect tab.texts(css(".clock")) == ["Day 1 · 13:30"] and tab.has_text(css(".toast"), "The hawk")
+
+  // With 0.70 g of fat, Pip would have gambled at 13:00, but keeps to a hedge for two turns now.
+  cells = read_map(tab)
+  expect [20, 22, 23, 24].map(turn => cells[turn][240 - 70])
+    == ["kind-clearing", "kind-hedge", "kind-hedge", "kind-clearing"]
+}
+
 test "each bird's bar shows its share of the target, and turns gold once it has enough" {
   set_time_limit(240s)
   (tab, season) = open_beside_the_rules(20, 55)
