@@ -1,6 +1,6 @@
 // A plan's choices, gathered into the bands that its map is drawn from.
 import ../rules/fat { Fat, max_fat }
-import ../rules/habitat { Habitat, Turn }
+import ../rules/habitat { Habitat, Turn, turns_per_day }
 import ../rules/plan { Plan }
 
 // A run of weights that all lead to the same kind of place in one turn.
@@ -20,7 +20,13 @@ spec fn show_the_plan(bands: [Band], whole_day: Plan, turn: Turn, up_to: Int) ->
   }
 }
 
-pub fn in_turn(whole_day: Plan, turn: Turn) -> List<Band> {
+// A bird only plans back to the present, so this takes the same beliefs back to sunrise.
+pub fn of_the_day(current: Plan) -> List<List<Band>> {
+  whole_day = Plan(current.outlook, 0)
+  List.filled_by(turns_per_day, turn => in_turn(whole_day, turn))
+}
+
+fn in_turn(whole_day: Plan, turn: Turn) -> List<Band> {
   require turn >= whole_day.from
   claim show_the_plan(result, whole_day, turn, max_fat)
 

@@ -22,12 +22,12 @@ fn doing(member: Bird) -> Text {
 
 pub view Notebook() {
   live member = play.world.winter.birds[play.followed]
-  live beliefs = @member.plan.outlook
+  live current = @member.plan
 
   <section class="notebook stack">
     <h2>"{@member.name} · {words.grams(@member.fat())} of fat"</h2>
     <p class="doing">{doing(@member)}</p>
-    <Chart beliefs={@beliefs} turn={@member.plan.from} reserves={@member.fat()}/>
+    <Chart current={@current} reserves={@member.fat()}/>
     <small class="row legend">
       for kind in Habitat.all { <span class="kind-{kind.name}">{kind.name}</span> }
     </small>
