@@ -32,6 +32,12 @@ pub fn Outlook.threat(self, turn: Turn) -> PerMille {
   if turn < @calm_from { alarmed_wariness } else { @wariness }
 }
 
+// The same beliefs, with no hawk about and no seed on the snow.
+pub fn Outlook.on_an_ordinary_day(self) -> Outlook {
+  landmarks = @prospects.filter(prospect => prospect.site is :landmark(_))
+  Outlook { ..self, prospects: landmarks, calm_from: 0 }
+}
+
 pub fn Prospect.luck_in(self, turn: Turn) -> PerMille {
   if turn < @lasts_until { @luck } else { 0 }
 }

@@ -32,7 +32,8 @@ pub view Notebook() {
       for kind in Habitat.all { <span class="kind-{kind.name}">{kind.name}</span> }
     </small>
     <small class="muted">
-      "Where its plan would send it, from sunrise (left) to sunset, and from lean (bottom) to fat."
+      "Where its plan would send it, from sunrise (left) to sunset, and from lean (bottom) to fat. "
+      "Past hours leave out seed and alarms."
     </small>
   </section>
 }
