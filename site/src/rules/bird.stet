@@ -1,6 +1,6 @@
 // One bird's life, a turn at a time.
 import random { Rng }
-import ./experience { Experience, alarm_turns }
+import ./experience { Experience, alarm_turns, has_learned }
 import ./fat { Fat, Reserve }
 import ./field { Field }
 import ./habitat { Turn }
@@ -95,6 +95,17 @@ pub fn Bird.end_turn(edit self, edit land: Field, edit rng: Rng) -> Fat {
   claim @experience.prospects.size == old @experience.prospects.size
   claim every i, was in old @experience.prospects {
     was.site == site or @experience.prospects[i] == was
+  }
+
+  // It learns what it really found.
+  claim every i, was in old @experience.prospects {
+    if old @activity == :busy and was.site == site {
+      has_learned(
+        was.luck,
+        @experience.prospects[i].luck,
+        land.stock(site) < (old land).stock(site),
+      )
+    }
   }
 
   claim @activity == :idle

@@ -65,6 +65,11 @@ pub fn Experience.outlook(self, forecast: Forecast) -> Outlook {
   Outlook { forecast, prospects: @prospects, wariness: @wariness, calm_from: @calm_from }
 }
 
+// A belief has moved toward what was found, unless it was as good as there already.
+pub spec fn has_learned(was: PerMille, now: PerMille, has_found: Bool) -> Bool {
+  if has_found { now > was or now == was > 1000 - memory } else { now < was or now == was < memory }
+}
+
 pub fn Experience.learn(edit self, site: SiteId, has_found: Bool) {
   claim self == Experience { ..old self, prospects: @prospects }
   claim @prospects.size == old @prospects.size
@@ -73,12 +78,10 @@ pub fn Experience.learn(edit self, site: SiteId, has_found: Bool) {
   claim every i, was in old @prospects {
     now = @prospects[i]
     now == Prospect { ..was, luck: now.luck }
-      and if was.site != site {
-        now.luck == was.luck
-      } else if has_found {
-        now.luck > was.luck or now.luck == was.luck > 1000 - memory
+      and if was.site == site {
+        has_learned(was.luck, now.luck, has_found)
       } else {
-        now.luck < was.luck or now.luck == was.luck < memory
+        now.luck == was.luck
       }
   }
 

@@ -113,6 +113,20 @@ pub fn Winter.advance(edit self) -> List<Event> {
     }
   }
 
+  // Only a hawk catches a bird, so time alone can kill one only by taking all of its fat.
+  claim every seat, was in old @birds {
+    if was.is_alive() { @birds[seat].activity != :caught }
+  }
+
+  // The viewer's seed stays where it is, except for a meal that's eaten by the bird which chose it.
+  claim every number: Int {
+    pile = SiteId.pile(number)
+    eater = old @birds[acting]
+    is_chosen =
+      by_day and eater.is_alive() and eater.activity == :busy and eater.place().site == pile
+    @field.stock(pile) == max((old @field).stock(pile) - Int(is_chosen), 0)
+  }
+
   // A living bird plans at each of its ticks, for the time that's really left and today's forecast,
   // from what it has learned and any hawk that it has seen.
   claim if turn < turns_per_day and @birds[acting].is_alive() {
@@ -251,6 +265,10 @@ pub fn Winter.stoop_at(edit self, seat: Seat) -> Bool {
 
   claim every other: Seat {
     (result and other == seat) or @birds[other] == old @birds[other]
+  }
+
+  claim before habitat.catch_chance(exposure, load) {
+    exposure == old @birds[seat].place().exposure and load == old @birds[seat].fat()
   }
 
   edit quarry = @birds[seat]

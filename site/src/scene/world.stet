@@ -197,6 +197,7 @@ fn World.pick_quarry(edit self, hunter: Hawk) -> hawk.Stage {
 fn World.strike(edit self, seat: Seat) -> hawk.Stage {
   // The hawk gets one throw of the dice, before the alarm has put its quarry out of reach.
   claim Winter.stoop_at.calls.size == 1
+  claim before Winter.stoop_at(_, aimed_at) { aimed_at == seat }
   claim before Winter.raise_alarm(_) { Winter.stoop_at called }
 
   is_caught = @winter.stoop_at(seat)
