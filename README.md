@@ -2,7 +2,7 @@
 
 Twenty-four small birds have one short winter day to put on the fat that the night will burn. Hedges are safe and meager, clearings are rich and unreliable, and a heavy bird is easier for a hawk to catch. Every quarter of an hour, each bird plans backward from sunset, from its own experience. Their tracks are blue near cover, and burn from violet to orange in the open as the light runs out. A day and a night take two minutes.
 
-- **Touch the snow** to scatter seed. It's safe beside a hedge, and a lure in the open.
+- **Touch the snow** to scatter seed. It's safe beside a hedge, and a lure in the open. With a keyboard, Tab to the field, aim with the arrows and press Enter.
 - **Send a hawk.** One also comes unasked now and then.
 - **Change the forecast,** and every bird plans for it at its next turn.
 - **Pick a bird's name** to follow it, and see a map of its plan.
@@ -15,17 +15,25 @@ To run it, in a browser that has WebGPU:
 
 In site/src, rules/ has the winter in whole numbers, scene/ acts out what it decides, paint/ draws that, and views/ has the words and controls.
 
+## Questions for the owner
+
+- **May a bird flee against its plan?** The spec has each bird pick what its plan rates best, but the dash from a hawk is a reflex. In the day's last turn it can cost a bird the meal that was its only hope. The alternative is to let the plan weigh staying against fleeing.
+- **Should the late gambles depend on the thaw?** Clearings give more as the day goes on, which the spec doesn't mention. With a steady meal and a forecast of −20 °C, two thirds of the flock is in the open in the first two hours, and a third in the last two.
+- **Should birds be this hopeful?** A plan assumes that each place stays as good as it seems now, though the flock picks it over. At −12 °C, birds rate their odds at sunrise at 98%, and 94% see the next dawn. At −30 °C it's 90% and 77%. The alternative is a plan that expects food to dwindle.
+- **May the viewer's seed be lost?** A ninth pile buries the oldest, even if that was just topped up, and a pile holds three handfuls at most. The page says nothing of either. The alternative is to refuse the handful, and say so.
+- **What should the fat bars show at night?** They go on measuring against a whole night's target, so a bird that's safe loses its gold bar as it burns fat. The alternative is to measure against what's left of the night.
+
 ## What's proved
 
 - **A bird keeps to its plan.** While a bird is doing what it chose, its plan rates no option higher, given its fat and the turn in which it chose. The plan's odds at sunset are those of outlasting the night, and at each earlier turn they're those of its best option. Each living bird plans at every turn, for the time that's really left and the forecast of the moment. That a rating is the true odds is only tested.
-- **The plan is made from that bird's own experience,** and weighs every landmark and each pile that the bird has spotted. Every living bird sees a hawk's alarm, which its plans are given until two more turns have passed, or until dawn. A search changes its belief about that place alone. That the belief moves toward what it really found is proved of the learning, and only tested of the turn that calls it.
+- **The plan is made from that bird's own experience,** and weighs every landmark and each pile that the bird has spotted. Every living bird sees a hawk's alarm, which its plans are given until two more turns have passed, or until dawn. A search moves its belief about that place toward what it really found, and changes no other. That birds spot piles at all is only tested.
 - **A place is as exposed in a bird's plan, and under a hawk, as it is in the field.** A pile keeps the exposure that it was scattered with. Working that out from where the snow was touched is only tested.
 - **Fat rises only by eating, and falls by exact costs,** for every bird in the flock. It always equals what the bird arrived with, plus what it has eaten, less what it has burned. A bird eats only a meal that it takes from the place it chose. It pays for a turn at its own tick, for a dash if an alarm finds it in the open, and for each watch of the night. Each takes exactly its cost, or all that's left, and nothing else takes any. Seed, the forecast and sending a hawk change no bird directly. The claims use the code's own sizes of meals and costs, which tests pin.
 - **A colder forecast never lowers the target,** which is the least fat at dusk that the plan rates as sure of dawn. Nor does a colder forecast improve a bird's odds at any hour or weight.
 - **A bird that roosts with its target sees the dawn,** going by the forecast at nightfall. The night takes its whole cost and no more. This is proved of a night that runs undisturbed, and the claims on each tick cover the rest.
-- **Weight slows escape.** Anywhere that a hawk can reach, its chance of a catch is greater for a fatter bird. A strike is one throw of the dice, made before the alarm, and can take only the bird that it's aimed at. It never catches one in a place with no exposure. That the dice follow that chance is only tested.
-- **The field recovers.** At each dawn the hedges are full, and each clearing has some food. A pile loses one meal for each that's found in it.
-- **The map's bands are the plan's choices,** for every living weight in a turn. Where they're drawn is only tested.
+- **Weight slows escape.** Anywhere that a hawk can reach, its chance of a catch is greater for a fatter bird. A strike is one throw of the dice, made before the alarm, and can take only the bird that it's aimed at. Its chance is worked out from that bird's own fat and place, and it never catches one in a place with no exposure. Time alone never marks a bird as caught. That the dice follow the chance, and that a hawk ever catches a bird, are only tested.
+- **The field recovers.** At each dawn the hedges are full, and each clearing has some food. As time passes, a pile loses one meal for each bird that feeds there, and no more. What a new handful does to the other piles is only tested.
+- **From the present turn to sunset, the map's bands are the choices of the bird's own plan,** for every living weight. The past hours, and where the bands are drawn, are only tested.
 
 The proofs are about calls that return. Some things are checked as the page runs, and would stop it: that every living bird is at its roost for a watch of the night, that each pile has a place on the snow, and any index or range that the compiler couldn't prove.
 
@@ -36,14 +44,17 @@ The proofs are about calls that return. Some things are checked as the page runs
 - That each meal, flight, death and arrival is told once, and that each dawn's report adds up.
 - That birds learn and forget, that caution gives way to gambles, and that the cold sends more of them into the open.
 - That the scene runs eight ticks a second and does nothing more to the rules, and sends each bird where they have it, through two days of a viewer's meddling.
-- The picture. Page tests look for the sky, snow, plants, shadows, birds, tracks, seed, hawk and the followed bird's marker, and lose the GPU and get it back. They read the page's text, each fat bar, and every cell of one bird's map. Nothing tests the falling snow, the stars, the aurora, the specks that fly up, or the layout on a phone.
+- The picture. Page tests look for the sky, snow, plants, shadows, birds, tracks, seed, hawk and the followed bird's marker, and lose the GPU and get it back. They read the page's text, each fat bar, and every cell of one bird's map. Nothing tests the falling snow, the stars, the aurora or the specks that fly up.
+- That the controls are clear of the field in windows from a small phone's to a wide screen's, and that the whole roost is in a picture of any shape.
+- That a click, a tap or the keyboard puts seed where it's aimed, and that a right click or a stray drag puts none.
 
 ## Choices
 
 - The dash for cover is a reflex. It's the one thing that a bird does without asking its plan, and it loses that turn's meal.
 - A hawk's alarm lasts for a bird's next two turns. For one that hasn't yet left its roost, those are the first two of the day.
+- A bird only plans from the present on. The map's past hours show what it would do with what it knows now, on a day with no seed and no alarm.
 - Clearings thaw as the day goes on. Without that, the best plan is to gamble in the morning, while still light.
 - A night may be 4 °C colder or milder than forecast, and is settled at nightfall. A later change of forecast is for the next one.
 - Flying between places costs nothing extra. Up to four newcomers replace the lost at each dawn.
 
-The page uses Stet's look, icons and toasts. It leaves out extra/zoomable, since the whole field is always in view and a touch means seed, and shortcuts, tooltips and dialogs, since its few controls are all labeled and in sight.
+The page uses Stet's look, icons and toasts. It leaves out extra/zoomable, since the whole field is always in view and a touch means seed, and shortcuts, tooltips and dialogs, since its few controls are all labeled and in sight, and its only keys belong to the field while that has the focus.
