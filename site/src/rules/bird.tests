@@ -90,3 +90,53 @@ test "a bird at seed that's close to cover feeds on under a hawk, and one a step
   bird.see_hawk()
   expect (bird.activity, bird.fat()) == if exposure == 10 { (:busy, 40) } else { (:hiding, 38) }
 }
+
+// ## Staying or fleeing
+
+const thistles = Prospect {
+  site: :landmark(:thistles),
+  habitat: :clearing,
+  exposure: 75,
+  luck: 350,
+}
+
+const stubble = Prospect { site: :landmark(:stubble), habitat: :clearing, exposure: 100, luck: 420 }
+const open_pile = Prospect { site: :pile(1), habitat: :seed, exposure: 100, luck: 950 }
+
+// A bird that's busy with the best of these places.
+fn feeding(reserves: Fat, turn: Turn, prospects: [Prospect], forecast: Forecast = 12) -> Bird {
+  plan = Plan(Outlook { forecast, prospects, wariness: 8 }, turn)
+  Bird { ..hatch(reserves).0, choice: plan.best(turn, reserves), plan, activity: :busy }
+}
+
+test "in the last turn, a bird whose only hope is a meal stays under a hawk, and searches" {
+  var (_, land, rng) = hatch(90)
+  var at_dusk = Set<Int>()
+  for _ in 0..30 {
+    var bird = feeding(90, 31, [thistles])
+    bird.see_hawk()
+    expect (bird.activity, bird.fat()) == (:busy, 90)
+    meal = bird.end_turn(edit land, edit rng)
+    expect bird.fat() == if meal > 0 { 135 } else { 87 }
+    _ = at_dusk.add(bird.fat())
+  }
+
+  expect at_dusk.size == 2
+}
+
+test "in the last turn, a bird at a pile flees if it can spare the meal, and stays if it can't" {
+  (reserves, activity, at_dusk) = each((135, Activity.hiding, 130), (128, Activity.busy, 145))
+  var (_, land, rng) = hatch(reserves)
+  _ = land.add_pile(100)
+  var bird = feeding(reserves, 31, [open_pile])
+  bird.see_hawk()
+  expect bird.activity == activity
+  _ = bird.end_turn(edit land, edit rng)
+  expect bird.fat() == at_dusk
+}
+
+test "at any hour, a bird stays if the dash would kill it" {
+  var bird = feeding(2, each(0..32), [stubble])
+  bird.see_hawk()
+  expect (bird.activity, bird.fat()) == (:busy, 2)
+}
