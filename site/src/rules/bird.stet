@@ -1,14 +1,12 @@
 // One bird's life, a turn at a time.
 import random { Rng }
 import ./experience { Experience, alarm_turns, has_learned }
-import ./fat { Fat, Reserve }
+import ./fat { Fat, Reserve, dash_cost }
 import ./field { Field }
 import ./habitat { Turn }
 import ./night { Chill, Forecast }
 import ./outlook { Outlook, Prospect }
 import ./plan { Plan }
-
-pub const dash_cost = 2
 
 // A bird that's no more exposed than this is as good as in cover, and feeds on under a hawk.
 pub const near_cover = 10
@@ -32,6 +30,14 @@ pub type Bird {
     every option in 0..@plan.outlook.prospects.size {
       @plan.rating(option, @plan.from, @reserve.fat)
         <= @plan.rating(@choice, @plan.from, @reserve.fat)
+    }
+  }
+  // A bird is only ever in hiding because its plan rated the dash higher than staying, and so never
+  // after a dash that took the last of its fat.
+  claim if @activity == :hiding {
+    @reserve.fat > 0 and any at_alarm: Fat {
+      at_alarm == @reserve.fat + dash_cost
+        and @plan.rating_of_fleeing(@choice, at_alarm) > @plan.rating_of_staying(@choice, at_alarm)
     }
   }
 

@@ -2,6 +2,9 @@
 
 pub const max_fat = 240
 
+// What it costs to flee from a hawk.
+pub const dash_cost = 2
+
 // A bird burns one more unit in each turn for every so many that it carries.
 const load_per_unit = 80
 

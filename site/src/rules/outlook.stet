@@ -5,7 +5,7 @@ import ./habitat { Exposure, Habitat, PerMille, Turn, sure_catch, turns_per_day 
 import ./night { Forecast, Odds }
 
 // A bird that has just seen a hawk expects a stoop in this many turns out of a thousand.
-const alarmed_wariness = 250
+pub const alarmed_wariness = 250
 
 // A place as one bird knows it. `luck` is how often it expects to find a meal there, in any
 // turn before `lasts_until`.

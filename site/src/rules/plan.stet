@@ -1,8 +1,8 @@
 // A bird's plan, which is worked out backward from sunset.
-import ./fat { Fat, max_fat }
+import ./fat { Fat, dash_cost, max_fat }
 import ./habitat { Turn, turns_per_day }
 import ./night { Odds }
-import ./outlook { Outlook, Row, a_worse_future_never_raises_a_rating }
+import ./outlook { Outlook, Row, a_worse_future_never_raises_a_rating, alarmed_wariness }
 
 // `rows[n][fat]` is the odds of seeing dawn with n turns of daylight left, for a bird that chooses
 // well from then on. The plan reaches back as far as the turn `from`.
@@ -62,6 +62,23 @@ pub fn Plan.rating(self, option: Size, turn: Turn, reserves: Fat) -> Odds {
 
   next = @rows[turns_per_day - turn - 1]
   @outlook.prospects[option].rate(turn, @outlook.threat(turn), reserves, next)
+}
+
+// The odds for a bird that an alarm finds at this option, if it stays there for the present turn.
+pub fn Plan.rating_of_staying(self, option: Size, reserves: Fat) -> Odds {
+  require option < @outlook.prospects.size
+
+  next = @rows[turns_per_day - @from - 1]
+  @outlook.prospects[option].rate(@from, alarmed_wariness, reserves, next)
+}
+
+// The same if it flees. It meets no danger and finds no meal, and pays for the dash and the turn.
+pub fn Plan.rating_of_fleeing(self, option: Size, reserves: Fat) -> Odds {
+  require option < @outlook.prospects.size
+
+  in_cover = fat.after(reserves, 0, dash_cost)
+  cost = fat.turn_cost(@outlook.prospects[option].habitat.effort, in_cover)
+  @rows[turns_per_day - @from - 1][fat.after(in_cover, 0, cost)]
 }
 
 // A tie goes to the place with the most food, so a bird with no hope left still tries.

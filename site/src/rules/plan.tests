@@ -36,6 +36,23 @@ test "a hawk keeps a bird in cover while there's time, but not at the last" {
   expect Plan(Outlook { ..usual(), calm_from: 32 }, 0).best(30, 80) == clearing
 }
 
+test "at an alarm in the last turn, staying is worth a meal, and fleeing what's left after a dash" {
+  (kind, exposure, luck, reserves, percents) = each(
+    (Habitat.clearing, 75, 350, 90, (31, 0)),
+    (Habitat.seed, 100, 950, 135, (87, 88)),
+    (Habitat.seed, 100, 950, 128, (87, 60)),
+  )
+
+  prospects = [Prospect { site: :pile(1), habitat: kind, exposure, luck }]
+  plan = Plan(Outlook { ..usual(), prospects }, 31)
+  expect (
+    percent(plan.rating_of_staying(0, reserves)),
+    percent(plan.rating_of_fleeing(0, reserves)),
+  ) == percents
+}
+
+fn percent(odds: Odds) -> Int { (odds + 5_000_000) / 10_000_000 }
+
 // Tries every choice and every stroke of luck, forward in time, with the rules written out again.
 fn searched(turn: Int, reserves: Int) -> F64 {
   if reserves <= 0 { return 0.0 }
@@ -121,13 +138,21 @@ fn Beliefs.odds_at(self, place: Place, turn: Int, reserves: Int, next: [F64]) ->
   (1.0 - caught) * (luck * fed + (1.0 - luck) * unfed)
 }
 
+// Nothing can catch a bird that flees, and it eats nothing.
+fn odds_after_a_dash(place: Place, reserves: Int, next: [F64]) -> F64 {
+  in_cover = max(reserves - 2, 0)
+  next[max(in_cover - (if place.kind == :roost { 1 } else { 2 }) - in_cover / 80, 0)]
+}
+
 // A plan rounds down twice in each of its 32 turns, by less than a billionth each time.
 fn is_close(rated: Odds, odds: F64) -> Bool { (F64(rated) / 1e9 - odds).abs() < 64e-9 }
 
 test "every rating, at every hour and weight, is the true odds under the bird's beliefs" (
   beliefs: Beliefs,
+  alarm: Turn,
 ) {
-  plan = Plan(beliefs.outlook(), 0)
+  (plan, held_at_alarm) = (Plan(beliefs.outlook(), 0), Plan(beliefs.outlook(), alarm))
+  alarmed = Beliefs { ..beliefs, calm_from: 34 }
   var next = List.filled_by(241, reserves => beliefs.odds_at_sunset(reserves))
   for turn in reverse 0..32 {
     var row = List.filled(241, 0.0)
@@ -136,6 +161,11 @@ test "every rating, at every hour and weight, is the true odds under the bird's 
         odds = beliefs.odds_at(place, turn, reserves, next)
         expect is_close(plan.rating(option, turn, reserves), odds)
         row[reserves] = max(row[reserves], odds)
+        if turn != alarm { continue }
+        staying = alarmed.odds_at(place, turn, reserves, next)
+        fleeing = odds_after_a_dash(place, reserves, next)
+        expect is_close(held_at_alarm.rating_of_staying(option, reserves), staying)
+        expect is_close(held_at_alarm.rating_of_fleeing(option, reserves), fleeing)
       }
 
       expect is_close(plan.odds(turn, reserves), row[reserves])

@@ -1,10 +1,10 @@
 // The flock and the field, through one day and night after another. Nothing here knows where
 // anything is on the screen.
 import random { Rng }
-import ./bird { Bird, dash_cost, near_cover }
+import ./bird { Bird, near_cover }
 import ./clock { Seat, Tick, day_ticks, flock_size, night_ticks, watch_ticks }
 import ./experience { alarm_turns }
-import ./fat { Fat }
+import ./fat { Fat, dash_cost }
 import ./field { Field, SiteId }
 import ./habitat { Exposure, Turn, turns_per_day }
 import ./names
@@ -236,6 +236,11 @@ pub fn Winter.raise_alarm(edit self) -> List<Event> {
     } else {
       now.activity == was.activity and now.reserve == was.reserve
     }
+  }
+
+  // An alarm kills no bird.
+  claim every seat, was in old @birds {
+    if was.is_alive() { @birds[seat].is_alive() }
   }
 
   // Every living bird sees the hawk.
