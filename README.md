@@ -17,7 +17,6 @@ In site/src, rules/ has the winter in whole numbers, scene/ acts out what it dec
 
 ## Questions for the owner
 
-- **May a bird flee against its plan?** The spec has each bird pick what its plan rates best, but the dash from a hawk is a reflex. In the day's last turn it can cost a bird the meal that was its only hope. The alternative is to let the plan weigh staying against fleeing.
 - **Should the late gambles depend on the thaw?** Clearings give more as the day goes on, which the spec doesn't mention. With a steady meal and a forecast of −20 °C, two thirds of the flock is in the open in the first two hours, and a third in the last two.
 - **Should birds be this hopeful?** A plan assumes that each place stays as good as it seems now, though the flock picks it over. At −12 °C, birds rate their odds at sunrise at 98%, and 94% see the next dawn. At −30 °C it's 90% and 77%. The alternative is a plan that expects food to dwindle.
 - **May the viewer's seed be lost?** A ninth pile buries the oldest, even if that was just topped up, and a pile holds three handfuls at most. The page says nothing of either. The alternative is to refuse the handful, and say so.
@@ -26,9 +25,10 @@ In site/src, rules/ has the winter in whole numbers, scene/ acts out what it dec
 ## What's proved
 
 - **A bird keeps to its plan.** While a bird is doing what it chose, its plan rates no option higher, given its fat and the turn in which it chose. The plan's odds at sunset are those of outlasting the night, and at each earlier turn they're those of its best option. Each living bird plans at every turn, for the time that's really left and the forecast of the moment. That a rating is the true odds is only tested.
+- **Under a hawk, too.** A bird that an alarm finds in the open flees just when the plan that it holds rates that higher than staying. No other bird flees, and an alarm kills none.
 - **The plan is made from that bird's own experience,** and weighs every landmark and each pile that the bird has spotted. Every living bird sees a hawk's alarm, which its plans are given until two more turns have passed, or until dawn. A search moves its belief about that place toward what it really found, and changes no other. That birds spot piles at all is only tested.
 - **A place is as exposed in a bird's plan, and under a hawk, as it is in the field.** A pile keeps the exposure that it was scattered with. Working that out from where the snow was touched is only tested.
-- **Fat rises only by eating, and falls by exact costs,** for every bird in the flock. It always equals what the bird arrived with, plus what it has eaten, less what it has burned. A bird eats only a meal that it takes from the place it chose. It pays for a turn at its own tick, for a dash if an alarm finds it in the open, and for each watch of the night. Each takes exactly its cost, or all that's left, and nothing else takes any. Seed, the forecast and sending a hawk change no bird directly. The claims use the code's own sizes of meals and costs, which tests pin.
+- **Fat rises only by eating, and falls by exact costs,** for every bird in the flock. It always equals what the bird arrived with, plus what it has eaten, less what it has burned. A bird eats only a meal that it takes from the place it chose. It pays for a turn at its own tick, for a dash only if it makes one, and for each watch of the night. Each takes exactly its cost, or all that's left, and nothing else takes any. Seed, the forecast and sending a hawk change no bird directly. The claims use the code's own sizes of meals and costs, which tests pin.
 - **A colder forecast never lowers the target,** which is the least fat at dusk that the plan rates as sure of dawn. Nor does a colder forecast improve a bird's odds at any hour or weight.
 - **A bird that roosts with its target sees the dawn,** going by the forecast at nightfall. The night takes its whole cost and no more. This is proved of a night that runs undisturbed, and the claims on each tick cover the rest.
 - **Weight slows escape.** Anywhere that a hawk can reach, its chance of a catch is greater for a fatter bird. A strike is one throw of the dice, made before the alarm, and can take only the bird that it's aimed at. Its chance is worked out from that bird's own fat and place, and it never catches one in a place with no exposure. Time alone never marks a bird as caught. That the dice follow the chance, and that a hawk ever catches a bird, are only tested.
@@ -50,7 +50,7 @@ The proofs are about calls that return. Some things are checked as the page runs
 
 ## Choices
 
-- The dash for cover is a reflex. It's the one thing that a bird does without asking its plan, and it loses that turn's meal.
+- A bird that an alarm finds in the open rates staying, with a stoop in one turn of four, against fleeing, which costs the dash and that turn's meal. A tie stays. Birds near cover feed on.
 - A hawk's alarm lasts for a bird's next two turns. For one that hasn't yet left its roost, those are the first two of the day.
 - A bird only plans from the present on. The map's past hours show what it would do with what it knows now, on a day with no seed and no alarm.
 - Clearings thaw as the day goes on. Without that, the best plan is to gamble in the morning, while still light.

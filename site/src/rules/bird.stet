@@ -11,7 +11,7 @@ import ./plan { Plan }
 // A bird that's no more exposed than this is as good as in cover, and feeds on under a hawk.
 pub const near_cover = 10
 
-// A bird that's `busy` is doing what it chose. One that's `hiding` was chased from there, and has
+// A bird that's `busy` is doing what it chose. One that's `hiding` has fled from there, and has
 // lost the rest of its turn. It is `idle` between turns and all night.
 pub type Activity = idle | busy | hiding | caught
 
@@ -23,6 +23,7 @@ pub type Bird {
   pub readonly choice: Size = 0,
   pub readonly activity: Activity = :idle,
   pub readonly nights: Int = 0,
+  has_seen_hawk_this_turn: Bool = false,
 }
   claim @choice < @plan.outlook.prospects.size
   // Whatever a bird is busy with, its plan rates nothing higher, given its fat and the time left.
@@ -39,6 +40,10 @@ pub type Bird {
       at_alarm == @reserve.fat + dash_cost
         and @plan.rating_of_fleeing(@choice, at_alarm) > @plan.rating_of_staying(@choice, at_alarm)
     }
+  }
+  // Nor does it stay in the open under a hawk if its plan rates the dash higher.
+  claim if @is_risking_the_hawk() {
+    @plan.rating_of_fleeing(@choice, @reserve.fat) <= @plan.rating_of_staying(@choice, @reserve.fat)
   }
 
 // What the bird believes of each place, and what it planned with, agree with the real field.
@@ -65,7 +70,7 @@ pub fn Bird.place(self) -> Prospect { @plan.outlook.prospects[@choice] }
 // The bird plans afresh, from all that it has learned so far.
 pub fn Bird.begin_turn(edit self, turn: Turn, forecast: Forecast, land: Field, edit rng: Rng) {
   require @is_alive()
-  claim @activity == :busy and @plan.from == turn
+  claim @activity == :busy and @plan.from == turn and not @is_risking_the_hawk()
   claim @plan.outlook == Outlook {
     forecast,
     prospects: @experience.prospects,
@@ -82,6 +87,7 @@ pub fn Bird.begin_turn(edit self, turn: Turn, forecast: Forecast, land: Field, e
   @plan = Plan(@experience.outlook(forecast), turn)
   @choice = @plan.best(turn, @reserve.fat)
   @activity = :busy
+  @has_seen_hawk_this_turn = false
 }
 
 // Returns the meal that the bird found, which is 0 if it found none.
@@ -137,24 +143,45 @@ pub fn Bird.is_in_view(self) -> Bool { @activity == :busy and @place().exposure 
 
 pub fn Bird.is_in_the_open(self) -> Bool { @activity == :busy and @place().exposure > near_cover }
 
-// The dash for cover is a reflex, and the one thing that a bird does without asking its plan.
-pub fn Bird.see_hawk(edit self) {
-  claim if old @activity == :busy and old @place().exposure > near_cover {
-    @activity == :hiding and @fat() == max(old @fat() - dash_cost, 0)
-  } else {
-    @activity == old @activity and @reserve == old @reserve
-  }
+pub fn Bird.is_risking_the_hawk(self) -> Bool { @is_in_the_open() and @has_seen_hawk_this_turn }
+
+// What an alarm does to a bird. One in the open flees if the plan that it holds rates that higher
+// than staying, and pays for the dash. Any other goes on as it was, and pays nothing.
+pub spec fn answers_the_alarm(was: Bird, now: Bird) -> Bool {
+  is_exposed = was.activity == :busy and was.place().exposure > near_cover
+  fleeing = was.plan.rating_of_fleeing(was.choice, was.fat())
+  staying = was.plan.rating_of_staying(was.choice, was.fat())
+  now.plan == was.plan
+    and now.choice == was.choice
+    and if is_exposed and fleeing > staying {
+      now.activity == :hiding and now.fat() == was.fat() - dash_cost
+    } else {
+      now.activity == was.activity
+        and now.reserve == was.reserve
+        and now.is_risking_the_hawk() == is_exposed
+    }
+}
+
+// Returns true if the bird flees. A tie stays.
+pub fn Bird.see_hawk(edit self) -> Bool {
+  claim answers_the_alarm(old self, self)
+  claim result == (@activity != old @activity)
 
   // The alarm runs from its next turn, which at its roost is the first of a day.
   claim @experience.calm_from
     == (if old @activity == :idle { 0 } else { old @plan.from + 1 }) + alarm_turns
 
-  if @is_in_the_open() {
+  flees = @is_in_the_open()
+    and @plan.rating_of_fleeing(@choice, @fat()) > @plan.rating_of_staying(@choice, @fat())
+
+  @experience.see_hawk(@next_turn())
+  if flees {
     @activity = :hiding
     @reserve.burn(dash_cost)
   }
 
-  @experience.see_hawk(@next_turn())
+  @has_seen_hawk_this_turn = true
+  flees
 }
 
 // A bird at its roost still holds yesterday's plan, but its next turn is the first of a day.

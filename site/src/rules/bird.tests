@@ -24,19 +24,20 @@ test "a bird leaves a hedge that has been picked bare" {
   expect bird.place().site != favorite
 }
 
-test "a hawk costs a bird in the open its meal and a dash" {
-  var (bird, land, rng) = hatch(70)
-  bird.begin_turn(28, 12, land, edit rng)
-  bird.see_hawk()
-  expect (bird.activity, bird.fat()) == (:hiding, 68)
+test "a bird with time in hand flees from the open, which costs it its meal and one dash" {
+  var (bird, land, rng) = hatch(50)
+  bird.begin_turn(17, 12, land, edit rng)
+  expect bird.see_hawk()
+  expect not bird.see_hawk()
+  expect (bird.activity, bird.fat()) == (:hiding, 48)
   expect bird.end_turn(edit land, edit rng) == 0
-  expect bird.fat() == 66
+  expect bird.fat() == 46
 }
 
 test "a bird in a hedge feeds on under a hawk, and stays warier until it has slept it off" {
   var (bird, land, rng) = hatch(20)
   bird.begin_turn(0, 12, land, edit rng)
-  bird.see_hawk()
+  _ = bird.see_hawk()
   expect (bird.activity, bird.fat()) == (:busy, 20)
   expect bird.experience.wariness > bird.experience.temperament
   for _ in 0..3 { bird.greet_dawn(edit rng) }
@@ -64,7 +65,7 @@ test "a bird that has just seen a hawk keeps out of the open for two turns, and 
   var (calm, land, rng) = hatch(50)
   calm.begin_turn(16, 12, land, edit rng)
   var alarmed = copy calm
-  alarmed.see_hawk()
+  _ = alarmed.see_hawk()
   for turn in 17..=19 {
     calm.begin_turn(turn, 12, land, edit rng)
     alarmed.begin_turn(turn, 12, land, edit rng)
@@ -79,16 +80,6 @@ test "a bird with time in hand takes seed beside a hedge, and leaves the same se
   pile = land.add_pile(exposure)
   for _ in 0..20 { bird.begin_turn(0, 2, land, edit rng) }
   expect (bird.place().site == pile) == (exposure == 4)
-}
-
-test "a bird at seed that's close to cover feeds on under a hawk, and one a step further out flees" {
-  exposure = each(10, 11)
-  var (bird, land, rng) = hatch(40)
-  pile = land.add_pile(exposure)
-  for _ in 0..20 { bird.begin_turn(22, 12, land, edit rng) }
-  expect bird.place().site == pile
-  bird.see_hawk()
-  expect (bird.activity, bird.fat()) == if exposure == 10 { (:busy, 40) } else { (:hiding, 38) }
 }
 
 // ## Staying or fleeing
@@ -114,7 +105,7 @@ test "in the last turn, a bird whose only hope is a meal stays under a hawk, and
   var at_dusk = Set<Int>()
   for _ in 0..30 {
     var bird = feeding(90, 31, [thistles])
-    bird.see_hawk()
+    _ = bird.see_hawk()
     expect (bird.activity, bird.fat()) == (:busy, 90)
     meal = bird.end_turn(edit land, edit rng)
     expect bird.fat() == if meal > 0 { 135 } else { 87 }
@@ -129,7 +120,7 @@ test "in the last turn, a bird at a pile flees if it can spare the meal, and sta
   var (_, land, rng) = hatch(reserves)
   _ = land.add_pile(100)
   var bird = feeding(reserves, 31, [open_pile])
-  bird.see_hawk()
+  _ = bird.see_hawk()
   expect bird.activity == activity
   _ = bird.end_turn(edit land, edit rng)
   expect bird.fat() == at_dusk
@@ -137,6 +128,24 @@ test "in the last turn, a bird at a pile flees if it can spare the meal, and sta
 
 test "at any hour, a bird stays if the dash would kill it" {
   var bird = feeding(2, each(0..32), [stubble])
-  bird.see_hawk()
+  _ = bird.see_hawk()
   expect (bird.activity, bird.fat()) == (:busy, 2)
+}
+
+test "a bird with no hope either way stays, and is still alarmed for its next two turns" {
+  var (_, land, rng) = hatch(10)
+  var bird = feeding(10, 29, [stubble], forecast: 30)
+  expect not bird.see_hawk() and bird.is_risking_the_hawk()
+  _ = bird.end_turn(edit land, edit rng)
+  bird.begin_turn(30, 30, land, edit rng)
+  expect [bird.plan.outlook.threat(30), bird.plan.outlook.threat(31)] == [250, 250]
+  expect bird.is_in_the_open() and not bird.is_risking_the_hawk()
+}
+
+test "a bird at seed that's close to cover feeds on under a hawk, and one a step further out flees" {
+  exposure = each(10, 11)
+  var bird = feeding(150, 31, [Prospect { ..open_pile, exposure }])
+  _ = bird.see_hawk()
+  expect (bird.activity, bird.fat()) == if exposure == 10 { (:busy, 150) } else { (:hiding, 148) }
+  expect not bird.is_risking_the_hawk()
 }

@@ -12,6 +12,8 @@ pub type Plan { pub readonly outlook: Outlook, pub readonly from: Turn, rows: Li
   claim every reserves: Fat {
     @rows[0][reserves] == night.dawn_odds(reserves, @outlook.forecast)
   }
+  // A bird with no fat has no hope, at any hour.
+  claim every row in @rows { row[0] == 0 }
   // Any earlier moment is as good as its best option.
   claim every left in 1..@rows.size {
     every reserves: Fat {

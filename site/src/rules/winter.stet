@@ -1,10 +1,10 @@
 // The flock and the field, through one day and night after another. Nothing here knows where
 // anything is on the screen.
 import random { Rng }
-import ./bird { Bird, near_cover }
+import ./bird { Bird, answers_the_alarm }
 import ./clock { Seat, Tick, day_ticks, flock_size, night_ticks, watch_ticks }
 import ./experience { alarm_turns }
-import ./fat { Fat, dash_cost }
+import ./fat { Fat }
 import ./field { Field, SiteId }
 import ./habitat { Exposure, Turn, turns_per_day }
 import ./names
@@ -154,15 +154,11 @@ pub fn Winter.advance(edit self) -> List<Event> {
     @pass_watch(edit events)
   }
 
-  @count_the_starved(events)
+  @today.starved += events.count(event => event is :starved(_))
   @tick = (@tick + 1) % (day_ticks + night_ticks)
   if @tick == day_ticks { @fall_night() }
   if @tick == 0 { @break_day(edit events) }
   events
-}
-
-fn Winter.count_the_starved(edit self, events: [Event]) {
-  @today.starved += events.count(event => event is :starved(_))
 }
 
 fn Winter.act(edit self, seat: Seat, edit events: List<Event>) {
@@ -228,14 +224,8 @@ pub fn Winter.top_up(edit self, id: SiteId) { @field.top_up(id) }
 // ## The hawk
 
 pub fn Winter.raise_alarm(edit self) -> List<Event> {
-  // A bird in the open pays for one dash, and no other bird pays anything.
   claim every seat, was in old @birds {
-    now = @birds[seat]
-    if was.is_alive() and was.activity == :busy and was.place().exposure > near_cover {
-      now.activity == :hiding and now.fat() == max(was.fat() - dash_cost, 0)
-    } else {
-      now.activity == was.activity and now.reserve == was.reserve
-    }
+    if was.is_alive() { answers_the_alarm(was, @birds[seat]) } else { @birds[seat] == was }
   }
 
   // An alarm kills no bird.
@@ -252,12 +242,9 @@ pub fn Winter.raise_alarm(edit self) -> List<Event> {
   var events = List<Event>()
   for seat, edit member in @birds {
     if not member.is_alive() { continue }
-    if member.is_in_the_open() { events.push(:fled(seat)) }
-    member.see_hawk()
-    if not member.is_alive() { events.push(:starved(seat)) }
+    if member.see_hawk() { events.push(:fled(seat)) }
   }
 
-  @count_the_starved(events)
   events
 }
 

@@ -112,7 +112,7 @@ test "a hawk at sunrise alarms a bird that's still roosting for two turns, and n
   }
 }
 
-test "a bird whose dash from a hawk takes the last of its fat is counted as starved once" {
+test "a bird that can't afford a dash outlives the alarm, and is counted once if it then starves" {
   var winter = Winter(1)
   while winter.tick < 30 * flock_size { _ = winter.advance() }
   winter.birds[0] = Bird("Last", 2, winter.forecast, edit winter.rng)
@@ -120,9 +120,33 @@ test "a bird whose dash from a hawk takes the last of its fat is counted as star
   expect winter.birds[0].is_in_the_open()
 
   var events = winter.raise_alarm()
+  expect winter.birds[0].fat() == 2 and not events.has(:fled(0))
+
+  // Its clearing is picked bare, so that it finds nothing.
+  for _ in 0..5000 {
+    _ = winter.field.search(winter.birds[0].place().site, edit winter.rng)
+  }
+
   for _ in 0..flock_size { events.append(winter.advance()) }
   expect events.count(event => event == :starved(0)) == 1
   expect winter.today.starved == flock_size - winter.living()
+}
+
+test "most birds in the open flee before 13:00, and most stay in their last two turns" {
+  var winter = Winter(each(1..=3)), early = List<Bool>(), late = List<Bool>()
+  while winter.today.day < 5 {
+    for _ in 0..flock_size { _ = winter.advance() }
+    var alarmed = copy winter
+    events = alarmed.raise_alarm()
+    for seat, member in winter.birds {
+      if not member.is_in_the_open() { continue }
+      if member.plan.from < 20 { early.push(events.has(:fled(seat))) }
+      if member.plan.from >= 30 { late.push(events.has(:fled(seat))) }
+    }
+  }
+
+  expect 2 * early.count(has_fled => has_fled) > early.size
+  expect 2 * late.count(has_fled => not has_fled) > late.size
 }
 
 // ## What the flock reports
@@ -154,7 +178,8 @@ fn check_events(before: [Glimpse], winter: Winter, events: [Event], is_alarm: Bo
       expect events.has(:ate(seat, member.reserve.eaten - was.eaten))
     }
 
-    expect events.count(event => event == :fled(seat)) == Int(is_alarm and was.is_in_the_open)
+    has_fled = is_alarm and was.is_in_the_open and member.activity == :hiding
+    expect events.count(event => event == :fled(seat)) == Int(has_fled)
     expect events.any(event => event is :ate(eater, _) and eater == seat)
       == (member.reserve.eaten > was.eaten)
   }

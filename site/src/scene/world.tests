@@ -56,15 +56,19 @@ test "birds come to seed beside a hedge, and finish it" {
   expect world.piles().is_empty()
 }
 
-test "a hawk empties the clearings, takes one bird at most, and leaves" {
+test "a hawk clears the open of all but those who risk it, takes one bird at most, and leaves" {
   var world = World(each(1..=4))
   run(edit world, 58.0)
   before = world.winter.living()
   expect world.winter.birds.any(bird => bird.is_in_the_open())
   world.send_hawk()
   while world.news.is_empty() { world.step(0.02) }
-  expect not world.winter.birds.any(bird => bird.is_in_the_open())
-  expect world.figures.all(bird => bird.errand is not :forage(_))
+  expect world.winter.birds.any(bird => bird.activity == :hiding)
+  for seat, bird in world.winter.birds {
+    expect bird.is_in_the_open() == bird.is_risking_the_hawk()
+    expect (world.figures[seat].errand is :forage(_)) == bird.is_risking_the_hawk()
+  }
+
   run(edit world, 7.0)
   expect world.hawk is none
   caught = world.take_news().count(news => news is :caught(_, _))
