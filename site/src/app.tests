@@ -170,6 +170,26 @@ test "the notebook follows the bird that's picked, and maps its plan" {
   expect tab.count(css(".chart .kind-clearing")) > 10
 }
 
+test "the notebook says that a bird which stays under a hawk is risking it, and at what odds" {
+  set_time_limit(240s)
+  tab = open_tab("/")
+  tab.set_frame_rate(4)
+  tab.click("Fitch")
+  wait(93250ms)
+  expect tab.texts(css(".clock")) == ["Day 1 · 15:45"]
+  tab.click("Send a hawk")
+  wait(1s)
+  expect tab.texts(css(".doing")) == ["Thistle patch. Rates its odds of dawn at 34%."]
+
+  // A stoop in one turn of four takes 7% of the birds that have 0.99 g in the thistles.
+  wait(1s)
+  expect tab.texts(css(".doing"))
+    == ["Thistle patch, risking the hawk. Rates its odds of dawn at 32%."]
+  expect tab.texts(css(".notebook h2")) == ["Fitch · 0.99 g of fat"]
+  wait(2s)
+  expect tab.texts(css(".doing")) == ["Roosting."]
+}
+
 // Opens the page and pauses it partway through a tick, and runs the rules alone up to that tick.
 fn open_beside_the_rules(forecast: Int, seconds: Int) -> (BrowserTab, Winter) {
   tab = open_tab("/")

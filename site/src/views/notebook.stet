@@ -14,8 +14,13 @@ fn doing(member: Bird) -> Text {
     :idle => "Roosting."
     :busy => {
       place = if member.place().site is :landmark(mark) { mark.title } else { "Your seed" }
-      odds = member.plan.odds(member.plan.from, member.fat()) * 100 / night.certain
-      "{place}. Rates its odds of dawn at {odds}%."
+      (risk, odds) = if member.is_risking_the_hawk() {
+        (", risking the hawk", member.plan.rating_of_staying(member.choice, member.fat()))
+      } else {
+        ("", member.plan.odds(member.plan.from, member.fat()))
+      }
+
+      "{place}{risk}. Rates its odds of dawn at {odds * 100 / night.certain}%."
     }
   }
 }
