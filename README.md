@@ -50,7 +50,7 @@ The proofs are about calls that return. Some things are checked as the page runs
 
 ## Choices
 
-- A bird that an alarm finds in the open rates staying, with a stoop in one turn of four, against fleeing, which costs the dash and that turn's meal. A tie stays. Birds near cover feed on.
+- A bird that an alarm finds in the open rates staying, with a stoop in one turn of four, against fleeing, which costs the dash and that turn's meal. A tie stays. If the hawk has just missed a bird that stays, it dodges and settles again, at no cost. Birds near cover feed on.
 - Until its turn ends, the notebook says that a bird which stayed is risking the hawk, and gives the odds at which it rated staying.
 - A hawk's alarm lasts for a bird's next two turns. For one that hasn't yet left its roost, those are the first two of the day.
 - A bird only plans from the present on. The map's past hours show what it would do with what it knows now, on a day with no seed and no alarm.

@@ -27,7 +27,7 @@ pub fn paint(edit pen: Brush, bird: Figure, light: Light) {
     alpha: 1 - bird.faded,
   }
 
-  is_flying = bird.move.gait == :flying
+  is_flying = bird.move.gait is :flying | :dodging
   if not is_flying { legs(edit pen, girth) }
   body(edit pen, girth)
   head(edit pen, direction(0.75) * (girth + 0.2))
@@ -44,6 +44,7 @@ fn tilt(bird: Figure) -> F32 {
     :pecking => sin(bird.move.progress * pi) * -1.1
     :hopping => -0.1
     :flying => -0.4
+    :dodging => 0.5
     :falling => bird.move.progress * 2.5
   }
 }

@@ -10,7 +10,7 @@ const longest_flight = 1.9
 
 pub type Errand = glean(hedge: Plot) | forage(patch: Plot) | sit(Spot) | die
 
-pub type Gait = standing | pecking | hopping | flying | falling
+pub type Gait = standing | pecking | hopping | flying | dodging | falling
 
 // One hop, flight or pause. `progress` runs from 0.0 to 1.0.
 pub data Move { gait: Gait, from: Spot, to: Spot, seconds: F32, progress: F32 = 0 }
@@ -40,6 +40,7 @@ pub fn Figure.spot(self) -> Spot {
   (along, rise) = match @move.gait {
     :standing | :pecking => (t, F32(0))
     :hopping => (t, sin(t * pi) * 0.8)
+    :dodging => (t * (2 - t), F32(0))
     :falling => (t * t, F32(0))
 
     // Small birds bound through the air, dipping between bursts of wingbeats.
@@ -55,9 +56,13 @@ pub fn Figure.spot(self) -> Spot {
 pub fn Figure.send(edit self, errand: Errand, edit rng: Rng) {
   if errand == @errand { return }
   @errand = errand
+  @set_off(edit rng)
+}
+
+fn Figure.set_off(edit self, edit rng: Rng) {
   here = @spot().place
   @aim = @next_aim(edit rng)
-  match errand {
+  match @errand {
     :glean(_) => @fly(Spot { place: @aim })
 
     // It lands short and runs in, so its tracks show which way it came.
@@ -65,6 +70,12 @@ pub fn Figure.send(edit self, errand: Errand, edit rng: Rng) {
     :sit(perch) => @fly(perch)
     :die => @begin(:falling, Spot { place: here + vec2(0, 2), lift: vec2(@spot().lift.x, 0) }, 1.2)
   }
+}
+
+// It springs up and back, and then settles to its errand again.
+pub fn Figure.dodge(edit self) {
+  here = @spot()
+  @begin(:dodging, Spot { ..here, lift: here.lift + vec2(@facing * -8, 7) }, 0.45)
 }
 
 pub fn Figure.be_carried(edit self, spot: Spot) {
@@ -79,7 +90,7 @@ pub fn Figure.step(edit self, seconds: F32, reserves: Fat, edit rng: Rng) -> Mov
   @move.progress = min(@move.progress + seconds / @move.seconds, 1)
   if @move.progress < 1 { return none }
   ended = @move
-  @carry_on(edit rng)
+  if ended.gait == :dodging { @set_off(edit rng) } else { @carry_on(edit rng) }
   ended
 }
 

@@ -205,6 +205,7 @@ fn World.strike(edit self, seat: Seat) -> hawk.Stage {
   quarry = @winter.birds[seat]
   if not is_caught {
     if quarry.is_alive() { @news.push(:escaped(quarry.name)) }
+    if quarry.is_risking_the_hawk() { @figures[seat].dodge() }
     return :missing(Spot { place: @figures[seat].spot().place })
   }
 

@@ -76,6 +76,41 @@ test "a hawk clears the open of all but those who risk it, takes one bird at mos
   expect world.figures.count(bird => bird.errand == :die) == caught
 }
 
+test "a bird that the hawk misses flees, or dodges at no cost and settles, or feeds on in cover" {
+  var world = World(1), outcomes = Set<Text>()
+
+  // In this cold, some birds still need a meal in their last turns.
+  world.set_forecast(24)
+  for seconds in [58.0, 33.0] {
+    run(edit world, seconds)
+    for seat, was in world.winter.birds {
+      // These birds have most of their turn still to come.
+      if not was.is_in_view() or (seat - world.winter.tick).floor_mod(24) < 14 { continue }
+      var missed = copy world
+      if missed.strike(seat) is not :missing(_) { continue }
+      (bird, before) = (missed.winter.birds[seat], world.figures[seat])
+      if bird.activity == :hiding {
+        _ = outcomes.add("fled")
+        expect missed.figures[seat].errand is :sit(_)
+      } else if not was.is_in_the_open() {
+        _ = outcomes.add("fed on")
+        expect missed.figures[seat] == before
+      } else {
+        _ = outcomes.add("dodged")
+        run(edit missed, 0.4)
+        expect (missed.figures[seat].spot().lift - before.spot().lift).length() > 8
+        run(edit missed, 1.3)
+        settled = missed.figures[seat]
+        expect settled.errand == before.errand and settled.move.gait is not (:flying | :dodging)
+        expect settled.move.to.lift == Vec2.zero()
+        expect missed.winter.birds[seat].reserve == was.reserve
+      }
+    }
+  }
+
+  expect ["fled", "dodged", "fed on"].all(outcome => outcomes.has(outcome))
+}
+
 test "a hawk that's sent as night falls finds nobody, and none flies after it" {
   var world = World(1)
   run(edit world, 98.9)
