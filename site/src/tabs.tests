@@ -20,6 +20,13 @@ pub fn look_after(tab: BrowserTab, time: Duration) {
   tab.set_gpu_drawing(false)
 }
 
+// Clicks the field, at so many pixels from its left and its top.
+pub fn touch(tab: BrowserTab, x: F64, y: F64) {
+  tab.point_at(css(".field canvas"), x, y)
+  tab.pointer_down()
+  tab.pointer_up()
+}
+
 pub fn color(tab: BrowserTab, x: F64, y: F64) -> TestColor {
   tab.color_at(css(".field canvas"), x, y)
 }

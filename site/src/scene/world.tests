@@ -46,6 +46,33 @@ test "seed is as exposed as it's far from cover, and a second handful joins the 
   expect world.winter.field.sites.get(:pile(2))?.exposure == 100
 }
 
+test "a ninth pile is refused and buries none, until the birds have finished one" {
+  var world = World(1)
+  places = List.filled_by(8, i => vec2(F32(16 + 18 * i), 66))
+  for place in places { world.scatter(place) }
+  world.scatter(vec2(100, 30))
+  expect world.piles() == places.map(place => (place, 20))
+
+  world.scatter(places[0])
+  expect world.piles()[0] == (places[0], 40)
+  while world.piles().size == 8 { world.step(0.02) }
+  world.scatter(vec2(100, 30))
+  expect world.piles().size == 8 and world.piles()[7] == (vec2(100, 30), 20)
+}
+
+test "a pile of 40 meals takes a handful, and one of 41 refuses it whole" {
+  var world = World(1)
+  place = vec2(25, 60)
+  for _ in 0..3 { world.scatter(place) }
+  while world.piles() != [(place, 41)] { world.step(0.02) }
+  world.scatter(place)
+  expect world.piles() == [(place, 41)]
+
+  while world.piles() != [(place, 40)] { world.step(0.02) }
+  world.scatter(place)
+  expect world.piles() == [(place, 60)]
+}
+
 test "birds come to seed beside a hedge, and finish it" {
   var world = World(1)
   run(edit world, 50.0)
