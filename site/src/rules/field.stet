@@ -42,6 +42,10 @@ pub type Field { pub readonly sites: Map<SiteId, Site>, piles_made: Int = 0 }
       }
     }
   }
+  // Only a search takes seed away, whatever methods are added later.
+  claim every method except [search] {
+    every number: Int { @stock(:pile(number)) >= (old self).stock(:pile(number)) }
+  }
 
 // The place is of this kind and this exposure, or else it's a pile that has gone.
 pub spec fn Field.agrees(self, id: SiteId, kind: Habitat, exposure: Exposure) -> Bool {
@@ -64,6 +68,11 @@ pub spec fn Field.is_fresh(self) -> Bool {
 
 // The meals that are left in a pile, or the luck of a search anywhere else.
 pub spec fn Field.stock(self, id: SiteId) -> Int { @sites.get(id)?.stock else 0 }
+
+// All of the seed that's on the snow.
+pub spec fn Field.meals(self) -> Int {
+  @sites.values().sum(site => if site.habitat == :seed { site.stock } else { 0 })
+}
 
 pub fn Field.new(edit rng: Rng) -> Field {
   claim result.is_fresh()

@@ -3,7 +3,7 @@ import random { Rng }
 import shading { Vec2, smoothstep, vec2 }
 import ../rules/clock { Seat, day_ticks, flock_size, night_ticks }
 import ../rules/fat { Fat }
-import ../rules/field { SiteId }
+import ../rules/field { SiteId, handful }
 import ../rules/night { Forecast }
 import ../rules/winter { Event, Report, Winter }
 import ./figure { Errand, Figure }
@@ -114,6 +114,13 @@ pub fn World.phase(self) -> F32 {
 
 // Seed that's thrown at the sky or past an edge lands as near as it can.
 pub fn World.scatter(edit self, aim: Vec2) {
+  // A handful all lands, or it's refused and nothing changes, down to the grain in the air.
+  claim if succeeds {
+    @winter.field.meals() == (old @winter.field).meals() + handful
+  }
+
+  claim if fails { identical(self, old self) }
+
   place = aim.max(pile_reach * 1.5).min(ground.size - pile_reach * 1.5)
   @burst(:grain, Spot { place }.raised(6), 30)
   @pile_places.retain((id, _) => @winter.field.sites.has(id))
