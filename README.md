@@ -2,7 +2,7 @@
 
 Twenty-four small birds have one short winter day to put on the fat that the night will burn. Hedges are safe and meager, clearings are rich and unreliable, and a heavy bird is easier for a hawk to catch. Every quarter of an hour, each bird plans backward from sunset, from its own experience. Their tracks are blue near cover, and burn from violet to orange in the open as the light runs out. A day and a night take two minutes.
 
-- **Touch the snow** to scatter seed. It's safe beside a hedge, and a lure in the open. With a keyboard, Tab to the field, aim with the arrows and press Enter.
+- **Touch the snow** to scatter seed. It's safe beside a hedge, and a lure in the open. With a keyboard, Tab to the field, aim with the arrows and press Enter. A handful is 20 meals. One that would make a ninth pile, or take a pile past 60 meals, is refused whole, and the page says why.
 - **Send a hawk.** One also comes unasked now and then.
 - **Change the forecast,** and every bird plans for it at its next turn.
 - **Pick a bird's name** to follow it, and see a map of its plan.
@@ -19,7 +19,6 @@ In site/src, rules/ has the winter in whole numbers, scene/ acts out what it dec
 
 - **Should the late gambles depend on the thaw?** Clearings give more as the day goes on, which the spec doesn't mention. With a steady meal and a forecast of −20 °C, two thirds of the flock is in the open in the first two hours, and a third in the last two.
 - **Should birds be this hopeful?** A plan assumes that each place stays as good as it seems now, though the flock picks it over. At −12 °C, birds rate their odds at sunrise at 98%, and 94% see the next dawn. At −30 °C it's 90% and 77%. The alternative is a plan that expects food to dwindle.
-- **May the viewer's seed be lost?** A ninth pile buries the oldest, even if that was just topped up, and a pile holds three handfuls at most. The page says nothing of either. The alternative is to refuse the handful, and say so.
 - **What should the fat bars show at night?** They go on measuring against a whole night's target, so a bird that's safe loses its gold bar as it burns fat. The alternative is to measure against what's left of the night.
 
 ## What's proved
@@ -32,10 +31,11 @@ In site/src, rules/ has the winter in whole numbers, scene/ acts out what it dec
 - **A colder forecast never lowers the target,** which is the least fat at dusk that the plan rates as sure of dawn. Nor does a colder forecast improve a bird's odds at any hour or weight.
 - **A bird that roosts with its target sees the dawn,** going by the forecast at nightfall. The night takes its whole cost and no more. This is proved of a night that runs undisturbed, and the claims on each tick cover the rest.
 - **Weight slows escape.** Anywhere that a hawk can reach, its chance of a catch is greater for a fatter bird. A strike is one throw of the dice, made before the alarm, and can take only the bird that it's aimed at. Its chance is worked out from that bird's own fat and place, and it never catches one in a place with no exposure. Time alone never marks a bird as caught. That the dice follow the chance, and that a hawk ever catches a bird, are only tested.
-- **The field recovers.** At each dawn the hedges are full, and each clearing has some food. As time passes, a pile loses one meal for each bird that feeds there, and no more. What a new handful does to the other piles is only tested.
+- **Seed is never lost.** A handful adds exactly 20 meals to the snow and takes none from any pile, or it's refused and changes nothing. A new pile is refused just when there are eight, and a top-up just when it would pass 60 meals. As time passes, a pile loses one meal for each bird that feeds there, and nothing else takes any. Which pile a touch joins, and the message, are only tested.
+- **The field recovers.** At each dawn the hedges are full, and each clearing has some food.
 - **From the present turn to sunset, the map's bands are the choices of the bird's own plan,** for every living weight. The past hours, and where the bands are drawn, are only tested.
 
-The proofs are about calls that return. Some things are checked as the page runs, and would stop it: that every living bird is at its roost for a watch of the night, that each pile has a place on the snow, and any index or range that the compiler couldn't prove.
+The proofs are about calls that return. Some things are checked as the page runs, and would stop it: that every living bird is at its roost for a watch of the night, that each pile has a place on the snow, that a top-up is of a pile that's still there, and any index or range that the compiler couldn't prove.
 
 ## What's only tested
 

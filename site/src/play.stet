@@ -1,8 +1,9 @@
 // The running world, and what the viewer can do to it.
-import shading { vec2 }
+import shading { Vec2, vec2 }
 import widgets/toasts
 import ./paint/lens { Lens }
 import ./rules/clock { Seat }
+import ./rules/field { Refusal }
 import ./rules/night { Forecast }
 import ./scene/world { World }
 import ./views/words
@@ -60,10 +61,22 @@ pub fn press(event: KeyEvent) {
 
 fn scatter_at(x: F64, y: F64, width: F64, height: F64) {
   lens = Lens(F32(width), F32(height))
-  @world.scatter(lens.ground_at(vec2(F32(x), F32(y)) * lens.pixel))
+  throw(lens.ground_at(vec2(F32(x), F32(y)) * lens.pixel))
 }
 
-pub fn scatter() { @world.scatter_anywhere() }
+pub fn scatter() { throw(@world.anywhere()) }
+
+fn throw(place: Vec2) {
+  explain.stop()
+  @world.scatter(place) catch refusal { explain(refusal) }
+}
+
+// A toast with a button goes when its action is stopped, so these never stack up.
+action explain(refusal: Refusal) {
+  restart if running
+
+  _ = await toasts.show_with_button(words.explain(refusal), "OK", kind: :warning, duration: 5s)
+}
 
 pub fn send_hawk() { @world.send_hawk() }
 

@@ -3,10 +3,13 @@ import random { Rng }
 import ./habitat { Exposure, Habitat, PerMille }
 
 pub const handful = 20
-const largest_pile = 3 * handful
+pub const largest_pile = 3 * handful
 
-// Every pile makes every plan slower to work out, so the oldest drifts over when there are more.
+// Every pile makes every plan slower to work out.
 pub const max_piles = 8
+
+// The limit that a handful would have passed.
+pub type Refusal = too_many_piles | pile_too_large
 
 pub table Landmark | title: Str       | habitat: Habitat | exposure: Exposure {
   spruce           | "Old spruce"     | :roost           | 0
@@ -29,9 +32,11 @@ pub type Field { pub readonly sites: Map<SiteId, Site>, piles_made: Int = 0 }
   claim every id, site in @sites {
     match id {
       :landmark(mark) => site.habitat == mark.habitat and site.exposure == mark.exposure
-      :pile(number) => site.habitat == :seed and site.stock > 0 and number <= @piles_made
+      :pile(number) =>
+        site.habitat == :seed and 0 < site.stock <= largest_pile and number <= @piles_made
     }
   }
+  claim @sites.keys().count(id => id is :pile(_)) <= max_piles
   // No place ever changes its kind or its exposure, and a pile's number is never used again.
   claim every method {
     every id: SiteId {
@@ -125,20 +130,27 @@ pub fn Field.search(edit self, id: SiteId, edit rng: Rng) -> Bool {
 }
 
 pub fn Field.add_pile(edit self, exposure: Exposure) -> SiteId {
-  claim not (old @sites).has(result)
-  claim @sites.get(result) == Site { habitat: :seed, exposure, stock: handful }
+  claim fails == ((old @sites).keys().count(id => id is :pile(_)) == max_piles)
+  claim if fails { identical(self, old self) } else { @meals() == old @meals() + handful }
+  claim if succeeds {
+    not (old @sites).has(result)
+      and @sites.get(result) == Site { habitat: :seed, exposure, stock: handful }
+  }
 
-  piles = @sites.keys().filter(id => id is :pile(_))
-  if piles.size >= max_piles { remove(edit @sites, piles[0]) }
+  if @sites.keys().count(id => id is :pile(_)) >= max_piles { fail Refusal.too_many_piles }
   @piles_made += 1
   @sites[:pile(@piles_made)] = Site { habitat: :seed, exposure, stock: handful }
   :pile(@piles_made)
 }
 
 pub fn Field.top_up(edit self, id: SiteId) {
-  if edit @sites.get(id) is some(site) and site.habitat == :seed {
-    site.stock = min(site.stock + handful, largest_pile)
-  }
+  require id is :pile(_) and @sites.has(id)
+  claim fails == (old @stock(id) + handful > largest_pile)
+  claim if fails { identical(self, old self) } else { @meals() == old @meals() + handful }
+  claim if succeeds { @stock(id) == old @stock(id) + handful }
+
+  if @sites[id].stock + handful > largest_pile { fail Refusal.pile_too_large }
+  @sites[id].stock += handful
 }
 
 // This keeps the piles in order of age.

@@ -33,24 +33,22 @@ test "a pile gives exactly the meals that were scattered, and is then gone" {
   expect not field.sites.has(pile)
 }
 
-test "one pile too many buries the oldest" {
+test "one pile too many is refused" {
   var rng = random.new(1)
   var field = Field(edit rng)
-  for _ in 0..9 { _ = field.add_pile(50) }
-  expect not field.sites.has(:pile(1))
+  for _ in 0..8 { _ = field.add_pile(50) }
+  expect field.add_pile(50) fails Refusal.too_many_piles
+  expect field.sites.has(:pile(1))
   expect field.sites.count((_, site) => site.habitat == :seed) == 8
 }
 
-test "a pile holds three handfuls at most, and a hedge can't be topped up" {
+test "a pile holds three handfuls at most, and refuses a fourth" {
   var rng = random.new(1)
   var field = Field(edit rng)
   pile = field.add_pile(50)
-  for _ in 0..5 { field.top_up(pile) }
+  for _ in 0..2 { field.top_up(pile) }
+  expect field.top_up(pile) fails Refusal.pile_too_large
   expect finds(edit field, pile, 100, edit rng) == 60
-  before = copy field
-  field.top_up(:landmark(:holly))
-  field.top_up(pile)
-  expect field == before
 }
 
 test "a hedge is picked over twice as fast as a clearing" {

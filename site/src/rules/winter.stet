@@ -41,6 +41,12 @@ pub type Winter {
   claim every method except [advance, fall_night, break_day] {
     @tick == old @tick and @today.chill == old @today.chill
   }
+  // Seed only goes as time passes, and `advance` says that it then goes to a bird's meal.
+  claim every method except [advance, act] {
+    every number: Int {
+      @field.stock(:pile(number)) >= (old @field).stock(:pile(number))
+    }
+  }
   // Only time and a hawk's alarm can change a bird's fat, whatever methods are added later.
   claim every method except [advance, act, pass_watch, break_day, raise_alarm] {
     every seat: Seat { @birds[seat].reserve == (old @birds[seat]).reserve }
@@ -214,7 +220,7 @@ fn Winter.break_day(edit self, edit events: List<Event>) {
 // ## Seed
 
 pub fn Winter.add_pile(edit self, exposure: Exposure) -> SiteId {
-  claim @field.sites.get(result)?.exposure == exposure
+  claim if succeeds { @field.sites.get(result)?.exposure == exposure }
 
   @field.add_pile(exposure)
 }

@@ -82,9 +82,13 @@ fn check_one_tick(edit winter: Winter) {
   }
 }
 
+fn scatter(edit winter: Winter, edit rng: Rng) {
+  _ = winter.add_pile(rng.between(0, 100)) catch :too_many_piles {}
+}
+
 fn meddle(edit winter: Winter, edit rng: Rng) {
   match rng.below(40) {
-    0 => _ = winter.add_pile(rng.between(0, 100))
+    0 => scatter(edit winter, edit rng)
     1 => winter.forecast = rng.between(0, 30)
     2 => _ = winter.raise_alarm()
     3 => _ = winter.stoop_at(rng.below(24))
@@ -190,7 +194,7 @@ test "through three hard days, each event is told once, and each dawn's report a
   var winter = Winter(seed), rng = random.new(-seed), at_sunrise = flock_size
   winter.forecast = 10 * seed
   while winter.today.day < 4 {
-    if rng.chance(0.01) { _ = winter.add_pile(rng.between(0, 100)) }
+    if rng.chance(0.01) { scatter(edit winter, edit rng) }
     if rng.chance(0.1) { _ = winter.stoop_at(rng.below(24)) }
     (before, is_alarm) = (glimpse(winter), rng.chance(0.02))
     events = if is_alarm { winter.raise_alarm() } else { winter.advance() }

@@ -122,20 +122,25 @@ pub fn World.scatter(edit self, aim: Vec2) {
   claim if fails { identical(self, old self) }
 
   place = aim.max(pile_reach * 1.5).min(ground.size - pile_reach * 1.5)
-  @burst(:grain, Spot { place }.raised(6), 30)
-  @pile_places.retain((id, _) => @winter.field.sites.has(id))
-  for id, other in @pile_places {
-    if (other - place).length() < pile_reach.y {
-      @winter.top_up(id)
-      return
-    }
+  if @pile_near(place) is some(id) {
+    @winter.top_up(id)
+  } else {
+    @pile_places[@winter.add_pile(ground.exposure_at(place))] = place
   }
 
-  @pile_places[@winter.add_pile(ground.exposure_at(place))] = place
+  @pile_places.retain((id, _) => @winter.field.sites.has(id))
+  @burst(:grain, Spot { place }.raised(6), 30)
 }
 
-pub fn World.scatter_anywhere(edit self) {
-  @scatter(Plot { center: ground.size / 2, reach: ground.size / 3 }.somewhere_inside(edit @rng))
+fn World.pile_near(self, place: Vec2) -> SiteId? {
+  @winter.field.sites.keys().first_where(id => {
+    id is :pile(_) and (@place_of_pile(id) - place).length() < pile_reach.y
+  })
+}
+
+// A place for a handful that isn't aimed.
+pub fn World.anywhere(edit self) -> Vec2 {
+  Plot { center: ground.size / 2, reach: ground.size / 3 }.somewhere_inside(edit @rng)
 }
 
 // Each pile's place, and how many meals it has left.

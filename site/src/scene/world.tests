@@ -1,3 +1,5 @@
+import ../rules/field { Refusal }
+
 fn run(edit world: World, seconds: F64) {
   for _ in 0..(seconds * 50.0).to_int_clamped() { world.step(0.02) }
 }
@@ -50,7 +52,7 @@ test "a ninth pile is refused and buries none, until the birds have finished one
   var world = World(1)
   places = List.filled_by(8, i => vec2(F32(16 + 18 * i), 66))
   for place in places { world.scatter(place) }
-  world.scatter(vec2(100, 30))
+  expect world.scatter(vec2(100, 30)) fails Refusal.too_many_piles
   expect world.piles() == places.map(place => (place, 20))
 
   world.scatter(places[0])
@@ -65,7 +67,7 @@ test "a pile of 40 meals takes a handful, and one of 41 refuses it whole" {
   place = vec2(25, 60)
   for _ in 0..3 { world.scatter(place) }
   while world.piles() != [(place, 41)] { world.step(0.02) }
-  world.scatter(place)
+  expect world.scatter(place) fails Refusal.pile_too_large
   expect world.piles() == [(place, 41)]
 
   while world.piles() != [(place, 40)] { world.step(0.02) }
@@ -176,11 +178,26 @@ test "a hawk passes over the birds in the hedges for one in the open" {
   expect world.winter.birds.any(bird => bird.activity == :busy and bird.place().habitat == :hedge)
 }
 
+fn meals_shown(world: World) -> Int { world.piles().sum(((_, meals)) => meals) }
+
+fn throw(edit world: World, aim: Vec2) {
+  (meals, specks_before) = (meals_shown(world), world.specks.size)
+  world.scatter(aim) catch _ {
+    expect (meals_shown(world), world.specks.size) == (meals, specks_before)
+    return
+  }
+
+  expect (meals_shown(world), world.specks.size) == (meals + 20, specks_before + 30)
+}
+
 // The viewer may touch the sky, or beyond an edge.
 fn meddle(edit world: World, edit rng: Rng) {
   match rng.below(60) {
-    0 | 1 => world.scatter(vec2(between(-20, 180, edit rng), between(-30, 90, edit rng)))
-    2 => world.scatter_anywhere()
+    0 | 1 => throw(edit world, vec2(between(-20, 180, edit rng), between(-30, 90, edit rng)))
+    2 => {
+      place = world.anywhere()
+      throw(edit world, place)
+    }
     3 => world.send_hawk()
     4 => world.set_forecast(rng.between(0, 30))
     else => {}

@@ -1,5 +1,6 @@
 // How the world's numbers and news are put into words.
 import ../rules/fat { Fat }
+import ../rules/field { Refusal, handful, largest_pile, max_piles }
 import ../scene/world { News }
 
 pub fn grams(amount: Fat) -> Text { "{amount / 100}.{(amount % 100).zero_pad(2)} g" }
@@ -16,6 +17,15 @@ pub fn tell(news: News) -> Text {
       toll = if report.starved == 0 { "Nobody" } else { report.starved.with_noun("bird", "birds") }
       "The night fell to {temperature(report.chill)}. {toll} ran out of fat, and {report.survived} saw the dawn."
     }
+  }
+}
+
+pub fn explain(refusal: Refusal) -> Text {
+  match refusal {
+    :too_many_piles =>
+      "The snow holds {max_piles} piles at most. Add to one, or wait until the birds finish one."
+    :pile_too_large =>
+      "A pile holds {largest_pile} meals at most, and that one has no room for {handful} more."
   }
 }
 
