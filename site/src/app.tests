@@ -288,6 +288,51 @@ test "each bird's bar shows its share of the target, and turns gold once it has 
   }
 }
 
+// Reads the fat of each bird in the notebook, and expects its bar to measure that against `need`.
+fn check_bars(tab: BrowserTab, need: Int) {
+  tab.click("Pause")
+  for seat, name in tab.texts(css(".flock button")) {
+    tab.click(name)
+    heading = tab.texts(css(".notebook h2"))[0]
+    carried = heading.words().list()[2].replace(".", "").to_int() else panic("no fat in {heading}")
+    reserves = if tab.has_text(css(".doing"), "Taken by the hawk.") { 0 } else { carried }
+    bar = ".flock button:nth-child({seat + 1}) span"
+    expect tab.attribute(css(bar), "style") == "width: {min(100 * reserves / need, 100)}%;"
+    expect tab.count(css("{bar}.enough")) == Int(reserves >= need)
+  }
+
+  tab.click("Play")
+}
+
+test "at night the bars measure against the rest of the night, wherever the slider is moved" {
+  set_time_limit(480s)
+  tab = open_tab("/")
+  tab.set_frame_rate(4)
+  wait(83s)
+  tab.click("Send a hawk")
+  wait(3s)
+  expect tab.has_text(css(".toasts"), "The hawk took Sprig, who was carrying 0.96 g of fat.")
+
+  // Night has just fallen.
+  wait(13500ms)
+  tab.type("Forecast chill", "30")
+  for (clock, need) in [
+    ("16:30", 137), ("20:00", 103), ("23:30", 69), ("03:00", 35), ("06:30", 1),
+  ] {
+    while not tab.has_text(css(".clock"), clock) { wait(250ms) }
+    check_bars(tab, need)
+  }
+}
+
+test "on a fresh page at 23:30, most bars are gold" {
+  set_time_limit(240s)
+  tab = open_tab("/")
+  tab.set_frame_rate(4)
+  wait(107500ms)
+  expect tab.texts(css(".clock")) == ["Day 1 · 23:30"]
+  expect tab.count(css(".flock .enough")) > 12
+}
+
 test "the birds that a bitter night takes are struck out, and the dawn's news counts the rest" {
   set_time_limit(240s)
   tab = open_tab("/")
