@@ -199,7 +199,7 @@ fn open_beside_the_rules(forecast: Int, seconds: Int) -> (BrowserTab, Winter) {
   tab.click("Pause")
 
   var season = Winter(2)
-  season.forecast = forecast
+  season.set_forecast(forecast)
 
   // A second has eight ticks, and the frames of the last half second have three more.
   for _ in 0..seconds * 8 + 3 { _ = season.advance() }

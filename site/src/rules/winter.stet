@@ -25,10 +25,15 @@ pub type Event =
   | arrived(Seat)
   | dawned(Report)
 
+// A bird's fat, and what that's measured against.
+pub data Bar { fat: Fat, need: Fat }
+
+pub fn Bar.is_gold(self) -> Bool { @fat >= @need }
+
 pub type Winter {
   pub readonly birds: List<Bird>,
   pub readonly field: Field,
-  pub forecast: Forecast = usual_forecast,
+  pub readonly forecast: Forecast = usual_forecast,
   pub readonly tick: Tick = 0,
   pub readonly today: Report = Report { day: 1 },
   arrivals: Size = 0,
@@ -45,6 +50,16 @@ pub type Winter {
   claim every method except [advance, act] {
     every number: Int {
       @field.stock(:pile(number)) >= (old @field).stock(:pile(number))
+    }
+  }
+  // A bar that's gold at night stays gold until dawn, and that bird sees the dawn.
+  claim every method except [act, pass_watch, break_day, fall_night] {
+    every seat: Seat {
+      if (old self).is_night() and (old self).bar(seat).is_gold() {
+        @birds[seat].is_alive()
+          and @birds[seat].name == (old @birds[seat]).name
+          and (@tick == 0 or @bar(seat).is_gold())
+      }
     }
   }
   // Only time and a hawk's alarm can change a bird's fat, whatever methods are added later.
@@ -71,6 +86,18 @@ fn newcomer(flock: [Bird], arrivals: Size, forecast: Forecast, edit rng: Rng) ->
 pub fn Winter.is_night(self) -> Bool { @tick >= day_ticks }
 
 pub fn Winter.living(self) -> Int { @birds.count(member => member.is_alive()) }
+
+pub fn Winter.bar(self, seat: Seat) -> Bar {
+  Bar { fat: @birds[seat].fat(), need: night.target(@forecast) }
+}
+
+pub fn Winter.set_forecast(edit self, forecast: Forecast) {
+  claim every seat: Seat {
+    if @is_night() { @bar(seat) == (old self).bar(seat) }
+  }
+
+  @forecast = forecast
+}
 
 // What a bird's own tick does to its fat. It may eat the meal of the place that it chose, and pays
 // for the turn that it spent there.

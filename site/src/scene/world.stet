@@ -59,7 +59,7 @@ pub fn World.step(edit self, seconds: F32) {
   @hunt(seconds)
 }
 
-pub fn World.set_forecast(edit self, forecast: Forecast) { @winter.forecast = forecast }
+pub fn World.set_forecast(edit self, forecast: Forecast) { @winter.set_forecast(forecast) }
 
 pub fn World.take_news(edit self) -> List<News> { replace(edit @news, []) }
 

@@ -43,12 +43,11 @@ pub view Notebook() {
   </section>
 }
 
-// Each bird's bar fills as it nears the target.
+// Each bird's bar fills as it nears what it needs.
 pub view Flock() {
-  live target = night.target(play.world.winter.forecast)
-
   <div class="flock" role="group" aria-label="Follow a bird">
     for seat, member in play.world.winter.birds key seat {
+      bar = play.world.winter.bar(seat)
       <button
         class="plain"
         class.lost={not member.is_alive()}
@@ -57,8 +56,8 @@ pub view Flock() {
       >
         {member.name}
         <span
-          class.enough={member.fat() >= @target}
-          style.width="{min(100 * member.fat() / @target, 100)}%"
+          class.enough={bar.is_gold()}
+          style.width="{min(100 * bar.fat / bar.need, 100)}%"
         ></span>
       </button>
     }
