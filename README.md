@@ -5,7 +5,7 @@ Twenty-four small birds have one short winter day to put on the fat that the nig
 - **Touch the snow** to scatter seed. It's safe beside a hedge, and a lure in the open. With a keyboard, Tab to the field, aim with the arrows and press Enter. A handful is 20 meals. One that would make a ninth pile, or take a pile past 60 meals, is refused whole, and the page says why.
 - **Send a hawk.** One also comes unasked now and then.
 - **Change the forecast,** and every bird plans for it at its next turn.
-- **Pick a bird's name** to follow it, and see a map of its plan.
+- **Pick a bird's name** to follow it, and see a map of its plan. The bar under a name turns gold once the bird has its target, or at night, enough for the worst that the rest of the night could cost.
 
 To run it, in a browser that has WebGPU:
 
@@ -19,7 +19,6 @@ In site/src, rules/ has the winter in whole numbers, scene/ acts out what it dec
 
 - **Should the late gambles depend on the thaw?** Clearings give more as the day goes on, which the spec doesn't mention. With a steady meal and a forecast of −20 °C, two thirds of the flock is in the open in the first two hours, and a third in the last two.
 - **Should birds be this hopeful?** A plan assumes that each place stays as good as it seems now, though the flock picks it over. At −12 °C, birds rate their odds at sunrise at 98%, and 94% see the next dawn. At −30 °C it's 90% and 77%. The alternative is a plan that expects food to dwindle.
-- **What should the fat bars show at night?** They go on measuring against a whole night's target, so a bird that's safe loses its gold bar as it burns fat. The alternative is to measure against what's left of the night.
 
 ## What's proved
 
@@ -30,12 +29,13 @@ In site/src, rules/ has the winter in whole numbers, scene/ acts out what it dec
 - **Fat rises only by eating, and falls by exact costs,** for every bird in the flock. It always equals what the bird arrived with, plus what it has eaten, less what it has burned. A bird eats only a meal that it takes from the place it chose. It pays for a turn at its own tick, for a dash only if it makes one, and for each watch of the night. Each takes exactly its cost, or all that's left, and nothing else takes any. Seed, the forecast and sending a hawk change no bird directly. The claims use the code's own sizes of meals and costs, which tests pin.
 - **A colder forecast never lowers the target,** which is the least fat at dusk that the plan rates as sure of dawn. Nor does a colder forecast improve a bird's odds at any hour or weight.
 - **A bird that roosts with its target sees the dawn,** going by the forecast at nightfall. The night takes its whole cost and no more. This is proved of a night that runs undisturbed, and the claims on each tick cover the rest.
+- **A bar that's gold at night stays gold until dawn, and that bird sees the dawn.** At nightfall the bars measure against the target, and each watch takes its worst cost off that, by the forecast at nightfall. Moving the slider at night changes no bar until dawn. How a bar is drawn is only tested.
 - **Weight slows escape.** Anywhere that a hawk can reach, its chance of a catch is greater for a fatter bird. A strike is one throw of the dice, made before the alarm, and can take only the bird that it's aimed at. Its chance is worked out from that bird's own fat and place, and it never catches one in a place with no exposure. Time alone never marks a bird as caught. That the dice follow the chance, and that a hawk ever catches a bird, are only tested.
 - **Seed is never lost.** A handful adds exactly 20 meals to the snow and takes none from any pile, or it's refused and changes nothing. A new pile is refused just when there are eight, and a top-up just when it would pass 60 meals. As time passes, a pile loses one meal for each bird that feeds there, and nothing else takes any. Which pile a touch joins, and the message, are only tested.
 - **The field recovers.** At each dawn the hedges are full, and each clearing has some food.
 - **From the present turn to sunset, the map's bands are the choices of the bird's own plan,** for every living weight. The past hours, and where the bands are drawn, are only tested.
 
-The proofs are about calls that return. Some things are checked as the page runs, and would stop it: that every living bird is at its roost for a watch of the night, that each pile has a place on the snow, that a top-up is of a pile that's still there, and any index or range that the compiler couldn't prove.
+The proofs are about calls that return. Some things are checked as the page runs, and would stop it: that each pile has a place on the snow, that a top-up is of a pile that's still there, and any index or range that the compiler couldn't prove.
 
 ## What's only tested
 
@@ -56,6 +56,7 @@ The proofs are about calls that return. Some things are checked as the page runs
 - A bird only plans from the present on. The map's past hours show what it would do with what it knows now, on a day with no seed and no alarm.
 - Clearings thaw as the day goes on. Without that, the best plan is to gamble in the morning, while still light.
 - A night may be 4 °C colder or milder than forecast, and is settled at nightfall. A later change of forecast is for the next one.
+- From nightfall, the bar of a bird that the hawk took is empty, whatever fat it had.
 - Flying between places costs nothing extra. Up to four newcomers replace the lost at each dawn.
 
 The page uses Stet's look, icons and toasts. It leaves out extra/zoomable, since the whole field is always in view and a touch means seed, and shortcuts, tooltips and dialogs, since its few controls are all labeled and in sight, and its only keys belong to the field while that has the focus.

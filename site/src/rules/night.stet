@@ -49,6 +49,13 @@ pub fn target(forecast: Forecast) -> Fat {
   cost(forecast + max_surprise) + 1
 }
 
+// The least fat that's sure to outlast this many more watches.
+pub fn need(forecast: Forecast, watches_left: Size) -> Fat {
+  require watches_left <= watches
+
+  watches_left * watch_cost(forecast + max_surprise) + 1
+}
+
 pub proof fn colder_raises_the_target(milder: Forecast, colder: Forecast) {
   claim if milder < colder { target(milder) < target(colder) }
 }

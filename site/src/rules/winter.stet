@@ -36,12 +36,18 @@ pub type Winter {
   pub readonly forecast: Forecast = usual_forecast,
   pub readonly tick: Tick = 0,
   pub readonly today: Report = Report { day: 1 },
+  forecast_at_nightfall: Forecast = usual_forecast,
   arrivals: Size = 0,
   rng: Rng,
 }
   claim @birds.size == flock_size
   // A bird's plan and the hawk both go by a place's real distance from cover.
   claim every member in @birds { member.is_true_to(@field) }
+  // Each living bird goes to roost at its tick of the round at dusk, and stays there all night.
+  claim every seat, member in @birds {
+    if member.is_alive() and @tick > day_ticks - flock_size + seat { member.activity == :idle }
+  }
+  claim @today.chill <= @forecast_at_nightfall + max_surprise
   // The clock and the night's chill are in the hands of `advance` and its helpers alone.
   claim every method except [advance, fall_night, break_day] {
     @tick == old @tick and @today.chill == old @today.chill
@@ -87,9 +93,23 @@ pub fn Winter.is_night(self) -> Bool { @tick >= day_ticks }
 
 pub fn Winter.living(self) -> Int { @birds.count(member => member.is_alive()) }
 
+// By day a bird needs its target. By night it needs to outlast the worst that the rest of the night
+// could be, going by the forecast at nightfall, so that no bar gives away the real chill.
 pub fn Winter.bar(self, seat: Seat) -> Bar {
-  Bar { fat: @birds[seat].fat(), need: night.target(@forecast) }
+  member = @birds[seat]
+  if not @is_night() {
+    return Bar { fat: member.fat(), need: night.target(@forecast) }
+  }
+
+  // A bird that the hawk took still has its fat, but that won't get it to dawn.
+  Bar {
+    fat: if member.is_alive() { member.fat() } else { 0 },
+    need: night.need(@forecast_at_nightfall, night.watches - @watches_passed()),
+  }
 }
+
+// Each watch is paid for at its middle tick.
+fn Winter.watches_passed(self) -> Int { (@tick - day_ticks + watch_ticks / 2 - 1) / watch_ticks }
 
 pub fn Winter.set_forecast(edit self, forecast: Forecast) {
   claim every seat: Seat {
@@ -175,6 +195,19 @@ pub fn Winter.advance(edit self) -> List<Event> {
   claim if @tick > day_ticks { @today.chill == old @today.chill }
   claim if @tick == 0 { @field.is_fresh() }
 
+  // The bars measure against the target at nightfall, and each watch takes its worst cost off that.
+  claim every seat: Seat {
+    worst = night.watch_cost(@forecast_at_nightfall + max_surprise)
+    if @tick > day_ticks {
+      @bar(seat).need
+        == (old self).bar(seat).need - (if old @night_charge() > 0 { worst } else { 0 })
+    } else {
+      @bar(seat).need == night.target(@forecast)
+    }
+  }
+
+  claim if @tick > day_ticks { @forecast_at_nightfall == old @forecast_at_nightfall }
+
   // No alarm outlasts the night.
   claim every seat, was in old @birds {
     if @tick == 0 and was.is_alive() { @birds[seat].experience.calm_from == 0 }
@@ -216,6 +249,7 @@ fn Winter.act(edit self, seat: Seat, edit events: List<Event>) {
 fn Winter.fall_night(edit self) {
   (colder, milder) = (@rng.between(0, max_surprise), @rng.between(0, max_surprise))
   @today.chill = night.actual_chill(@forecast, colder, milder)
+  @forecast_at_nightfall = @forecast
 }
 
 fn Winter.pass_watch(edit self, edit events: List<Event>) {

@@ -52,6 +52,30 @@ test "a night costs every bird the same, and exactly those who can't pay die" {
   }
 }
 
+test "the bars count down what the night could still cost, and a move of the slider changes none" {
+  var winter = Winter(1)
+  while not winter.is_night() { _ = winter.advance() }
+  winter.today.chill = 12
+  winter.birds[0] = Bird("Sure", 137, 12, edit winter.rng)
+  winter.birds[1] = Bird("Lucky", 130, 12, edit winter.rng)
+  winter.set_forecast(each(12, 30, 0))
+
+  var seen = List<(Int, Int, Bool)>()
+  while winter.is_night() {
+    expect winter.bar(0).is_gold()
+    bar = winter.bar(1)
+    if seen.last() != (bar.need, bar.fat, bar.is_gold()) {
+      seen.push((bar.need, bar.fat, bar.is_gold()))
+    }
+
+    _ = winter.advance()
+  }
+
+  expect seen
+    == [(137, 130, false), (103, 100, false), (69, 70, true), (35, 40, true), (1, 10, true)]
+  expect winter.bar(1) == Bar { fat: 10, need: night.target(winter.forecast) }
+}
+
 test "a hawk catches a bird as often as its weight and its place say" {
   var winter = Winter(1)
   while winter.birds.all(member => member.place().site != :landmark(:stubble)) {
