@@ -44,7 +44,7 @@ The proofs are about calls that return. Some things are checked as the page runs
 - That each meal, flight, death and arrival is told once, and that each dawn's report adds up.
 - That birds learn and forget, that caution gives way to gambles, and that the cold sends more of them into the open.
 - That the scene runs eight ticks a second and does nothing more to the rules, and sends each bird where they have it, through two days of a viewer's meddling.
-- The picture. Page tests look for the sky, snow, plants, shadows, birds, tracks, seed, hawk and the followed bird's marker, and lose the GPU and get it back. They read the page's text, each fat bar, and every cell of one bird's map. Nothing tests the falling snow, the stars, the aurora or the specks that fly up.
+- The picture. Page tests look for the sky, snow, plants, shadows, birds, tracks, seed, hawk, falling snow, flying grain, stars, aurora and the followed bird's marker, and lose the GPU and get it back. They read the page's text, each fat bar, and every cell of one bird's map. The specks from meals and strikes are tested in the scene, and not in the picture.
 - That the controls are clear of the field in windows from a small phone's to a wide screen's, and that the whole roost is in a picture of any shape.
 - That a click, a tap or the keyboard puts seed where it's aimed, and that a right click or a stray drag puts none.
 

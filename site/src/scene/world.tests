@@ -240,3 +240,21 @@ test "a hawk that finds nobody to stoop at is still seen" {
     if bird.is_alive() { expect bird.experience.wariness == before[seat] + 5 }
   }
 }
+
+test "specks fly up from a meal, a catch and a miss, and are soon gone" {
+  var world = World(1)
+  run(edit world, 58.0)
+  expect world.specks.any(speck => speck.kind == :crumb and speck.velocity.y > 0)
+  seat = world.winter.birds.find_where(bird => bird.is_in_the_open()) else panic("none gambles")
+  (stage, kind) = each(
+    (hawk.Stage.seizing(seat), specks.Kind.feather),
+    (hawk.Stage.missing(Spot { place: vec2(80, 40) }), specks.Kind.powder),
+  )
+
+  world.send_hawk()
+  if edit world.hawk is some(hunter) { hunter.stage = stage }
+  while world.hawk?.stage == stage { world.step(0.02) }
+  expect world.specks.count(speck => speck.kind == kind and speck.velocity.y > 0) > 20
+  run(edit world, 5.1)
+  expect world.specks.all(speck => speck.kind != kind)
+}
