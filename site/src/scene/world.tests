@@ -1,3 +1,6 @@
+import math { tau }
+import shading { direction, mix }
+import ../paint/lens { Lens, scale_at }
 import ../rules/field { Refusal }
 
 fn run(edit world: World, seconds: F64) {
@@ -257,4 +260,61 @@ test "specks fly up from a meal, a catch and a miss, and are soon gone" {
   expect world.specks.count(speck => speck.kind == kind and speck.velocity.y > 0) > 20
   run(edit world, 5.1)
   expect world.specks.all(speck => speck.kind != kind)
+}
+
+// ## A crowd at a pile
+
+// Holds the rules still until every bird has arrived, and returns those that chose seed.
+fn crowd(edit world: World) -> List<Figure> {
+  for _ in 0..200 {
+    for seat in clock.seats { world.move_bird(seat, 0.02) }
+  }
+
+  clock.seats
+    .filter(seat => world.winter.birds[seat].activity == :busy)
+    .filter(seat => world.winter.birds[seat].place().site is :pile(_))
+    .map(seat => world.figures[seat])
+}
+
+// The middle and the radius of a bird's body in the picture.
+fn body(bird: Figure, lens: Lens) -> (Vec2, F32) {
+  (place, girth) = (bird.spot().place, mix(0.72, 1.9, bird.plumpness))
+  (lens.project(place) - vec2(0, (girth + 0.35) * scale_at(place)), girth * scale_at(place))
+}
+
+// Each bird is in the picture, and clear of the others and of the snow that a full pile covers.
+fn check_crowd(birds: [Figure], piles: [(Vec2, Int)], lens: Lens) {
+  for i, bird in birds {
+    (middle, radius) = body(bird, lens)
+    expect radius < middle.x < lens.size.x - radius and middle.y < lens.size.y - radius
+    for other in birds[..i] {
+      (other_middle, other_radius) = body(other, lens)
+      expect (middle - other_middle).length() > radius + other_radius
+    }
+
+    for (place, _) in piles {
+      for grain in 0..=36 {
+        offset = direction(F32(grain) * 2.4) * vec2(6, 3) * (F32(grain) / 36).sqrt()
+        expect (lens.project(place + offset) - middle).length() > radius
+      }
+    }
+  }
+}
+
+test "a dozen birds stand round a pile, and hide neither each other nor the seed" {
+  var world = World(2)
+  run(edit world, 36.0)
+  place = vec2(80, 26)
+  for _ in 0..3 { world.scatter(place) }
+  run(edit world, 6.5)
+  birds = crowd(edit world)
+  expect birds.size >= 12
+  check_crowd(birds, world.piles(), Lens(960, 720))
+
+  // They're all near it, and there are some on every side.
+  expect birds.all(bird => (bird.spot().place - place).length() < 20)
+  for side in 0..4 {
+    outward = direction(F32(side) * tau / 4)
+    expect birds.any(bird => (bird.spot().place - place).normalize_or_zero().dot(outward) > 0.7)
+  }
 }
