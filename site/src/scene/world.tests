@@ -318,3 +318,28 @@ test "a dozen birds stand round a pile, and hide neither each other nor the seed
     expect birds.any(bird => (bird.spot().place - place).normalize_or_zero().dot(outward) > 0.7)
   }
 }
+
+type Pixels = Int where 200 <= it <= 4000
+type Nudges = List<(i8, i8)> where it.size <= 7
+
+test "wherever piles lie, close together or at an edge, a window of any shape shows each bird" (
+  first: (u8, u8),
+  others: Nudges,
+  width: Pixels,
+  height: Pixels,
+) {
+  set_time_limit(240s)
+  var world = World(2)
+
+  // In this cold, most of the flock comes to seed wherever it is.
+  world.set_forecast(30)
+  run(edit world, 3.0)
+  place = vec2(F32(first.0), F32(first.1)) / 255 * ground.size
+  for _ in 0..3 { world.scatter(place) }
+  for (x, y) in others { throw(edit world, place + vec2(F32(x), F32(y)) / 6) }
+  for _ in 0..3 {
+    run(edit world, 3.0)
+    birds = crowd(edit world)
+    check_crowd(birds, world.piles(), Lens(F32(width), F32(height)))
+  }
+}
