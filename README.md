@@ -35,7 +35,7 @@ In site/src, rules/ has the winter in whole numbers, scene/ acts out what it dec
 - **The field recovers.** At each dawn the hedges are full, and each clearing has some food.
 - **From the present turn to sunset, the map's bands are the choices of the bird's own plan,** for every living weight. The past hours, and where the bands are drawn, are only tested.
 
-The proofs are about calls that return. Some things are checked as the page runs, and would stop it: that each pile has a place on the snow, that a top-up is of a pile that's still there, and any index or range that the compiler couldn't prove.
+The proofs are about calls that return. Some things are checked as the page runs, and would stop it: that each pile has a place on the snow, that a top-up is of a pile that's still there, that a bird finds room at a pile, and any index or range that the compiler couldn't prove.
 
 ## What's only tested
 
@@ -45,6 +45,7 @@ The proofs are about calls that return. Some things are checked as the page runs
 - That birds learn and forget, that caution gives way to gambles, and that the cold sends more of them into the open.
 - That the scene runs eight ticks a second and does nothing more to the rules, and sends each bird where they have it, through two days of a viewer's meddling.
 - The picture. Page tests look for the sky, snow, plants, shadows, birds, tracks, seed, hawk, falling snow, flying grain, stars, aurora and the followed bird's marker, and lose the GPU and get it back. They read the page's text, each fat bar, and every cell of one bird's map. The specks from meals and strikes are tested in the scene, and not in the picture.
+- That the birds which have landed at a pile hide neither each other nor the seed, for any cluster of piles and any shape of window.
 - That the controls are clear of the field in windows from a small phone's to a wide screen's, and that the whole roost is in a picture of any shape.
 - That a click, a tap or the keyboard puts seed where it's aimed, and that a right click or a stray drag puts none.
 
@@ -57,6 +58,7 @@ The proofs are about calls that return. Some things are checked as the page runs
 - Clearings thaw as the day goes on. Without that, the best plan is to gamble in the morning, while still light.
 - A night may be 4 °C colder or milder than forecast, and is settled at nightfall. A later change of forecast is for the next one.
 - From nightfall, the bar of a bird that the hawk took is empty, whatever fat it had.
+- Birds stand in rings round a pile, clear of each other and of any seed. That's only for show, and they all share the pile's exposure.
 - Flying between places costs nothing extra. Up to four newcomers replace the lost at each dawn.
 
 The page uses Stet's look, icons and toasts. It leaves out extra/zoomable, since the whole field is always in view and a touch means seed, and shortcuts, tooltips and dialogs, since its few controls are all labeled and in sight, and its only keys belong to the field while that has the focus.

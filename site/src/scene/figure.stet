@@ -8,7 +8,12 @@ import ./ground { Plot, Spot, between }
 // A flight has to leave some of the turn for feeding.
 const longest_flight = 1.9
 
-pub type Errand = glean(hedge: Plot) | forage(patch: Plot) | sit(Spot) | die
+pub type Errand =
+  | glean(hedge: Plot)
+  | forage(patch: Plot)
+  | feed(pile: Vec2, stand: Vec2)
+  | sit(Spot)
+  | die
 
 pub type Gait = standing | pecking | hopping | flying | dodging | falling
 
@@ -67,6 +72,7 @@ fn Figure.set_off(edit self, edit rng: Rng) {
 
     // It lands short and runs in, so its tracks show which way it came.
     :forage(patch) => @fly(Spot { place: toward(@aim, here, patch.reach.y) })
+    :feed(_, _) => @fly(Spot { place: toward(@aim, here, 1.5) })
     :sit(perch) => @fly(perch)
     :die => @begin(:falling, Spot { place: here + vec2(0, 2), lift: vec2(@spot().lift.x, 0) }, 1.2)
   }
@@ -98,6 +104,12 @@ fn Figure.carry_on(edit self, edit rng: Rng) {
   match @errand {
     :glean(_) => @search(1.4, 0.55, edit rng)
     :forage(_) => @search(2, 0.18, edit rng)
+    :feed(pile, _) => {
+      @search(0.6, 0.5, edit rng)
+      if @move.gait != :hopping {
+        @facing = if pile.x < @move.to.place.x { -1 } else { 1 }
+      }
+    }
     :sit(perch) => {
       if rng.chance(0.3) { @facing = -@facing }
       @begin(:standing, perch, between(1, 3, edit rng))
@@ -128,6 +140,7 @@ fn Figure.next_aim(self, edit rng: Rng) -> Vec2 {
       hedge.along(t) + vec2(0, between(2, 4 + t * (1 - t) * 28, edit rng))
     }
     :forage(patch) => patch.somewhere_inside(edit rng)
+    :feed(_, stand) => Plot { center: stand, reach: vec2(0.7, 0.2) }.somewhere_inside(edit rng)
     :sit(_) | :die => @aim
   }
 }

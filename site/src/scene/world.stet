@@ -9,6 +9,7 @@ import ../rules/winter { Event, Report, Winter }
 import ./figure { Errand, Figure }
 import ./ground { Plot, Spot, between }
 import ./hawk { Hawk }
+import ./rings
 import ./specks { Speck }
 
 const tick_seconds: F32 = 0.125
@@ -100,8 +101,18 @@ fn World.errand_of(self, seat: Seat) -> Errand {
     :landmark(mark) if mark.habitat == :hedge => :glean(ground.plot(mark))
     :landmark(mark) if mark.habitat == :clearing => :forage(ground.plot(mark))
     :landmark(_) => :sit(ground.perch(seat))
-    :pile(number) => :forage(Plot { center: @place_of_pile(:pile(number)), reach: pile_reach })
+    :pile(number) => @errand_at(@place_of_pile(:pile(number)), seat)
   }
+}
+
+fn World.errand_at(self, pile: Vec2, seat: Seat) -> Errand {
+  var taken = List<Vec2>()
+  for other, bird in @figures {
+    if other != seat and bird.errand is :feed(_, stand) { taken.push(stand) }
+  }
+
+  piles = @piles().map(((place, _)) => place)
+  :feed(pile, rings.free_place(pile, @figures[seat].spot().place, piles, taken))
 }
 
 // This runs from 0.0 at sunrise to 1.0 at nightfall, and on to 2.0 at the next sunrise.

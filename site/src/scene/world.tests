@@ -83,7 +83,12 @@ test "birds come to seed beside a hedge, and finish it" {
   run(edit world, 50.0)
   world.scatter(vec2(50, 60))
   run(edit world, 5.0)
-  expect world.figures.count(bird => (bird.spot().place - vec2(50, 60)).length() < 7) >= 3
+  expect world.figures.count(bird => {
+    bird.errand is :feed(pile, stand)
+      and pile == vec2(50, 60)
+      and (bird.spot().place - stand).length() < 2
+  }) >= 3
+
   run(edit world, 20.0)
   expect world.piles().is_empty()
 }
@@ -216,7 +221,7 @@ fn check_figure(world: World, seat: Seat) {
   } else if bird.place().site is :landmark(mark) {
     expect errand is :glean(plot) | :forage(plot) and plot == ground.plot(mark)
   } else {
-    expect errand is :forage(plot) and ground.exposure_at(plot.center) == bird.place().exposure
+    expect errand is :feed(pile, _) and ground.exposure_at(pile) == bird.place().exposure
   }
 }
 
