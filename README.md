@@ -47,6 +47,7 @@ The proofs are about calls that return. Some things are checked as the page runs
 - The picture. Page tests look for the sky, snow, plants, shadows, birds, tracks, seed, hawk, falling snow, flying grain, stars, aurora and the followed bird's marker, and lose the GPU and get it back. They read the page's text, each fat bar, and every cell of one bird's map. The specks from meals and strikes are tested in the scene, and not in the picture.
 - That the birds which have landed at a pile hide neither each other nor the seed, for any cluster of piles and any shape of window.
 - That the controls are clear of the field in windows from a small phone's to a wide screen's, and that the whole roost is in a picture of any shape.
+- That the map's hours and grams are in their places, and large enough to read on a small phone.
 - That a click, a tap or the keyboard puts seed where it's aimed, and that a right click or a stray drag puts none.
 
 ## Choices

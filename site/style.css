@@ -38,7 +38,10 @@ aside h1 { font-size: 1.5rem; font-weight: 500; }
 .kind-seed { --kind: #f0d078; }
 .chart { width: 100%; overflow: visible; }
 .chart rect { fill: var(--kind, white); shape-rendering: crispEdges; }
-.chart text { fill: white; font-size: 18px; }
+.chart text { fill: white; font-size: 23px; }
+.chart line { stroke: white; stroke-width: 2; }
+.hours text { text-anchor: middle; dominant-baseline: central; }
+.grams text { text-anchor: end; dominant-baseline: central; }
 .chart circle { fill: #ffd23c; stroke: #121828; stroke-width: 3; }
 .legend span::before { content: "■ "; color: var(--kind); }
 .flock { display: grid; grid-template-columns: repeat(4, 1fr); gap: 2px; }

@@ -230,7 +230,7 @@ test "the map shows what the followed bird's plan would choose, and where the bi
   tab.click("Fitch")
   fitch = season.birds[4]
   expect tab.texts(css(".notebook h2")) == ["Fitch · 0.{fitch.fat()} g of fat"]
-  expect tab.attribute(css(".chart"), "viewBox") == "0 0 448 240"
+  expect tab.attribute(css(".chart"), "viewBox") == "-68 0 550 284"
   expect number(tab, css(".chart .target"), "y") == 240 - 169
   expect number(tab, css(".chart circle"), "cx") == 4 * 14 + 7
   expect number(tab, css(".chart circle"), "cy") == 240 - fitch.fat()

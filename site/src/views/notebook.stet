@@ -37,7 +37,7 @@ pub view Notebook() {
       for kind in Habitat.all { <span class="kind-{kind.name}">{kind.name}</span> }
     </small>
     <small class="muted">
-      "Where its plan would send it, from sunrise (left) to sunset, and from lean (bottom) to fat. "
+      "Where its plan would send it, at each hour and with each amount of fat. "
       "Past hours leave out seed and alarms."
     </small>
   </section>
