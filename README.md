@@ -15,15 +15,10 @@ To run it, in a browser that has WebGPU:
 
 In site/src, rules/ has the winter in whole numbers, scene/ acts out what it decides, paint/ draws that, and views/ has the words and controls.
 
-## Questions for the owner
-
-- **Should the late gambles depend on the thaw?** Clearings give more as the day goes on, which the spec doesn't mention. With a steady meal and a forecast of −20 °C, two thirds of the flock is in the open in the first two hours, and a third in the last two.
-- **Should birds be this hopeful?** A plan assumes that each place stays as good as it seems now, though the flock picks it over. At −12 °C, birds rate their odds at sunrise at 98%, and 94% see the next dawn. At −30 °C it's 90% and 77%. The alternative is a plan that expects food to dwindle.
-
 ## What's proved
 
 - **A bird keeps to its plan.** While a bird is doing what it chose, its plan rates no option higher, given its fat and the turn in which it chose. The plan's odds at sunset are those of outlasting the night, and at each earlier turn they're those of its best option. Each living bird plans at every turn, for the time that's really left and the forecast of the moment. That a rating is the true odds is only tested.
-- **Under a hawk, too.** A bird that an alarm finds in the open flees just when the plan that it holds rates that higher than staying. No other bird flees, and an alarm kills none.
+- **Under a hawk, too.** A bird that an alarm finds in the open flees just when the plan that it holds rates that higher than staying. No other bird flees, and an alarm kills none. That those two ratings are the true odds is only tested.
 - **The plan is made from that bird's own experience,** and weighs every landmark and each pile that the bird has spotted. Every living bird sees a hawk's alarm, which its plans are given until two more turns have passed, or until dawn. A search moves its belief about that place toward what it really found, and changes no other. That birds spot piles at all is only tested.
 - **A place is as exposed in a bird's plan, and under a hawk, as it is in the field.** A pile keeps the exposure that it was scattered with. Working that out from where the snow was touched is only tested.
 - **Fat rises only by eating, and falls by exact costs,** for every bird in the flock. It always equals what the bird arrived with, plus what it has eaten, less what it has burned. A bird eats only a meal that it takes from the place it chose. It pays for a turn at its own tick, for a dash only if it makes one, and for each watch of the night. Each takes exactly its cost, or all that's left, and nothing else takes any. Seed, the forecast and sending a hawk change no bird directly. The claims use the code's own sizes of meals and costs, which tests pin.
@@ -31,7 +26,7 @@ In site/src, rules/ has the winter in whole numbers, scene/ acts out what it dec
 - **A bird that roosts with its target sees the dawn,** going by the forecast at nightfall. The night takes its whole cost and no more. This is proved of a night that runs undisturbed, and the claims on each tick cover the rest.
 - **A bar that's gold at night stays gold until dawn, and that bird sees the dawn.** At nightfall the bars measure against the target, and each watch takes its worst cost off that, by the forecast at nightfall. Moving the slider at night changes no bar until dawn. How a bar is drawn is only tested.
 - **Weight slows escape.** Anywhere that a hawk can reach, its chance of a catch is greater for a fatter bird. A strike is one throw of the dice, made before the alarm, and can take only the bird that it's aimed at. Its chance is worked out from that bird's own fat and place, and it never catches one in a place with no exposure. Time alone never marks a bird as caught. That the dice follow the chance, and that a hawk ever catches a bird, are only tested.
-- **Seed is never lost.** A handful adds exactly 20 meals to the snow and takes none from any pile, or it's refused and changes nothing. A new pile is refused just when there are eight, and a top-up just when it would pass 60 meals. As time passes, a pile loses one meal for each bird that feeds there, and nothing else takes any. Which pile a touch joins, and the message, are only tested.
+- **Seed is never lost.** A handful adds exactly 20 meals to the snow and takes none from any pile, or it's refused and changes nothing. A new pile is refused just when there are eight, and a top-up just when it would pass 60 meals. As time passes, a pile loses one meal for each bird that feeds there, and nothing else takes any. Whether a touch makes a pile or joins one, and the message for a refusal, are only tested.
 - **The field recovers.** At each dawn the hedges are full, and each clearing has some food.
 - **From the present turn to sunset, the map's bands are the choices of the bird's own plan,** for every living weight. The past hours, and where the bands are drawn, are only tested.
 
@@ -40,11 +35,12 @@ The proofs are about calls that return. Some things are checked as the page runs
 ## What's only tested
 
 - That the ratings are the true odds under a bird's beliefs. Every hour and weight is compared with a plain model, for generated beliefs. One plan is also compared with a search of every future over the last five turns.
+- That most birds in the open flee before 13:00 and stay in their last two turns, and that one which is missed and stays is seen to dodge.
 - That nights fall and hawks catch as often as birds expect.
 - That each meal, flight, death and arrival is told once, and that each dawn's report adds up.
 - That birds learn and forget, that caution gives way to gambles, and that the cold sends more of them into the open.
 - That the scene runs eight ticks a second and does nothing more to the rules, and sends each bird where they have it, through two days of a viewer's meddling.
-- The picture. Page tests look for the sky, snow, plants, shadows, birds, tracks, seed, hawk, falling snow, flying grain, stars, aurora and the followed bird's marker, and lose the GPU and get it back. They read the page's text, each fat bar, and every cell of one bird's map. The specks from meals and strikes are tested in the scene, and not in the picture.
+- The picture. Page tests look for the sky, snow, plants, shadows, birds, tracks, seed, hawk, falling snow, flying grain, stars, aurora and the followed bird's marker, and lose the GPU and get it back. They read the page's text, each fat bar by day and at each watch of the night, and every cell of one bird's map. The specks from meals and strikes are tested in the scene, and not in the picture.
 - That the birds which have landed at a pile hide neither each other nor the seed, for any cluster of piles and any shape of window.
 - That the controls are clear of the field in windows from a small phone's to a wide screen's, and that the whole roost is in a picture of any shape.
 - That the map's hours and grams are in their places, and large enough to read on a small phone.
@@ -56,7 +52,8 @@ The proofs are about calls that return. Some things are checked as the page runs
 - Until its turn ends, the notebook says that a bird which stayed is risking the hawk, and gives the odds at which it rated staying.
 - A hawk's alarm lasts for a bird's next two turns. For one that hasn't yet left its roost, those are the first two of the day.
 - A bird only plans from the present on. The map's past hours show what it would do with what it knows now, on a day with no seed and no alarm.
-- Clearings thaw as the day goes on. Without that, the best plan is to gamble in the morning, while still light.
+- Clearings thaw as the day goes on, and the late gambles depend on it. Without that, the best plan is to gamble in the morning, while still light.
+- Birds are hopeful. A plan assumes that each place stays as good as it seems now, though the flock picks it over. At −12 °C, birds rate their odds at sunrise at about 98%, and 94% see the next dawn. At −30 °C it's about 90% and 77%.
 - A night may be 4 °C colder or milder than forecast, and is settled at nightfall. A later change of forecast is for the next one.
 - From nightfall, the bar of a bird that the hawk took is empty, whatever fat it had.
 - Birds stand in rings round a pile, clear of each other and of any seed. That's only for show, and they all share the pile's exposure.

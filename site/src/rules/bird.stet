@@ -41,7 +41,7 @@ pub type Bird {
         and @plan.rating_of_fleeing(@choice, at_alarm) > @plan.rating_of_staying(@choice, at_alarm)
     }
   }
-  // Nor does it stay in the open under a hawk if its plan rates the dash higher.
+  // A bird only stays in the open under a hawk if its plan rates the dash no higher.
   claim if @is_risking_the_hawk() {
     @plan.rating_of_fleeing(@choice, @reserve.fat) <= @plan.rating_of_staying(@choice, @reserve.fat)
   }
