@@ -308,6 +308,11 @@ pub fn Winter.raise_alarm(edit self) -> List<Event> {
 
   var events = List<Event>()
   for seat, edit member in @birds {
+    invariant every done in 0..seat {
+      was = old @birds[done]
+      if was.is_alive() { answers_the_alarm(was, @birds[done]) } else { @birds[done] == was }
+    }
+
     if not member.is_alive() { continue }
     if member.see_hawk() { events.push(:fled(seat)) }
   }
