@@ -5,7 +5,19 @@ Twenty-four small birds have one short winter day to put on the fat that the nig
 - **Touch the snow** to scatter seed. It's safe beside a hedge, and a lure in the open. With a keyboard, Tab to the field, aim with the arrows and press Enter. A handful is 20 meals. One that would make a ninth pile, or take a pile past 60 meals, is refused whole, and the page says why.
 - **Send a hawk.** One also comes unasked now and then.
 - **Change the forecast,** and every bird plans for it at its next turn.
-- **Pick a bird's name** to follow it, and see a map of its plan. The bar under a name turns gold once the bird has its target, or at night, enough for the worst that the rest of the night could cost.
+- **Pick a bird's name** to follow it, and see a map of its plan. The bar under a name turns gold once the bird has its target, or at night, enough for the worst that the rest of the night could cost. At night, the map's dot stays at the fat that the bird roosted with, until its next turn.
+- **Read the journal.** Each dawn adds a line: the day, the forecast at nightfall and the real chill, the handfuls that landed and the meals of seed eaten, the hawks that came, the names of the birds caught and starved, and how many saw the dawn. A line never changes, and the endless winter keeps its last ten.
+- **Start a cold spell,** and see one flock through it. The page opens on an endless winter, and asks before it abandons a spell for a fresh one.
+
+## A cold spell
+
+- It's five days and nights, from 08:00 on Day 1, with 24 new birds, untouched snow and an empty journal. No newcomers arrive. Following a lost bird tells when and how it died.
+- Spells are numbered, and the button starts spell 1, whose forecasts are −12, −20, −30, −10 and −28 °C. Each later spell has its own five, with two of −26 °C or colder and two of −14 °C or milder. Each takes effect as its day begins, and the slider can't be moved.
+- A spell's number settles its starting birds, its forecasts, each night's real chill and each sunrise's clearings. Nothing that the viewer does changes them.
+- The sack has 20 handfuls. One that lands leaves it, and one that's refused doesn't. An empty sack refuses ahead of the other two limits. The meals in the sack, on the snow and eaten always add up to 400.
+- It ends at the dawn after its fifth night, or at the first dawn with no bird alive. The clock stops, and seed, hawks and the pace change nothing. The page shows how it went, with the most birds brought through that spell since the page was opened, and offers it again, the next one or the endless winter.
+
+## Running it
 
 To run it, in a browser that has WebGPU:
 
