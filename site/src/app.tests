@@ -245,6 +245,35 @@ test "the map shows what the followed bird's plan would choose, and where the bi
   }
 }
 
+// The fat that the notebook gives for the followed bird.
+fn fat_in_words(tab: BrowserTab) -> Int {
+  heading = tab.texts(css(".notebook h2"))[0]
+  heading.words().list()[2].replace(".", "").to_int() else panic("no fat in {heading}")
+}
+
+// The turn and the fat that the map's dot is at.
+fn dot(tab: BrowserTab) -> (Int, Int) {
+  (number(tab, css(".chart circle"), "cx") / 14, 240 - number(tab, css(".chart circle"), "cy"))
+}
+
+test "all night, the map's dot stays at the fat that the bird roosted with" {
+  set_time_limit(240s)
+  tab = open_tab("/")
+  tab.set_frame_rate(4)
+  wait(99500ms)
+  tab.click(tab.texts(css(".flock button:has(.enough)"))[0])
+  at_dusk = fat_in_words(tab)
+  expect tab.texts(css(".clock")) == ["Day 1 · 16:30"] and at_dusk >= 137
+
+  while tab.texts(css(".doing")) == ["Roosting."] {
+    expect dot(tab) == (31, at_dusk)
+    wait(250ms)
+  }
+
+  expect tab.texts(css(".clock")) == ["Day 2 · 08:00"]
+  expect dot(tab) == (0, fat_in_words(tab)) and fat_in_words(tab) < at_dusk - 100
+}
+
 test "the map doesn't show seed in the hours before it was scattered" {
   set_time_limit(240s)
   tab = open_tab("/")
@@ -293,8 +322,7 @@ fn check_bars(tab: BrowserTab, need: Int) {
   tab.click("Pause")
   for seat, name in tab.texts(css(".flock button")) {
     tab.click(name)
-    heading = tab.texts(css(".notebook h2"))[0]
-    carried = heading.words().list()[2].replace(".", "").to_int() else panic("no fat in {heading}")
+    carried = fat_in_words(tab)
     reserves = if tab.has_text(css(".doing"), "Taken by the hawk.") { 0 } else { carried }
     bar = ".flock button:nth-child({seat + 1}) span"
     expect tab.attribute(css(bar), "style") == "width: {min(100 * reserves / need, 100)}%;"

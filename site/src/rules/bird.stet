@@ -24,6 +24,7 @@ pub type Bird {
   pub readonly activity: Activity = :idle,
   pub readonly nights: Int = 0,
   has_seen_hawk_this_turn: Bool = false,
+  roosted_with: Fat,
 }
   claim @choice < @plan.outlook.prospects.size
   // Whatever a bird is busy with, its plan rates nothing higher, given its fat and the time left.
@@ -57,10 +58,15 @@ pub fn Bird.new(name: Str, reserves: Fat, forecast: Forecast, edit rng: Rng) -> 
 
   hunches = Experience(edit rng)
   plan = Plan(hunches.outlook(forecast), 0)
-  Bird { name, reserve: Reserve(reserves), experience: hunches, plan }
+  Bird { name, reserve: Reserve(reserves), experience: hunches, plan, roosted_with: reserves }
 }
 
 pub fn Bird.fat(self) -> Fat { @reserve.fat }
+
+// A plan ends at sunset, so its map keeps the fat that a bird roosted with until its next turn.
+pub fn Bird.fat_on_the_map(self) -> Fat {
+  if @activity == :idle { @roosted_with } else { @fat() }
+}
 
 pub fn Bird.is_alive(self) -> Bool { @activity != :caught and @reserve.fat > 0 }
 
@@ -120,7 +126,7 @@ pub fn Bird.end_turn(edit self, edit land: Field, edit rng: Rng) -> Fat {
     }
   }
 
-  claim @activity == :idle
+  claim @activity == :idle and @fat_on_the_map() == @fat()
   claim if (old self).is_true_to(old land) { @is_true_to(land) }
   claim @fat() == fat.after(old @fat(), result, fat.turn_cost(kind.effort, old @fat()))
 
@@ -136,6 +142,7 @@ pub fn Bird.end_turn(edit self, edit land: Field, edit rng: Rng) -> Fat {
   @activity = :idle
   @reserve.eat(meal)
   @reserve.burn(cost)
+  @roosted_with = @fat()
   meal
 }
 
@@ -198,12 +205,13 @@ pub fn Bird.be_caught(edit self) {
 pub fn Bird.shiver(edit self, chill: Chill) {
   require @activity == :idle
   claim @fat() == max(old @fat() - night.watch_cost(chill), 0)
+  claim @fat_on_the_map() == old @fat_on_the_map()
 
   @reserve.burn(night.watch_cost(chill))
 }
 
 pub fn Bird.greet_dawn(edit self, edit rng: Rng) {
-  claim @reserve == old @reserve
+  claim @reserve == old @reserve and @fat_on_the_map() == old @fat_on_the_map()
 
   @nights += 1
   @experience.sleep(edit rng)

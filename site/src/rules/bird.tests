@@ -149,3 +149,21 @@ test "a bird at seed that's close to cover feeds on under a hawk, and one a step
   expect (bird.activity, bird.fat()) == if exposure == 10 { (:busy, 150) } else { (:hiding, 148) }
   expect not bird.is_risking_the_hawk()
 }
+
+// ## Its dot on the map
+
+test "a bird that roosts with its target stays there on the map, until its first turn of the day" {
+  var (_, land, rng) = hatch(139)
+  var bird =
+    feeding(139, 31, [Prospect { site: :landmark(:spruce), habitat: :roost, exposure: 0, luck: 0 }])
+  _ = bird.end_turn(edit land, edit rng)
+  for _ in 0..2 { bird.shiver(12) }
+  expect (bird.fat(), bird.fat_on_the_map(), bird.plan.target(), bird.plan.from)
+    == (77, 137, 137, 31)
+
+  for _ in 0..2 { bird.shiver(12) }
+  bird.greet_dawn(edit rng)
+  expect (bird.fat(), bird.fat_on_the_map(), bird.plan.from) == (17, 137, 31)
+  bird.begin_turn(0, 12, land, edit rng)
+  expect (bird.fat_on_the_map(), bird.plan.from) == (17, 0)
+}
