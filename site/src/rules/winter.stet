@@ -7,14 +7,12 @@ import ./experience { alarm_turns }
 import ./fat { Fat }
 import ./field { Field, SiteId }
 import ./habitat { Exposure, Turn, turns_per_day }
+import ./journal { Journal, Loss, Report }
 import ./names
-import ./night { Chill, Forecast, max_surprise }
+import ./night { Forecast, max_surprise }
 
 pub const usual_forecast = 12
 const newcomers_per_dawn = 4
-
-// What happened in one day and the night after it.
-pub data Report { day: Int, chill: Chill = 0, caught: Int = 0, starved: Int = 0, survived: Int = 0 }
 
 pub type Event =
   | ate(Seat, Fat)
@@ -35,8 +33,8 @@ pub type Winter {
   pub readonly field: Field,
   pub readonly forecast: Forecast = usual_forecast,
   pub readonly tick: Tick = 0,
-  pub readonly today: Report = Report { day: 1 },
-  forecast_at_nightfall: Forecast = usual_forecast,
+  pub readonly today: Report = Report { day: 1, flock: flock_size },
+  pub readonly journal: Journal = Journal(),
   arrivals: Size = 0,
   rng: Rng,
 }
@@ -47,7 +45,11 @@ pub type Winter {
   claim every seat, member in @birds {
     if member.is_alive() and @tick > day_ticks - flock_size + seat { member.activity == :idle }
   }
-  claim @today.chill <= @forecast_at_nightfall + max_surprise
+  claim @today.chill <= @today.forecast + max_surprise
+  // Each bird that began the day is alive, or is one of the day's losses.
+  claim @today.losses.size + @living() == @today.flock
+  // Only a dawn touches the journal.
+  claim every method except [advance, break_day] { @journal == old @journal }
   // The clock and the night's chill are in the hands of `advance` and its helpers alone.
   claim every method except [advance, fall_night, break_day] {
     @tick == old @tick and @today.chill == old @today.chill
@@ -91,7 +93,9 @@ fn newcomer(flock: [Bird], arrivals: Size, forecast: Forecast, edit rng: Rng) ->
 
 pub fn Winter.is_night(self) -> Bool { @tick >= day_ticks }
 
-pub fn Winter.living(self) -> Int { @birds.count(member => member.is_alive()) }
+pub fn Winter.living(self) -> Int { count_living(@birds) }
+
+fn count_living(flock: [Bird]) -> Int { flock.count(member => member.is_alive()) }
 
 // By day a bird needs its target. By night it needs to outlast the worst that the rest of the night
 // could be, going by the forecast at nightfall, so that no bar gives away the real chill.
@@ -104,7 +108,7 @@ pub fn Winter.bar(self, seat: Seat) -> Bar {
   // A bird that the hawk took still has its fat, but that won't get it to dawn.
   Bar {
     fat: if member.is_alive() { member.fat() } else { 0 },
-    need: night.need(@forecast_at_nightfall, night.watches - @watches_passed()),
+    need: night.need(@today.forecast, night.watches - @watches_passed()),
   }
 }
 
@@ -191,13 +195,16 @@ pub fn Winter.advance(edit self) -> List<Event> {
   }
 
   // The night's chill is settled at nightfall, and the field recovers at dawn.
-  claim if @tick == day_ticks { (@today.chill - @forecast).abs() <= max_surprise }
+  claim if @tick == day_ticks {
+    @today.forecast == @forecast and (@today.chill - @forecast).abs() <= max_surprise
+  }
+
   claim if @tick > day_ticks { @today.chill == old @today.chill }
   claim if @tick == 0 { @field.is_fresh() }
 
   // The bars measure against the target at nightfall, and each watch takes its worst cost off that.
   claim every seat: Seat {
-    worst = night.watch_cost(@forecast_at_nightfall + max_surprise)
+    worst = night.watch_cost(@today.forecast + max_surprise)
     if @tick > day_ticks {
       @bar(seat).need
         == (old self).bar(seat).need - (if old @night_charge() > 0 { worst } else { 0 })
@@ -206,11 +213,19 @@ pub fn Winter.advance(edit self) -> List<Event> {
     }
   }
 
-  claim if @tick > day_ticks { @forecast_at_nightfall == old @forecast_at_nightfall }
+  claim if @tick > day_ticks { @today.forecast == old @today.forecast }
 
   // No alarm outlasts the night.
   claim every seat, was in old @birds {
     if @tick == 0 and was.is_alive() { @birds[seat].experience.calm_from == 0 }
+  }
+
+  // Each dawn writes up the day that has ended, and the next begins with the birds that are there.
+  claim if @tick == 0 {
+    @journal.lines.last() == Report { ..old @today, survived: (old self).living() }
+      and @today == Report { day: old @today.day + 1, flock: @living() }
+  } else {
+    @journal == old @journal and @today.day == old @today.day and @today.flock == old @today.flock
   }
 
   var events = List<Event>()
@@ -220,7 +235,6 @@ pub fn Winter.advance(edit self) -> List<Event> {
     @pass_watch(edit events)
   }
 
-  @today.starved += events.count(event => event is :starved(_))
   @tick = (@tick + 1) % (day_ticks + night_ticks)
   if @tick == day_ticks { @fall_night() }
   if @tick == 0 { @break_day(edit events) }
@@ -233,9 +247,11 @@ fn Winter.act(edit self, seat: Seat, edit events: List<Event>) {
   if member.activity is :busy | :hiding {
     meal = member.end_turn(edit @field, edit @rng)
     if meal > 0 { events.push(:ate(seat, meal)) }
+    if meal > 0 and member.place().site is :pile(_) { @today.meals += 1 }
   }
 
   if not member.is_alive() {
+    @today.losses.push(Loss { name: member.name, cause: :starved, tick: @tick })
     events.push(:starved(seat))
   } else if Turn.of(@tick / flock_size) is some(turn) {
     member.begin_turn(turn, @forecast, @field, edit @rng)
@@ -249,20 +265,24 @@ fn Winter.act(edit self, seat: Seat, edit events: List<Event>) {
 fn Winter.fall_night(edit self) {
   (colder, milder) = (@rng.between(0, max_surprise), @rng.between(0, max_surprise))
   @today.chill = night.actual_chill(@forecast, colder, milder)
-  @forecast_at_nightfall = @forecast
+  @today.forecast = @forecast
 }
 
 fn Winter.pass_watch(edit self, edit events: List<Event>) {
   for seat, edit member in @birds {
     if not member.is_alive() { continue }
     member.shiver(@today.chill)
-    if not member.is_alive() { events.push(:starved(seat)) }
+    if not member.is_alive() {
+      @today.losses.push(Loss { name: member.name, cause: :starved, tick: @tick })
+      events.push(:starved(seat))
+    }
   }
 }
 
 fn Winter.break_day(edit self, edit events: List<Event>) {
-  events.push(:dawned(Report { ..@today, survived: @living() }))
-  @today = Report { day: @today.day + 1 }
+  report = Report { ..@today, survived: @living() }
+  @journal.write(report)
+  events.push(:dawned(report))
   @field.renew(edit @rng)
 
   var room = newcomers_per_dawn
@@ -276,6 +296,8 @@ fn Winter.break_day(edit self, edit events: List<Event>) {
       events.push(:arrived(seat))
     }
   }
+
+  @today = Report { day: report.day + 1, flock: count_living(@birds) }
 }
 
 // ## Seed
@@ -283,12 +305,19 @@ fn Winter.break_day(edit self, edit events: List<Event>) {
 pub fn Winter.add_pile(edit self, exposure: Exposure) -> SiteId {
   claim if succeeds { @field.sites.get(result)?.exposure == exposure }
 
-  @field.add_pile(exposure)
+  pile = @field.add_pile(exposure)
+  @today.handfuls += 1
+  pile
 }
 
-pub fn Winter.top_up(edit self, id: SiteId) { @field.top_up(id) }
+pub fn Winter.top_up(edit self, id: SiteId) {
+  @field.top_up(id)
+  @today.handfuls += 1
+}
 
 // ## The hawk
+
+pub fn Winter.count_hawk(edit self) { @today.hawks += 1 }
 
 pub fn Winter.raise_alarm(edit self) -> List<Event> {
   claim every seat, was in old @birds {
@@ -339,6 +368,6 @@ pub fn Winter.stoop_at(edit self, seat: Seat) -> Bool {
   chance = habitat.catch_chance(quarry.place().exposure, quarry.fat())
   if quarry.activity != :busy or @rng.below(habitat.sure_catch) >= chance { return false }
   quarry.be_caught()
-  @today.caught += 1
+  @today.losses.push(Loss { name: quarry.name, cause: :caught, tick: @tick })
   true
 }

@@ -44,7 +44,7 @@ test "a night costs every bird the same, and exactly those who can't pay die" {
   expect 24 <= report.chill <= 32
   cost = 72 + 4 * report.chill
   expect report.survived == at_dusk.count(((_, reserves)) => reserves > cost)
-  expect report.starved == 24 - report.survived
+  expect report.names(:starved).size == 24 - report.survived
   expect winter.living() == min(report.survived + 4, 24)
   for seat, (name, reserves) in at_dusk {
     member = winter.birds[seat]
@@ -90,7 +90,7 @@ test "a hawk catches a bird as often as its weight and its place say" {
     winter.birds[seat] = quarry
   }
 
-  expect (winter.today.caught - 4 * (100 + 3 * quarry.fat())).abs() < 100
+  expect (winter.today.names(:caught).size - 4 * (100 + 3 * quarry.fat())).abs() < 100
 }
 
 fn check_one_tick(edit winter: Winter) {
@@ -157,7 +157,7 @@ test "a bird that can't afford a dash outlives the alarm, and is counted once if
 
   for _ in 0..flock_size { events.append(winter.advance()) }
   expect events.count(event => event == :starved(0)) == 1
-  expect winter.today.starved == flock_size - winter.living()
+  expect winter.today.names(:starved).size == flock_size - winter.living()
 }
 
 test "most birds in the open flee before 13:00, and most stay in their last two turns" {
@@ -230,7 +230,8 @@ test "through three hard days, each event is told once, and each dawn's report a
     for event in events {
       :dawned(report) = event else continue
       expect report.survived == before.count(was => was.is_alive)
-      expect report.caught + report.starved + report.survived == at_sunrise
+      expect report.names(:caught).size + report.names(:starved).size + report.survived
+        == at_sunrise
       at_sunrise = winter.living()
     }
   }
@@ -260,5 +261,35 @@ test "a hawk catches a bird at a pile as often as the pile is far from cover" {
 
   // With 0.60 g of fat, 28 stoops in a hundred succeed in the middle of a field.
   expected = 4000 * 28 * exposure / 10_000
-  expect (winter.today.caught - expected).abs() < expected / 10 + 15
+  expect (winter.today.names(:caught).size - expected).abs() < expected / 10 + 15
+}
+
+// ## The journal
+
+test "a line has the forecast at nightfall, and doesn't count the newcomers" {
+  var winter = Winter(1)
+  while not winter.is_night() { _ = winter.advance() }
+  for seat in clock.seats {
+    reserves = if seat is 4 | 9 | 16 { 100 } else { 137 }
+    winter.birds[seat] = Bird(winter.birds[seat].name, reserves, 12, edit winter.rng)
+  }
+
+  while clock.label(winter.tick) != "00:00" { _ = winter.advance() }
+  winter.set_forecast(30)
+  expect winter.journal.lines.is_empty()
+  _ = until_dawn(edit winter)
+  [line] = winter.journal.lines else panic("one dawn writes one line")
+  expect (line.day, line.forecast, line.survived) == (1, 12, 21) and 8 <= line.chill <= 16
+  expect line.names(:starved) == ["Fitch", "Sprig", "Ember"] and line.names(:caught).is_empty()
+  expect winter.living() == 24
+}
+
+test "the endless winter keeps its last ten lines, each as it was written" {
+  set_time_limit(120s)
+  var winter = Winter(1), written = List<Report>()
+  for _ in 0..10 { written.push(until_dawn(edit winter)) }
+  expect winter.journal.lines == written
+  written.push(until_dawn(edit winter))
+  expect winter.journal.lines == written[1..]
+  expect winter.journal.lines.map(line => line.day) == [2, 3, 4, 5, 6, 7, 8, 9, 10, 11]
 }

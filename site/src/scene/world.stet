@@ -4,8 +4,9 @@ import shading { Vec2, smoothstep, vec2 }
 import ../rules/clock { Seat, day_ticks, flock_size, night_ticks }
 import ../rules/fat { Fat }
 import ../rules/field { SiteId, handful }
+import ../rules/journal { Report }
 import ../rules/night { Forecast }
-import ../rules/winter { Event, Report, Winter }
+import ../rules/winter { Event, Winter }
 import ./figure { Errand, Figure }
 import ./ground { Plot, Spot, between }
 import ./hawk { Hawk }
@@ -172,6 +173,7 @@ pub fn World.can_send_hawk(self) -> Bool { @hawk is none and not @winter.is_nigh
 pub fn World.send_hawk(edit self) {
   if not @can_send_hawk() { return }
   @hawk = Hawk(edit @rng)
+  @winter.count_hawk()
   @until_wild_hawk = between(50, 130, edit @rng)
 }
 

@@ -151,12 +151,12 @@ test "a bird that the hawk misses flees, or dodges at no cost and settles, or fe
 test "a hawk that's sent as night falls finds nobody, and none flies after it" {
   var world = World(1)
   run(edit world, 98.9)
-  before = world.winter.today.caught
+  before = world.winter.today.names(:caught)
   world.send_hawk()
   expect world.hawk is not none
   run(edit world, 6.0)
   world.send_hawk()
-  expect world.hawk is none and world.winter.today.caught == before
+  expect world.hawk is none and world.winter.today.names(:caught) == before
 }
 
 test "at any frame rate, the scene runs eight ticks of the rules a second, and does no more to them" {
@@ -235,6 +235,57 @@ test "whatever the viewer does for two days, each bird is shown where the rules 
     for seat in clock.seats { check_figure(world, seat) }
     expect world.piles().size <= 8
   }
+}
+
+fn living_names(world: World) -> List<Text> {
+  world.winter.birds.filter(bird => bird.is_alive()).map(bird => bird.name)
+}
+
+// Meddles until the next dawn, and expects its line to have just what could be seen in the field.
+fn watch_a_day(edit world: World, edit rng: Rng) {
+  (day, at_sunrise) = (world.winter.today.day, living_names(world))
+  var handfuls = 0, meals = 0, hawks = 0, forecast = 0
+  var caught = List<Text>(), starved = List<Text>(), alive = copy at_sunrise
+  while world.winter.today.day == day {
+    for bird in world.winter.birds {
+      if bird.is_alive() or not alive.has(bird.name) { continue }
+      alive.retain(name => name != bird.name)
+      if bird.fat() > 0 { caught.push(bird.name) } else { starved.push(bird.name) }
+    }
+
+    (meals_before, had_hawk) = (meals_shown(world), world.hawk is not none)
+    if rng.chance(0.03) { meddle(edit world, edit rng) }
+    meals_thrown = meals_shown(world)
+    if not world.winter.is_night() { forecast = world.winter.forecast }
+    world.step(0.02)
+    handfuls += (meals_thrown - meals_before) / 20
+    meals += meals_thrown - meals_shown(world)
+    hawks += Int(not had_hawk and world.hawk is not none)
+  }
+
+  line = world.winter.journal.lines.last() else panic("a dawn writes a line")
+  expect (line.day, line.forecast, line.survived) == (day, forecast, alive.size)
+  expect (line.handfuls, line.meals, line.hawks) == (handfuls, meals, hawks)
+  expect (line.names(:caught), line.names(:starved)) == (caught, starved)
+  expect (caught + starved + alive).sorted() == at_sunrise.sorted()
+}
+
+test "whatever the viewer does for three days, each line of the journal tells what was seen" {
+  set_time_limit(120s)
+  seed = each(1..=3)
+  var world = World(seed), rng = random.new(-seed)
+  for _ in 0..3 { watch_a_day(edit world, edit rng) }
+}
+
+test "the journal counts a wild hawk and a sent one, but not one that couldn't be sent" {
+  var world = World(1)
+  run(edit world, 80.0)
+  expect world.winter.today.hawks == 1
+  for _ in 0..2 { world.send_hawk() }
+  run(edit world, 30.0)
+  world.send_hawk()
+  run(edit world, 7.1)
+  expect world.winter.journal.lines.map(line => line.hawks) == [2]
 }
 
 test "a hawk that finds nobody to stoop at is still seen" {

@@ -14,7 +14,8 @@ pub fn tell(news: News) -> Text {
     :caught(name, load) => "The hawk took {name}, who was carrying {grams(load)} of fat."
     :escaped(name) => "The hawk stooped at {name}, who got away."
     :dawned(report) => {
-      toll = if report.starved == 0 { "Nobody" } else { report.starved.with_noun("bird", "birds") }
+      starved = report.names(:starved).size
+      toll = if starved == 0 { "Nobody" } else { starved.with_noun("bird", "birds") }
       "The night fell to {temperature(report.chill)}. {toll} ran out of fat, and {report.survived} saw the dawn."
     }
   }
