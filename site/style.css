@@ -51,6 +51,24 @@ aside h1 { font-size: 1.5rem; font-weight: 500; }
 .flock .enough { background: #ffd23c; }
 .flock .lost { opacity: 0.45; text-decoration: line-through; }
 
+.journal { --gap: 0.2rem; container: journal / inline-size; }
+.journal :is(th, td) { background: none; border-color: #2c3c74; }
+.journal td:is([data-label="Caught"], [data-label="Starved"]) { white-space: normal; }
+@container journal (max-width: 620px) {
+  .journal tbody tr {
+    display: grid; grid-template-columns: repeat(3, 1fr); gap: 0.25rem 0.5rem;
+    padding: 0.6rem 0; border-color: #2c3c74; background: none;
+  }
+  .journal td { display: block; padding: 0; }
+  .journal tr::before, .journal tr::after { content: none; }
+  .journal td::before { display: block; float: none; width: auto; margin: 0; padding: 0; font-size: 12px; }
+  .journal td:first-child { grid-column: 1 / -1; }
+  .journal td[data-label="Saw dawn"] { grid-area: 2 / 3; }
+  .journal td:is([data-label="Caught"], [data-label="Starved"]) {
+    display: grid; grid-column: 1 / -1; grid-template-columns: 3.5rem 1fr; gap: 0; align-items: baseline;
+  }
+}
+
 @media (max-width: 760px) {
   main { display: block; height: auto; }
   .stage { height: 80svh; min-height: 320px; }

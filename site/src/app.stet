@@ -7,6 +7,7 @@ import ./paint/painter { Painter }
 import ./play
 import ./rules/clock
 import ./views/controls { Controls }
+import ./views/diary { Diary }
 import ./views/notebook { Flock, Notebook }
 
 var screen: HTMLCanvasElement? = none
@@ -69,6 +70,7 @@ view Page() {
         "Touch the snow to scatter seed, or Tab to it and use the arrows and Enter. "
         "Blue tracks are careful, and orange ones are late gambles."
       </small>
+      <Diary lines={play.world.winter.journal.lines}/>
     </aside>
     <toasts.ToastList/>
   </main>

@@ -1,7 +1,7 @@
 import test_tabs { BrowserTab, TestColor, css, open_tab, wait }
 import ./rules/plan { Plan }
 import ./rules/winter { Winter }
-import ./tabs { brightness, color, look_after, open_field, shows }
+import ./tabs { brightness, color, look_after, open_field, read_journal, shows }
 
 with test_tabs
 
@@ -376,6 +376,45 @@ test "the birds that a bitter night takes are struck out, and the dawn's news co
   wait(1s)
   expect tab.has_text(css(".toasts"), ", and {24 - lost.size} saw the dawn.")
   expect tab.count(css(".flock .lost")) == lost.size - 4
+}
+
+test "a dawn adds a line to the journal, which tells of that day and stays as it is" {
+  set_time_limit(480s)
+  tab = open_tab("/")
+  tab.set_frame_rate(4)
+  expect tab.is_visible("Each dawn adds a line.") and read_journal(tab).is_empty()
+  wait(83s)
+  tab.click("Send a hawk")
+  wait(3s)
+  expect tab.has_text(css(".toasts"), "The hawk took Sprig")
+
+  // It's midnight, so no bird finds this seed until the morning.
+  wait(22s)
+  for _ in 0..3 { tab.click("Scatter seed") }
+  tab.type("Forecast chill", "30")
+  wait(8s)
+  lost = tab.texts(css(".flock .lost"))
+  expect read_journal(tab).is_empty()
+  wait(2s)
+
+  // One hawk was sent and one was wild. Dab ran out of fat a watch before the others.
+  starved = "Dab, Tuft, Fitch, Alder, Ember, Fleck, Gorse, Hazel, Kip"
+  line: List<Text> = ["Day 1", "−12 °C", "−15 °C", "3", "0", "2", "Sprig", starved, "14"]
+  expect lost.sorted() == "Sprig, {starved}".split_text(", ").list().map(name => "{name}").sorted()
+  expect tab.has_text(css(".toasts"), "−15 °C. 9 birds ran out of fat, and 14 saw the dawn.")
+  labels =
+    "Forecast,Real chill,Handfuls,Meals eaten,Hawks,Caught,Starved,Saw dawn".split(',').list()
+  for i, label in labels {
+    expect tab.attribute(css(".journal td:nth-child({i + 2})"), "data-label") == "{label}"
+  }
+
+  expect read_journal(tab) == [line]
+
+  tab.click("Fast")
+  wait(39s)
+  [first, second] = read_journal(tab) else panic("two dawns have passed")
+  expect first == line
+  expect second[..2] == ["Day 2", "−30 °C"] and second[3..5] == ["0", "60"]
 }
 
 // Just above two of the perches in the spruce.

@@ -51,3 +51,10 @@ pub fn shows(
 
   false
 }
+
+// The cells of each line in the journal.
+pub fn read_journal(tab: BrowserTab) -> List<List<Text>> {
+  List.filled_by(tab.count(css(".journal tbody tr")), row => {
+    tab.texts(css(".journal tbody tr:nth-child({row + 1}) td"))
+  })
+}

@@ -9,6 +9,10 @@ pub fn temperature(chill: Int) -> Text {
   if chill > 0 { "−{chill} °C" } else { "{-chill} °C" }
 }
 
+pub fn list(names: [Text]) -> Text {
+  if names.is_empty() { "None" } else { names.join(", ") }
+}
+
 pub fn tell(news: News) -> Text {
   match news {
     :caught(name, load) => "The hawk took {name}, who was carrying {grams(load)} of fat."
