@@ -1,6 +1,6 @@
 fn hatch(reserves: Fat) -> (Bird, Field, Rng) {
   var rng = random.new(3)
-  land = Field(edit rng)
+  land = Field(field.Clearings(edit rng))
   bird = Bird("Pip", reserves, 12, edit rng)
   (bird, land, rng)
 }

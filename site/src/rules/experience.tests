@@ -4,7 +4,7 @@ fn Experience.belief(self, site: SiteId) -> Prospect? {
 
 test "a search at a pile moves the belief about that pile a sixth of the way, and no other" {
   var rng = random.new(1)
-  var land = Field(edit rng), mind = Experience(edit rng)
+  var land = Field(field.Clearings(edit rng)), mind = Experience(edit rng)
   (searched, other) = (land.add_pile(30), land.add_pile(30))
   for _ in 0..20 { mind.look_around(0, land, edit rng) }
   landmarks = mind.prospects.filter(prospect => prospect.site is :landmark(_))
@@ -19,7 +19,7 @@ test "a search at a pile moves the belief about that pile a sixth of the way, an
 
 test "about half of the birds spot a new pile at their first look, and each notes it once" {
   var rng = random.new(1)
-  var land = Field(edit rng), spotted = 0
+  var land = Field(field.Clearings(edit rng)), spotted = 0
   pile = land.add_pile(90)
   for _ in 0..400 {
     var mind = Experience(edit rng)

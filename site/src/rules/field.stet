@@ -27,6 +27,19 @@ pub type SiteId = landmark(Landmark) | pile(Int)
 // find one.
 pub data Site { habitat: Habitat, exposure: Exposure, stock: PerMille = 0 }
 
+// How rich each clearing is at sunrise. The night's wind may have swept one bare of snow, or buried
+// it.
+pub data Clearings { thistles: Richness, stubble: Richness, teasels: Richness }
+pub type Richness = Int where 200 <= it <= 750
+
+pub fn Clearings.new(edit rng: Rng) -> Clearings {
+  Clearings {
+    thistles: rng.between(200, 750),
+    stubble: rng.between(200, 750),
+    teasels: rng.between(200, 750),
+  }
+}
+
 pub type Field { pub readonly sites: Map<SiteId, Site>, piles_made: Int = 0 }
   claim every mark: Landmark { @sites.has(:landmark(mark)) }
   claim every id, site in @sites {
@@ -71,6 +84,12 @@ pub spec fn Field.is_fresh(self) -> Bool {
   }
 }
 
+pub spec fn Field.is_as_rich_as(self, clearings: Clearings) -> Bool {
+  @stock(:landmark(:thistles)) == clearings.thistles
+    and @stock(:landmark(:stubble)) == clearings.stubble
+    and @stock(:landmark(:teasels)) == clearings.teasels
+}
+
 // The meals that are left in a pile, or the luck of a search anywhere else.
 pub spec fn Field.stock(self, id: SiteId) -> Int { @sites.get(id)?.stock else 0 }
 
@@ -79,8 +98,8 @@ pub spec fn Field.meals(self) -> Int {
   @sites.values().sum(site => if site.habitat == :seed { site.stock } else { 0 })
 }
 
-pub fn Field.new(edit rng: Rng) -> Field {
-  claim result.is_fresh()
+pub fn Field.new(clearings: Clearings) -> Field {
+  claim result.is_fresh() and result.is_as_rich_as(clearings)
 
   var field = Field {
     sites: Map.of(
@@ -89,21 +108,22 @@ pub fn Field.new(edit rng: Rng) -> Field {
     ),
   }
 
-  field.renew(edit rng)
+  field.renew(clearings)
   field
 }
 
-// Hedges are the same every morning. The night's wind may have swept a clearing bare of snow, or
-// buried it.
-pub fn Field.renew(edit self, edit rng: Rng) {
-  claim @is_fresh()
+// Hedges are the same every morning.
+pub fn Field.renew(edit self, clearings: Clearings) {
+  claim @is_fresh() and @is_as_rich_as(clearings)
   claim every number: Int { @sites.get(:pile(number)) == (old @sites).get(:pile(number)) }
 
-  for _, edit site in @sites {
-    match site.habitat {
-      :hedge => site.stock = 1000
-      :clearing => site.stock = rng.between(200, 750)
-      :roost | :seed => {}
+  for id, edit site in @sites {
+    match id {
+      :landmark(:holly | :hawthorn | :bramble) => site.stock = 1000
+      :landmark(:thistles) => site.stock = clearings.thistles
+      :landmark(:stubble) => site.stock = clearings.stubble
+      :landmark(:teasels) => site.stock = clearings.teasels
+      :landmark(:spruce) | :pile(_) => {}
     }
   }
 }

@@ -1,4 +1,5 @@
 // What a night costs, and how fat a bird wants to be when it begins.
+import random { Rng }
 import ./fat { Fat }
 
 pub const coldest_forecast = 30
@@ -24,6 +25,11 @@ const faces = max_surprise + 1
 
 pub fn actual_chill(forecast: Forecast, colder: Die, milder: Die) -> Chill {
   forecast + colder - milder
+}
+
+pub fn draw_chill(forecast: Forecast, edit rng: Rng) -> Chill {
+  (colder, milder) = (rng.between(0, max_surprise), rng.between(0, max_surprise))
+  actual_chill(forecast, colder, milder)
 }
 
 pub fn watch_cost(chill: Chill) -> u16 { u16(18 + chill) }

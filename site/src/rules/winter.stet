@@ -5,7 +5,7 @@ import ./bird { Bird, answers_the_alarm }
 import ./clock { Seat, Tick, day_ticks, flock_size, night_ticks, watch_ticks }
 import ./experience { alarm_turns }
 import ./fat { Fat }
-import ./field { Field, SiteId }
+import ./field { Clearings, Field, SiteId }
 import ./habitat { Exposure, Turn, turns_per_day }
 import ./journal { Journal, Loss, Report }
 import ./names
@@ -77,7 +77,7 @@ pub type Winter {
 
 pub fn Winter.new(seed: Int) -> Winter {
   var rng = random.new(seed)
-  land = Field(edit rng)
+  land = Field(Clearings(edit rng))
   var birds = List<Bird>()
   for arrivals in 0..flock_size {
     birds.push(newcomer(birds, arrivals, usual_forecast, edit rng))
@@ -263,8 +263,7 @@ fn Winter.act(edit self, seat: Seat, edit events: List<Event>) {
 
 // The night's chill is settled here, so a later change to the forecast is for tomorrow.
 fn Winter.fall_night(edit self) {
-  (colder, milder) = (@rng.between(0, max_surprise), @rng.between(0, max_surprise))
-  @today.chill = night.actual_chill(@forecast, colder, milder)
+  @today.chill = night.draw_chill(@forecast, edit @rng)
   @today.forecast = @forecast
 }
 
@@ -283,7 +282,7 @@ fn Winter.break_day(edit self, edit events: List<Event>) {
   report = Report { ..@today, survived: @living() }
   @journal.write(report)
   events.push(:dawned(report))
-  @field.renew(edit @rng)
+  @field.renew(Clearings(edit @rng))
 
   var room = newcomers_per_dawn
   for seat in 0..flock_size {

@@ -1,6 +1,6 @@
 import random
 import ../rules/experience { Experience }
-import ../rules/field { Field }
+import ../rules/field { Clearings, Field }
 import ../rules/habitat { Exposure }
 import ../rules/night { Forecast }
 
@@ -12,7 +12,7 @@ test "a hawk or a pile changes the map from the present on, and leaves the past 
 ) {
   set_time_limit(240s)
   var rng = random.new(moment.seed)
-  var land = Field(edit rng), knows = Experience(edit rng)
+  var land = Field(Clearings(edit rng)), knows = Experience(edit rng)
   var undisturbed = knows.outlook(moment.forecast)
   if moment.hawk <= moment.now { knows.see_hawk(moment.hawk) }
   if moment.pile is some(exposure) { _ = land.add_pile(exposure) }
