@@ -3,7 +3,7 @@ import random
 import ./field { Clearings }
 import ./night { Chill, Forecast, coldest_forecast, max_surprise }
 
-pub const nights = 5
+pub const spell_days = 5
 
 // A bitter night is forecast at least this cold, and a mild one at most.
 const bitter = 26
@@ -15,7 +15,7 @@ pub type SpellNumber = Int where it >= 1
 pub data Weather { forecast: Forecast, chill: Chill, clearings: Clearings }
 
 pub type Spell { pub readonly number: SpellNumber, pub readonly days: List<Weather> }
-  claim @days.size == nights
+  claim @days.size == spell_days
   claim every day in @days { (day.chill - day.forecast).abs() <= max_surprise }
 
 // Each use of a spell's number has its own stream, so that none disturbs another. The scene has 1.
@@ -36,10 +36,17 @@ pub fn Spell.new(number: SpellNumber) -> Spell {
   Spell { number, days }
 }
 
+// The dawn that ends a spell is no new day, so it keeps the last one's weather.
+pub fn Spell.weather(self, day: Int) -> Weather {
+  require day >= 1
+
+  @days[min(day, spell_days) - 1]
+}
+
 // Two nights are bitter and two are mild. The fifth is between, and is even in one spell and odd in
 // the next, so that no spell repeats the one before.
 fn forecasts(number: SpellNumber) -> List<Forecast> {
-  claim result.size == nights
+  claim result.size == spell_days
   claim result.count(chill => chill >= 26) == 2 and result.count(chill => chill <= 14) == 2
   claim result.count(chill => mild < chill < bitter and chill % 2 == 0) == number % 2
 

@@ -10,6 +10,7 @@ import ./habitat { Exposure, Turn, turns_per_day }
 import ./journal { Journal, Loss, Report }
 import ./names
 import ./night { Forecast, max_surprise }
+import ./spell { Spell, SpellNumber, flock_stream, spell_days }
 
 pub const usual_forecast = 12
 const newcomers_per_dawn = 4
@@ -28,7 +29,9 @@ pub data Bar { fat: Fat, need: Fat }
 
 pub fn Bar.is_gold(self) -> Bool { @fat >= @need }
 
+// With no `spell`, the winter is endless.
 pub type Winter {
+  pub readonly spell: Spell? = none,
   pub readonly birds: List<Bird>,
   pub readonly field: Field,
   pub readonly forecast: Forecast = usual_forecast,
@@ -50,6 +53,16 @@ pub type Winter {
   claim @today.losses.size + @living() == @today.flock
   // Only a dawn touches the journal.
   claim every method except [advance, break_day] { @journal == old @journal }
+  // Nothing changes a spell's weather, and its forecast is always that of the day.
+  claim every method { @spell == old @spell }
+  claim @today.day >= 1
+  claim if @spell is some(cold) { @forecast == cold.weather(@today.day).forecast }
+  // A spell stops at a dawn, with a line for each of its days. No newcomer makes up for a loss.
+  claim if @is_over() { @tick == 0 }
+  claim if @spell is not none {
+    @journal.lines.size == @today.day - 1 <= spell_days
+      and @journal.lines.sum(line => line.losses.size) + @today.flock == flock_size
+  }
   // The clock and the night's chill are in the hands of `advance` and its helpers alone.
   claim every method except [advance, fall_night, break_day] {
     @tick == old @tick and @today.chill == old @today.chill
@@ -78,12 +91,26 @@ pub type Winter {
 pub fn Winter.new(seed: Int) -> Winter {
   var rng = random.new(seed)
   land = Field(Clearings(edit rng))
-  var birds = List<Bird>()
-  for arrivals in 0..flock_size {
-    birds.push(newcomer(birds, arrivals, usual_forecast, edit rng))
-  }
-
+  birds = new_flock(usual_forecast, edit rng)
   Winter { birds, field: land, arrivals: flock_size, rng }
+}
+
+pub fn Winter.of_spell(number: SpellNumber) -> Winter {
+  claim result.spell == Spell(number) and result.tick == 0 and result.today.day == 1
+  claim result.living() == flock_size
+  claim result.field.is_as_rich_as(Spell(number).weather(1).clearings)
+
+  cold = Spell(number)
+  first = cold.weather(1)
+  var rng = random.stream(number, flock_stream)
+  birds = new_flock(first.forecast, edit rng)
+  Winter { spell: cold, birds, field: Field(first.clearings), forecast: first.forecast, rng }
+}
+
+fn new_flock(forecast: Forecast, edit rng: Rng) -> List<Bird> {
+  var birds = List<Bird>()
+  for arrivals in 0..flock_size { birds.push(newcomer(birds, arrivals, forecast, edit rng)) }
+  birds
 }
 
 fn newcomer(flock: [Bird], arrivals: Size, forecast: Forecast, edit rng: Rng) -> Bird {
@@ -92,6 +119,11 @@ fn newcomer(flock: [Bird], arrivals: Size, forecast: Forecast, edit rng: Rng) ->
 }
 
 pub fn Winter.is_night(self) -> Bool { @tick >= day_ticks }
+
+// A spell ends at the dawn after its last night, or at the first with no bird alive.
+pub fn Winter.is_over(self) -> Bool {
+  @spell is not none and (@today.day > spell_days or @today.flock == 0)
+}
 
 pub fn Winter.living(self) -> Int { count_living(@birds) }
 
@@ -115,12 +147,13 @@ pub fn Winter.bar(self, seat: Seat) -> Bar {
 // Each watch is paid for at its middle tick.
 fn Winter.watches_passed(self) -> Int { (@tick - day_ticks + watch_ticks / 2 - 1) / watch_ticks }
 
+// A spell's forecasts aren't the viewer's to change.
 pub fn Winter.set_forecast(edit self, forecast: Forecast) {
   claim every seat: Seat {
     if @is_night() { @bar(seat) == (old self).bar(seat) }
   }
 
-  @forecast = forecast
+  if @spell is none { @forecast = forecast }
 }
 
 // What a bird's own tick does to its fat. It may eat the meal of the place that it chose, and pays
@@ -141,10 +174,12 @@ spec fn Winter.night_charge(self) -> Int {
 
 // Moves on by one tick, and says what happened.
 pub fn Winter.advance(edit self) -> List<Event> {
+  require not @is_over()
   spec by_day = old @tick < day_ticks
   spec acting = old @tick % flock_size
   spec turn = old @tick / flock_size
-  claim @tick == (old @tick + 1) % (day_ticks + night_ticks) and @forecast == old @forecast
+  claim @tick == (old @tick + 1) % (day_ticks + night_ticks)
+  claim if @spell is none or @tick != 0 { @forecast == old @forecast }
 
   // By day, one bird acts, and nothing at all happens to the others.
   claim if by_day {
@@ -163,10 +198,10 @@ pub fn Winter.advance(edit self) -> List<Event> {
     }
   }
 
-  // The dead stay as they are, until a newcomer takes the seat at dawn.
+  // The dead stay as they are, until a newcomer takes the seat at an endless winter's dawn.
   claim every seat, was in old @birds {
     if not was.is_alive() {
-      @birds[seat] == was or (@tick == 0 and result.has(:arrived(seat)))
+      @birds[seat] == was or (@tick == 0 and @spell is none and result.has(:arrived(seat)))
     }
   }
 
@@ -201,6 +236,12 @@ pub fn Winter.advance(edit self) -> List<Event> {
 
   claim if @tick > day_ticks { @today.chill == old @today.chill }
   claim if @tick == 0 { @field.is_fresh() }
+
+  // In a spell, both are as its weather has them, whatever has happened so far.
+  claim if @spell is some(cold) {
+    (if @tick == day_ticks { @today.chill == cold.weather(@today.day).chill })
+      and (if @tick == 0 { @field.is_as_rich_as(cold.weather(@today.day).clearings) })
+  }
 
   // The bars measure against the target at nightfall, and each watch takes its worst cost off that.
   claim every seat: Seat {
@@ -263,7 +304,11 @@ fn Winter.act(edit self, seat: Seat, edit events: List<Event>) {
 
 // The night's chill is settled here, so a later change to the forecast is for tomorrow.
 fn Winter.fall_night(edit self) {
-  @today.chill = night.draw_chill(@forecast, edit @rng)
+  @today.chill = match @spell {
+    some(cold) => cold.weather(@today.day).chill
+    none => night.draw_chill(@forecast, edit @rng)
+  }
+
   @today.forecast = @forecast
 }
 
@@ -282,9 +327,15 @@ fn Winter.break_day(edit self, edit events: List<Event>) {
   report = Report { ..@today, survived: @living() }
   @journal.write(report)
   events.push(:dawned(report))
-  @field.renew(Clearings(edit @rng))
+  if @spell is some(cold) {
+    weather = cold.weather(report.day + 1)
+    @forecast = weather.forecast
+    @field.renew(weather.clearings)
+  } else {
+    @field.renew(Clearings(edit @rng))
+  }
 
-  var room = newcomers_per_dawn
+  var room = if @spell is none { newcomers_per_dawn } else { 0 }
   for seat in 0..flock_size {
     if @birds[seat].is_alive() {
       @birds[seat].greet_dawn(edit @rng)

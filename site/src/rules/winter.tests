@@ -293,3 +293,58 @@ test "the endless winter keeps its last ten lines, each as it was written" {
   expect winter.journal.lines == written[1..]
   expect winter.journal.lines.map(line => line.day) == [2, 3, 4, 5, 6, 7, 8, 9, 10, 11]
 }
+
+// ## A cold spell
+
+test "each of a spell's forecasts takes effect as its day begins, and no other can be set" {
+  set_time_limit(120s)
+  var winter = Winter.of_spell(1)
+  expect (winter.today.day, winter.tick, winter.living()) == (1, 0, 24)
+  for (forecast, target) in [(12, 137), (20, 169), (30, 209), (10, 129), (28, 201)] {
+    winter.set_forecast(25)
+    for _ in 0..flock_size { _ = winter.advance() }
+    for member in winter.birds.filter(other => other.is_alive()) {
+      expect (member.plan.from, member.plan.outlook.forecast) == (0, forecast)
+    }
+
+    while not winter.is_night() { _ = winter.advance() }
+    expect clock.seats.all(seat => winter.bar(seat).need == target)
+    expect not winter.is_over()
+    line = until_dawn(edit winter)
+    expect line.forecast == forecast and (line.chill - forecast).abs() <= 4
+
+    // No newcomer has arrived.
+    expect winter.living() == line.survived
+  }
+
+  expect winter.is_over() and winter.journal.lines.size == 5
+  expect winter.birds.map(member => member.name)
+    == Winter.of_spell(1).birds.map(member => member.name)
+}
+
+// Puts a desperate bird of the same name in the open, and stoops at it until it's caught.
+fn catch_now(edit winter: Winter, seat: Seat) {
+  var quarry = Bird(winter.birds[seat].name, 100, 12, edit winter.rng)
+  quarry.begin_turn(31, 12, Field(Clearings(edit winter.rng)), edit winter.rng)
+  expect quarry.is_in_the_open()
+  winter.birds[seat] = quarry
+  while not winter.stoop_at(seat) {}
+}
+
+test "if the last bird dies at noon on Day 3, the spell ends at the next dawn" {
+  var winter = Winter.of_spell(1)
+  while winter.today.day < 3 or clock.label(winter.tick) != "12:00" { _ = winter.advance() }
+  for seat in clock.seats {
+    if winter.birds[seat].is_alive() { catch_now(edit winter, seat) }
+  }
+
+  expect winter.living() == 0
+  while winter.today.day == 3 {
+    expect not winter.is_over()
+    _ = winter.advance()
+  }
+
+  expect winter.is_over() and winter.tick == 0
+  expect winter.journal.lines.map(line => line.day) == [1, 2, 3]
+  expect winter.journal.lines[2].survived == 0
+}

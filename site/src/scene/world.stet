@@ -6,6 +6,7 @@ import ../rules/fat { Fat }
 import ../rules/field { SiteId, handful }
 import ../rules/journal { Report }
 import ../rules/night { Forecast }
+import ../rules/spell { SpellNumber }
 import ../rules/winter { Event, Winter }
 import ./figure { Errand, Figure }
 import ./ground { Plot, Spot, between }
@@ -42,16 +43,20 @@ pub type World {
     @winter.birds == old @winter.birds
   }
 
-pub fn World.new(seed: Int) -> World {
-  season = Winter(seed)
+pub fn World.new(seed: Int) -> World { stage(Winter(seed), seed) }
+
+pub fn World.of_spell(number: SpellNumber) -> World { stage(Winter.of_spell(number), number) }
+
+fn stage(take season: Winter, seed: Int) -> World {
   figures = List.filled_by(flock_size, seat => Figure(ground.perch(seat), season.birds[seat].fat()))
   World { winter: season, figures, rng: random.stream(seed, 1) }
 }
 
 pub fn World.step(edit self, seconds: F32) {
+  if @winter.is_over() { return }
   @time += seconds
   @into_tick += seconds / tick_seconds
-  while @into_tick >= 1 {
+  while @into_tick >= 1 and not @winter.is_over() {
     @into_tick -= 1
     for event in @winter.advance() { @act_out(event) }
   }
@@ -168,7 +173,9 @@ fn World.place_of_pile(self, id: SiteId) -> Vec2 {
 
 // ## The hawk
 
-pub fn World.can_send_hawk(self) -> Bool { @hawk is none and not @winter.is_night() }
+pub fn World.can_send_hawk(self) -> Bool {
+  @hawk is none and not @winter.is_night() and not @winter.is_over()
+}
 
 pub fn World.send_hawk(edit self) {
   if not @can_send_hawk() { return }

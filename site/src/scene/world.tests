@@ -1,7 +1,7 @@
 import math { tau }
 import shading { direction, mix }
 import ../paint/lens { Lens, scale_at }
-import ../rules/field { Refusal }
+import ../rules/field { Landmark, Refusal }
 
 fn run(edit world: World, seconds: F64) {
   for _ in 0..(seconds * 50.0).to_int_clamped() { world.step(0.02) }
@@ -316,6 +316,48 @@ test "specks fly up from a meal, a catch and a miss, and are soon gone" {
   expect world.specks.count(speck => speck.kind == kind and speck.velocity.y > 0) > 20
   run(edit world, 5.1)
   expect world.specks.all(speck => speck.kind != kind)
+}
+
+// ## A cold spell
+
+fn clearings(world: World) -> List<Int> {
+  [Landmark.thistles, :stubble, :teasels].map(
+    mark => world.winter.field.sites[:landmark(mark)].stock
+  )
+}
+
+// Plays to the end, and returns the real chills, and the clearings at each sunrise.
+fn weather_seen(
+  edit world: World,
+  seconds: F32,
+  hawks_to_send: Int,
+) -> (List<Int>, List<List<Int>>) {
+  var sunrises = [clearings(world)].list()
+  while not world.winter.is_over() {
+    // They're spread over the first day, which leaves no time for a wild one.
+    due = if world.winter.today.day == 1 { min(world.winter.tick / 72, hawks_to_send) } else { 0 }
+    if world.winter.today.hawks < due { world.send_hawk() }
+
+    world.step(seconds)
+    if world.winter.today.day > sunrises.size { sunrises.push(clearings(world)) }
+  }
+
+  (world.winter.journal.lines.map(line => line.chill), sunrises)
+}
+
+test "a spell has the same birds and weather, left alone or with all the seed and ten hawks" {
+  set_time_limit(120s)
+  number = each(1, 2)
+  var quiet = World.of_spell(number), busy = World.of_spell(number)
+  expect quiet.winter.birds == busy.winter.birds
+  expect quiet.winter.birds != World.of_spell(number + 1).winter.birds
+  expect quiet.winter.birds != World(number).winter.birds
+  for handful_thrown in 0..20 { busy.scatter(vec2(F32(16 + 18 * (handful_thrown / 3)), 66)) }
+  (chills, sunrises) = weather_seen(edit quiet, 0.02, 0)
+  expect weather_seen(edit busy, 0.0125, 10) == (chills, sunrises)
+  expect chills.size == 5 and Set.of(sunrises[..5]).size == 5
+  expect (busy.winter.journal.lines[0].handfuls, busy.winter.journal.lines[0].hawks) == (20, 10)
+  expect quiet.winter.birds != busy.winter.birds
 }
 
 // ## A crowd at a pile
