@@ -68,7 +68,9 @@ pub fn scatter() { throw(@world.anywhere()) }
 
 fn throw(place: Vec2) {
   explain.stop()
-  @world.scatter(place) catch refusal { explain(refusal) }
+  @world.scatter(place) catch failure {
+    if failure is Refusal(refusal) { explain(refusal) }
+  }
 }
 
 // A toast with a button goes when its action is stopped, so these never stack up.

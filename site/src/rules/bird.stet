@@ -110,6 +110,7 @@ pub fn Bird.end_turn(edit self, edit land: Field, edit rng: Rng) -> Fat {
     result == kind.meal(old @plan.from)
   }
 
+  claim land.meals() == (old land).meals() - Int(result > 0 and site is :pile(_))
   claim @experience.prospects.size == old @experience.prospects.size
   claim every i, was in old @experience.prospects {
     was.site == site or @experience.prospects[i] == was

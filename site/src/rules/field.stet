@@ -9,7 +9,7 @@ pub const largest_pile = 3 * handful
 pub const max_piles = 8
 
 // The limit that a handful would have passed.
-pub type Refusal = too_many_piles | pile_too_large
+pub type Refusal = empty_sack | too_many_piles | pile_too_large
 
 pub table Landmark | title: Str       | habitat: Habitat | exposure: Exposure {
   spruce           | "Old spruce"     | :roost           | 0
@@ -99,7 +99,7 @@ pub spec fn Field.meals(self) -> Int {
 }
 
 pub fn Field.new(clearings: Clearings) -> Field {
-  claim result.is_fresh() and result.is_as_rich_as(clearings)
+  claim result.is_fresh() and result.is_as_rich_as(clearings) and result.meals() == 0
 
   var field = Field {
     sites: Map.of(
@@ -114,7 +114,7 @@ pub fn Field.new(clearings: Clearings) -> Field {
 
 // Hedges are the same every morning.
 pub fn Field.renew(edit self, clearings: Clearings) {
-  claim @is_fresh() and @is_as_rich_as(clearings)
+  claim @is_fresh() and @is_as_rich_as(clearings) and @meals() == old @meals()
   claim every number: Int { @sites.get(:pile(number)) == (old @sites).get(:pile(number)) }
 
   for id, edit site in @sites {
@@ -135,6 +135,7 @@ pub fn Field.search(edit self, id: SiteId, edit rng: Rng) -> Bool {
     result == (old @stock(id) > 0) and @stock(id) == max(old @stock(id) - 1, 0)
   }
 
+  claim @meals() == old @meals() - Int(result and id is :pile(_))
   claim every other: SiteId { other == id or @sites.get(other) == (old @sites).get(other) }
 
   edit site = @sites.get(id) else return false

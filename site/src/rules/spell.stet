@@ -5,6 +5,9 @@ import ./night { Chill, Forecast, coldest_forecast, max_surprise }
 
 pub const spell_days = 5
 
+// How many handfuls a spell gives the viewer.
+pub const full_sack = 20
+
 // A bitter night is forecast at least this cold, and a mild one at most.
 const bitter = 26
 const mild = 14

@@ -5,12 +5,12 @@ import ./bird { Bird, answers_the_alarm }
 import ./clock { Seat, Tick, day_ticks, flock_size, night_ticks, watch_ticks }
 import ./experience { alarm_turns }
 import ./fat { Fat }
-import ./field { Clearings, Field, SiteId }
+import ./field { Clearings, Field, Refusal, SiteId, handful }
 import ./habitat { Exposure, Turn, turns_per_day }
 import ./journal { Journal, Loss, Report }
 import ./names
 import ./night { Forecast, max_surprise }
-import ./spell { Spell, SpellNumber, flock_stream, spell_days }
+import ./spell { Spell, SpellNumber, flock_stream, full_sack, spell_days }
 
 pub const usual_forecast = 12
 const newcomers_per_dawn = 4
@@ -23,6 +23,9 @@ pub type Event =
   | starved(Seat)
   | arrived(Seat)
   | dawned(Report)
+
+// Seed can't be scattered once a spell has ended.
+pub data SpellIsOver {}
 
 // A bird's fat, and what that's measured against.
 pub data Bar { fat: Fat, need: Fat }
@@ -62,6 +65,15 @@ pub type Winter {
   claim if @spell is not none {
     @journal.lines.size == @today.day - 1 <= spell_days
       and @journal.lines.sum(line => line.losses.size) + @today.flock == flock_size
+  }
+  // In a spell, the meals in the sack, on the snow and eaten add up to 400.
+  claim if @sack() is some(handfuls) {
+    handfuls >= 0
+      and handfuls * handful
+          + @field.meals()
+          + @journal.lines.sum(line => line.meals)
+          + @today.meals
+        == 400
   }
   // The clock and the night's chill are in the hands of `advance` and its helpers alone.
   claim every method except [advance, fall_night, break_day] {
@@ -352,15 +364,28 @@ fn Winter.break_day(edit self, edit events: List<Event>) {
 
 // ## Seed
 
+// The handfuls that are left. The endless winter has no sack.
+pub fn Winter.sack(self) -> Int? {
+  if @spell is none { return none }
+  full_sack - @journal.lines.sum(line => line.handfuls) - @today.handfuls
+}
+
+fn Winter.reach_for_a_handful(self) {
+  if @is_over() { fail SpellIsOver {} }
+  if @sack() == 0 { fail Refusal.empty_sack }
+}
+
 pub fn Winter.add_pile(edit self, exposure: Exposure) -> SiteId {
   claim if succeeds { @field.sites.get(result)?.exposure == exposure }
 
+  @reach_for_a_handful()
   pile = @field.add_pile(exposure)
   @today.handfuls += 1
   pile
 }
 
 pub fn Winter.top_up(edit self, id: SiteId) {
+  @reach_for_a_handful()
   @field.top_up(id)
   @today.handfuls += 1
 }

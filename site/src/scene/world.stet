@@ -3,7 +3,7 @@ import random { Rng }
 import shading { Vec2, smoothstep, vec2 }
 import ../rules/clock { Seat, day_ticks, flock_size, night_ticks }
 import ../rules/fat { Fat }
-import ../rules/field { SiteId, handful }
+import ../rules/field { Refusal, SiteId, handful }
 import ../rules/journal { Report }
 import ../rules/night { Forecast }
 import ../rules/spell { SpellNumber }
@@ -41,6 +41,10 @@ pub type World {
   // directly.
   claim every method except [step, hunt, pick_quarry, strike, raise_alarm] {
     @winter.birds == old @winter.birds
+  }
+  // Once a spell is over, neither time nor the viewer changes it.
+  claim every pub method {
+    if (old @winter).is_over() { identical(@winter, old @winter) and @time == old @time }
   }
 
 pub fn World.new(seed: Int) -> World { stage(Winter(seed), seed) }
@@ -134,7 +138,12 @@ pub fn World.scatter(edit self, aim: Vec2) {
   // A handful all lands, or it's refused and nothing changes, down to the grain in the air.
   claim if succeeds {
     @winter.field.meals() == (old @winter.field).meals() + handful
+      and @winter.today.handfuls == old @winter.today.handfuls + 1
+      and if (old @winter).sack() is some(handfuls) { @winter.sack() == handfuls - 1 }
   }
+
+  // An empty sack refuses ahead of the snow's limits, and only an empty one says that it's empty.
+  claim (fails Refusal.empty_sack) == ((old @winter).sack() == 0 and not (old @winter).is_over())
 
   claim if fails { identical(self, old self) }
 

@@ -2,6 +2,7 @@ import math { tau }
 import shading { direction, mix }
 import ../paint/lens { Lens, scale_at }
 import ../rules/field { Landmark, Refusal }
+import ../rules/winter { SpellIsOver }
 
 fn run(edit world: World, seconds: F64) {
   for _ in 0..(seconds * 50.0).to_int_clamped() { world.step(0.02) }
@@ -352,12 +353,68 @@ test "a spell has the same birds and weather, left alone or with all the seed an
   expect quiet.winter.birds == busy.winter.birds
   expect quiet.winter.birds != World.of_spell(number + 1).winter.birds
   expect quiet.winter.birds != World(number).winter.birds
-  for handful_thrown in 0..20 { busy.scatter(vec2(F32(16 + 18 * (handful_thrown / 3)), 66)) }
+  for handful_thrown in 0..20 { busy.scatter(far_apart[handful_thrown / 3]) }
   (chills, sunrises) = weather_seen(edit quiet, 0.02, 0)
   expect weather_seen(edit busy, 0.0125, 10) == (chills, sunrises)
   expect chills.size == 5 and Set.of(sunrises[..5]).size == 5
   expect (busy.winter.journal.lines[0].handfuls, busy.winter.journal.lines[0].hawks) == (20, 10)
   expect quiet.winter.birds != busy.winter.birds
+}
+
+const far_apart: List<Vec2> = List.filled_by(8, i => vec2(F32(16 + 18 * i), 66))
+
+test "an empty sack refuses ahead of the other limits, and a refused handful stays in the sack" {
+  var world = World.of_spell(1)
+  for place in far_apart[..6] {
+    for _ in 0..3 { world.scatter(place) }
+  }
+
+  expect world.scatter(far_apart[0]) fails Refusal.pile_too_large
+  expect world.winter.sack() == 2
+  for place in far_apart[6..] { world.scatter(place) }
+  expect (world.winter.sack(), world.piles().size, meals_shown(world)) == (some(0), 8, 400)
+
+  grains = world.specks.size
+  for place in [vec2(100, 30), far_apart[0], far_apart[7]] {
+    expect world.scatter(place) fails Refusal.empty_sack
+  }
+
+  expect (world.specks.size, meals_shown(world)) == (grains, 400)
+}
+
+test "the endless winter has no sack" {
+  var world = World(1)
+  for handful_thrown in 0..18 { world.scatter(far_apart[handful_thrown / 3]) }
+  for pile in [6, 7, 7] { world.scatter(far_apart[pile]) }
+  expect world.winter.sack() is none and meals_shown(world) == 420
+}
+
+test "whatever the viewer does in a spell, its lines tell what was seen and its meals add up" {
+  set_time_limit(120s)
+  number = each(1..=3)
+  var world = World.of_spell(number), rng = random.new(-number)
+  while not world.winter.is_over() {
+    watch_a_day(edit world, edit rng)
+    eaten = world.winter.journal.lines.sum(line => line.meals)
+    expect world.winter.sack().map(left => left * 20 + meals_shown(world) + eaten) == 400
+  }
+
+  expect world.winter.sack() == 0
+}
+
+test "once a spell is over, time, seed, hawks and the slider change nothing" {
+  set_time_limit(120s)
+  var world = World.of_spell(1)
+  while not world.winter.is_over() { world.step(0.1) }
+  ended = copy world
+  run(edit world, 60.0)
+  expect world.scatter(vec2(50, 60)) fails SpellIsOver {}
+  world.send_hawk()
+  world.set_forecast(0)
+  (now, was) = (world.winter, ended.winter)
+  expect (now.tick, now.forecast, now.today, now.field) == (0, 28, was.today, was.field)
+  expect now.birds == was.birds and now.journal == was.journal
+  expect world.figures == ended.figures and world.hawk is none and world.time == ended.time
 }
 
 // ## A crowd at a pile

@@ -1,6 +1,7 @@
 // How the world's numbers and news are put into words.
 import ../rules/fat { Fat }
 import ../rules/field { Refusal, handful, largest_pile, max_piles }
+import ../rules/spell { full_sack }
 import ../scene/world { News }
 
 pub fn grams(amount: Fat) -> Text { "{amount / 100}.{(amount % 100).zero_pad(2)} g" }
@@ -27,6 +28,7 @@ pub fn tell(news: News) -> Text {
 
 pub fn explain(refusal: Refusal) -> Text {
   match refusal {
+    :empty_sack => "The sack is empty. A spell gives {full_sack} handfuls, and no more."
     :too_many_piles =>
       "The snow holds {max_piles} piles at most. Add to one, or wait until the birds finish one."
     :pile_too_large =>
