@@ -21,12 +21,28 @@ canvas:focus-visible + .aim { display: block; }
 }
 .no-gpu { position: absolute; inset: 40% 1rem auto; text-align: center; }
 
+.almanac {
+  display: flex; flex-wrap: wrap; align-items: center; justify-content: center; gap: 0.2rem 1rem;
+  padding: 0.3rem 0.6rem; background: #1a2550; font-variant-numeric: tabular-nums;
+}
+.almanac h2 { margin: 0; font-size: 1.1rem; line-height: 1.2; font-weight: 500; }
+.almanac p { display: flex; align-items: center; gap: 0.3rem; margin: 0; white-space: nowrap; }
+.almanac ol { display: flex; gap: 2px; margin: 0; padding: 0; list-style: none; }
+.almanac li {
+  display: grid; flex: 1; margin: 0; padding: 0.15rem 0.45rem; border-radius: 5px;
+  line-height: 1.2; text-align: center; white-space: nowrap;
+}
+.almanac small { font-size: 12px; color: #b4c0e4; }
+.almanac [aria-current="true"] { background: #2c3c74; box-shadow: inset 0 -2px #ffd23c; }
+.almanac [aria-current="true"] small:first-child, .sack { color: #ffd23c; }
+
 .controls {
   --gap: 0.4rem 0.6rem; box-sizing: border-box; min-height: 64px; padding: 0.45rem 0.6rem;
   justify-content: center; background: #111934;
 }
 .forecast { width: 15rem; gap: 0; text-align: center; white-space: nowrap; }
 .toasts { --toasts-inset: 3rem calc(320px + 1rem) auto auto; }
+dialog { background: #1a2550; }
 
 aside { --gap: 0.8rem; box-sizing: border-box; width: 320px; padding: 1rem 1.1rem; overflow-y: auto; background: #111934; }
 aside h1 { font-size: 1.5rem; font-weight: 500; }
@@ -72,6 +88,15 @@ aside h1 { font-size: 1.5rem; font-weight: 500; }
 @media (max-width: 760px) {
   main { display: block; height: auto; }
   .stage { height: 80svh; min-height: 320px; }
+  .stage:has(.almanac) { height: min(80svh + 72px, 100svh); }
+  .controls button { padding-inline: 0.5rem; }
+  .almanac ol { order: 1; width: 100%; }
+  .almanac li { padding-inline: 0; }
   aside { width: auto; }
   .toasts { --toasts-inset: auto 1rem 1rem auto; }
+}
+
+@media (max-height: 480px) {
+  .almanac { row-gap: 0; padding-block: 0.1rem; }
+  .almanac b + small { display: none; }
 }

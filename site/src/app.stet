@@ -2,10 +2,12 @@
 import browser
 import gpu
 import graphics
+import widgets/dialog
 import widgets/toasts
 import ./paint/painter { Painter }
 import ./play
 import ./rules/clock
+import ./views/almanac { Almanac }
 import ./views/controls { Controls }
 import ./views/diary { Diary }
 import ./views/notebook { Flock, Notebook }
@@ -57,6 +59,9 @@ view Page() {
           <p class="no-gpu">"This page needs WebGPU to draw the field."</p>
         }
       </div>
+      if play.world.winter.spell is some(cold) and play.world.winter.sack() is some(handfuls) {
+        <Almanac cold={cold} handfuls={handfuls}/>
+      }
       <Controls/>
     </div>
     <aside class="stack">
@@ -73,5 +78,6 @@ view Page() {
       <Diary lines={play.world.winter.journal.lines}/>
     </aside>
     <toasts.ToastList/>
+    <dialog.ConfirmDialog/>
   </main>
 }

@@ -65,3 +65,28 @@ test "the map has hours along it and grams up it, in their places and readable o
     }
   }
 }
+
+test "in a window of any size, a spell's forecasts and sack are in sight, and clear of the field" {
+  set_time_limit(240s)
+  tab = open_tab("/")
+  tab.set_frame_rate(4)
+  tab.click("Start a cold spell")
+  for width in [320, 390, 667, 760, 761, 844, 1024, 1280, 2560] {
+    for height in [360, 568, 800, 1300] {
+      tab.resize(width, height)
+      (field, controls) =
+        (tab.bounding_box(css(".field canvas")), tab.bounding_box(css(".controls")))
+      labels = tab.bounding_boxes(css(".almanac :is(h2, small:first-child, b, p)"))
+      expect labels.size == 13
+      for i, label in labels {
+        expect label.y >= field.y + field.height and label.y + label.height <= controls.y
+        expect label.x >= 0.0 and label.x + label.width <= field.width and label.height >= 13.0
+        expect not labels[..i].any(other => other.overlaps(label))
+      }
+
+      expect field.y == 0.0 and field.height >= F64(height) * 0.45
+      expect controls.y + controls.height <= F64(height)
+      expect not tab.overflows_horizontally(css("html"))
+    }
+  }
+}

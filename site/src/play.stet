@@ -1,10 +1,12 @@
 // The running world, and what the viewer can do to it.
 import shading { Vec2, vec2 }
+import widgets/dialog
 import widgets/toasts
 import ./paint/lens { Lens }
 import ./rules/clock { Seat }
 import ./rules/field { Refusal }
 import ./rules/night { Forecast }
+import ./rules/spell { SpellNumber }
 import ./scene/world { World }
 import ./views/words
 
@@ -22,7 +24,9 @@ pub table Pace | label: Str | speed: F64 {
 pub data Aim { left: Int, top: Int }
 const aim_step = 5
 
-pub var world = World(2)
+const endless_seed = 2
+
+pub var world = World(endless_seed)
 pub var followed: Seat = 0
 pub var pace = Pace.normal
 pub var aim = Aim { left: 50, top: 60 }
@@ -31,7 +35,10 @@ task keep_time {
   var last_frame = await Window.next_frame()
   loop {
     now = await Window.next_frame()
-    var unspent = min((now - last_frame) / 1000.0, longest_frame) * @pace.speed
+
+    // No bird is lost behind the question of whether to leave.
+    speed = if leave_spell.running { 0.0 } else { @pace.speed }
+    var unspent = min((now - last_frame) / 1000.0, longest_frame) * speed
     last_frame = now
     while unspent > 0.0 {
       @world.step(F32(min(unspent, longest_step)))
@@ -87,3 +94,24 @@ pub fn set_forecast(forecast: Forecast) { @world.set_forecast(forecast) }
 pub fn set_pace(chosen: Pace) { @pace = chosen }
 
 pub fn follow(seat: Seat) { @followed = seat }
+
+pub fn start_spell(number: SpellNumber) { begin(World.of_spell(number)) }
+
+pub action leave_spell(number: SpellNumber) {
+  skip if running
+
+  may_leave = @world.winter.is_over() or await dialog.confirm(
+    "Abandon spell {number}?",
+    detail: "You'll go back to a fresh endless winter, and this attempt won't count.",
+    accept: "Abandon it",
+    decline: "Keep going",
+    is_destructive: true,
+  )
+
+  if may_leave { begin(World(endless_seed)) }
+}
+
+fn begin(take fresh: World) {
+  explain.stop()
+  @world = fresh
+}

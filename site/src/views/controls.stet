@@ -6,6 +6,7 @@ import ./words
 
 pub view Controls() {
   live forecast = play.world.winter.forecast
+  live spell_number = play.world.winter.spell?.number
 
   <div class="controls row">
     <button on.click={play.scatter()}><Icon name={icons.wheat}/>"Scatter seed"</button>
@@ -22,6 +23,7 @@ pub view Controls() {
         min="0"
         max={night.coldest_forecast}
         value={@forecast}
+        disabled={@spell_number is not none}
         on.input={play.set_forecast(value)}
       />
     </label>
@@ -32,5 +34,10 @@ pub view Controls() {
         </button>
       }
     </div>
+    // It's one button either way, so that it keeps the focus.
+    <button on.click={if @spell_number is some(number) { play.leave_spell(number) } else { play.start_spell(1) }}>
+      <Icon name={icons.snowflake} class="wide-only"/>
+      if @spell_number is none { "Start a cold spell" } else { "Leave the spell" }
+    </button>
   </div>
 }
