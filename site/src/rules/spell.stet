@@ -22,8 +22,8 @@ pub type Spell { pub readonly number: SpellNumber, pub readonly days: List<Weath
   claim every day in @days { (day.chill - day.forecast).abs() <= max_surprise }
 
 // Each use of a spell's number has its own stream, so that none disturbs another. The scene has 1.
-const forecast_stream = 2
-const weather_stream = 3
+const weather_stream = 2
+const forecast_stream = 3
 pub const flock_stream = 4
 
 pub fn Spell.new(number: SpellNumber) -> Spell {
