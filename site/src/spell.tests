@@ -1,5 +1,5 @@
 // A cold spell, as the page shows it.
-import test_tabs { BrowserTab, css, open_tab, wait }
+import test_tabs { BrowserTab, becomes_true, css, open_tab, wait }
 import ./tabs { read_journal }
 
 with test_tabs
@@ -97,4 +97,25 @@ test "the page asks before it abandons a spell, which waits for the answer" {
   expect tab.is_visible("Forecast −12 °C · target 1.37 g") and read_journal(tab).is_empty()
   tab.type("Forecast chill", "25")
   expect tab.is_visible("Forecast −25 °C · target 1.89 g")
+}
+
+test "a lost bird stays struck through, and following it tells when and how it died" {
+  set_time_limit(480s)
+  tab = open_page()
+  tab.click("Start a cold spell")
+  wait(86250ms)
+  tab.click("Send a hawk")
+  expect becomes_true(5s, () => tab.count(css(".flock .lost")) == 1)
+  expect tab.texts(css(".clock, .living, .flock .lost")) == ["Day 1 · 15:15", "23 birds", "Fleck"]
+  tab.click("Fleck")
+  expect tab.texts(css(".doing")) == ["Taken by the hawk on Day 1, at 15:15."]
+  expect becomes_true(30s, () => tab.count(css(".flock .lost")) == 2)
+  expect tab.texts(css(".clock")) == ["Day 1 · 02:00"]
+
+  wait_for(tab, "Day 2 · 08:15")
+  expect tab.texts(css(".living, .flock .lost")) == ["22 birds", "Ember", "Fleck"]
+  expect tab.texts(css(".doing")) == ["Taken by the hawk on Day 1, at 15:15."]
+  tab.click("Ember")
+  expect tab.texts(css(".doing")) == ["Ran out of fat on Day 1, at 02:00."]
+  expect read_journal(tab)[0][5..] == ["2", "Fleck", "Ember", "22"]
 }

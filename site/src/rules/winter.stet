@@ -141,6 +141,19 @@ pub fn Winter.living(self) -> Int { count_living(@birds) }
 
 fn count_living(flock: [Bird]) -> Int { flock.count(member => member.is_alive()) }
 
+// The day on which a spell lost this bird, and how. Its journal keeps every line, and no other bird
+// takes the name.
+pub fn Winter.loss_of(self, seat: Seat) -> (Int, Loss)? {
+  if @spell is none { return none }
+  for report in @journal.lines + [@today] {
+    if report.losses.first_where(loss => loss.name == @birds[seat].name) is some(loss) {
+      return (report.day, loss)
+    }
+  }
+
+  none
+}
+
 // By day a bird needs its target. By night it needs to outlast the worst that the rest of the night
 // could be, going by the forecast at nightfall, so that no bar gives away the real chill.
 pub fn Winter.bar(self, seat: Seat) -> Bar {

@@ -348,3 +348,47 @@ test "if the last bird dies at noon on Day 3, the spell ends at the next dawn" {
   expect winter.journal.lines.map(line => line.day) == [1, 2, 3]
   expect winter.journal.lines[2].survived == 0
 }
+
+// Sends every living bird to roost now, with plenty of fat unless it's one of the `lean`.
+fn skip_to_nightfall(edit winter: Winter, lean: [Text]) {
+  for edit member in winter.birds {
+    if not member.is_alive() { continue }
+    member = Bird(member.name, if lean.has(member.name) { 100 } else { 200 }, 12, edit winter.rng)
+  }
+
+  winter.tick = day_ticks - 1
+  _ = winter.advance()
+}
+
+// Only a pile of more than 40 can refuse one of a spell's first handfuls. So a day that has a
+// refusal has its third handful before the birds have eaten, and not at 23:00.
+test "a first day with three handfuls, 33 meals, two hawks and three deaths" {
+  has_refusal = each(false, true)
+  var winter = Winter.of_spell(1)
+  pile = winter.add_pile(4)
+  winter.top_up(pile)
+  if has_refusal {
+    winter.top_up(pile)
+    expect winter.top_up(pile) fails Refusal.pile_too_large
+  }
+
+  while winter.field.sites[pile].stock > winter.today.handfuls * 20 - 33 { _ = winter.advance() }
+  for _ in 0..2 { winter.count_hawk() }
+  (burr, time_of_strike) = (13, winter.tick)
+  catch_now(edit winter, burr)
+  strike = (1, Loss { name: "Burr", cause: :caught, tick: time_of_strike })
+  expect winter.loss_of(burr) == strike
+
+  skip_to_nightfall(edit winter, ["Fitch", "Ember"])
+  while clock.label(winter.tick) != "23:00" { _ = winter.advance() }
+  if not has_refusal { winter.top_up(pile) }
+  line = until_dawn(edit winter)
+  expect winter.journal.lines == [line]
+  expect (line.handfuls, line.meals, line.hawks, line.survived) == (3, 33, 2, 21)
+  expect line.names(:caught) == ["Burr"] and line.names(:starved) == ["Fitch", "Ember"]
+  expect (winter.living(), winter.field.sites[pile].stock, winter.sack()) == (21, 27, some(17))
+
+  _ = until_dawn(edit winter)
+  expect winter.birds[burr].name == "Burr" and winter.loss_of(burr) == strike
+  for seat, member in winter.birds { expect (winter.loss_of(seat) is none) == member.is_alive() }
+}

@@ -31,7 +31,12 @@ pub view Notebook() {
 
   <section class="notebook stack">
     <h2>"{@member.name} · {words.grams(@member.fat())} of fat"</h2>
-    <p class="doing">{doing(@member)}</p>
+    <p class="doing">
+      match play.world.winter.loss_of(play.followed) {
+        some((day, loss)) => "{words.mourn(day, loss)}"
+        none => "{doing(@member)}"
+      }
+    </p>
     <Chart current={@current} reserves={@member.fat_on_the_map()}/>
     <small class="row legend">
       for kind in Habitat.all { <span class="kind-{kind.name}">{kind.name}</span> }

@@ -1,6 +1,8 @@
 // How the world's numbers and news are put into words.
+import ../rules/clock
 import ../rules/fat { Fat }
 import ../rules/field { Refusal, handful, largest_pile, max_piles }
+import ../rules/journal { Loss }
 import ../rules/spell { full_sack }
 import ../scene/world { News }
 
@@ -24,6 +26,15 @@ pub fn tell(news: News) -> Text {
       "The night fell to {temperature(report.chill)}. {toll} ran out of fat, and {report.survived} saw the dawn."
     }
   }
+}
+
+pub fn mourn(day: Int, loss: Loss) -> Text {
+  how = match loss.cause {
+    :caught => "Taken by the hawk"
+    :starved => "Ran out of fat"
+  }
+
+  "{how} on Day {day}, at {clock.label(loss.tick)}."
 }
 
 pub fn explain(refusal: Refusal) -> Text {
