@@ -67,10 +67,22 @@ aside h1 { font-size: 1.5rem; font-weight: 500; }
 .flock .enough { background: #ffd23c; }
 .flock .lost { opacity: 0.45; text-decoration: line-through; }
 
+/* It lies over the field. On a phone it comes after the controls, and in a low window it covers them. */
+.epilogue {
+  --gap: 0.8rem; position: absolute; top: 3.2rem; left: 1rem; right: calc(320px + 1rem); box-sizing: border-box;
+  max-width: 860px; max-height: calc(100dvh - 14rem); margin-inline: auto; padding: 1rem 1.3rem; overflow-y: auto;
+  border-radius: 10px; background: #111934; box-shadow: 0 4px 24px #14204c80;
+}
+.epilogue > h2 { font: 500 1.5rem var(--font-heading); outline: none; }
+.epilogue dl { display: flex; flex-wrap: wrap; gap: 0.5rem 1.8rem; margin: 0; }
+.epilogue dt { font-size: 12px; color: #b4c0e4; }
+.epilogue dd { margin: 0; font: 1.5rem var(--font-heading); font-variant-numeric: lining-nums; }
+.through dd { color: #ffd23c; }
+
 .journal { --gap: 0.2rem; container: journal / inline-size; }
 .journal :is(th, td) { background: none; border-color: #2c3c74; }
 .journal td:is([data-label="Caught"], [data-label="Starved"]) { white-space: normal; }
-@container journal (max-width: 620px) {
+@container journal (width < 40rem) {
   .journal tbody tr {
     display: grid; grid-template-columns: repeat(3, 1fr); gap: 0.25rem 0.5rem;
     padding: 0.6rem 0; border-color: #2c3c74; background: none;
@@ -92,6 +104,7 @@ aside h1 { font-size: 1.5rem; font-weight: 500; }
   .controls button { padding-inline: 0.5rem; }
   .almanac ol { order: 1; width: 100%; }
   .almanac li { padding-inline: 0; }
+  .epilogue { position: static; max-height: none; padding-inline: 1.1rem; border-radius: 0; background: #1a2550; box-shadow: none; }
   aside { width: auto; }
   .toasts { --toasts-inset: auto 1rem 1rem auto; }
 }
@@ -99,4 +112,8 @@ aside h1 { font-size: 1.5rem; font-weight: 500; }
 @media (max-height: 480px) {
   .almanac { row-gap: 0; padding-block: 0.1rem; }
   .almanac b + small { display: none; }
+}
+
+@media (max-height: 480px) and (min-width: 761px) {
+  .epilogue { inset: 0 320px 0 0; max-width: none; max-height: none; border-radius: 0; box-shadow: none; }
 }

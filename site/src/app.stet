@@ -10,6 +10,7 @@ import ./rules/clock
 import ./views/almanac { Almanac }
 import ./views/controls { Controls }
 import ./views/diary { Diary }
+import ./views/epilogue { Epilogue }
 import ./views/notebook { Flock, Notebook }
 
 var screen: HTMLCanvasElement? = none
@@ -41,7 +42,7 @@ task draw {
 
 view Page() {
   <main class="dark">
-    <div class="stage">
+    <div class="stage" id="stage">
       <div class="field">
         <canvas
           role="button"
@@ -64,6 +65,7 @@ view Page() {
       }
       <Controls/>
     </div>
+    if play.end is some(end) { <Epilogue end={end}/> }
     <aside class="stack">
       <hgroup>
         <h1>"Fat Enough by Dusk"</h1>
@@ -75,7 +77,7 @@ view Page() {
         "Touch the snow to scatter seed, or Tab to it and use the arrows and Enter. "
         "Blue tracks are careful, and orange ones are late gambles."
       </small>
-      <Diary lines={play.world.winter.journal.lines}/>
+      if play.end is none { <Diary lines={play.world.winter.journal.lines}/> }
     </aside>
     <toasts.ToastList/>
     <dialog.ConfirmDialog/>

@@ -4,6 +4,7 @@ import widgets/dialog
 import widgets/toasts
 import ./paint/lens { Lens }
 import ./rules/clock { Seat }
+import ./rules/ending { Bests }
 import ./rules/field { Refusal }
 import ./rules/night { Forecast }
 import ./rules/spell { SpellNumber }
@@ -27,9 +28,12 @@ const aim_step = 5
 const endless_seed = 2
 
 pub var world = World(endless_seed)
+pub var bests = Bests()
 pub var followed: Seat = 0
 pub var pace = Pace.normal
 pub var aim = Aim { left: 50, top: 60 }
+
+pub live end = ending.of(@world.winter)
 
 task keep_time {
   var last_frame = await Window.next_frame()
@@ -40,8 +44,9 @@ task keep_time {
     speed = if leave_spell.running { 0.0 } else { @pace.speed }
     var unspent = min((now - last_frame) / 1000.0, longest_frame) * speed
     last_frame = now
-    while unspent > 0.0 {
+    while unspent > 0.0 and not @world.winter.is_over() {
       @world.step(F32(min(unspent, longest_step)))
+      if ending.of(@world.winter) is some(reached) { @bests.record(reached) }
       unspent -= longest_step
     }
 
@@ -100,13 +105,14 @@ pub fn start_spell(number: SpellNumber) { begin(World.of_spell(number)) }
 pub action leave_spell(number: SpellNumber) {
   skip if running
 
-  may_leave = @world.winter.is_over() or await dialog.confirm(
-    "Abandon spell {number}?",
-    detail: "You'll go back to a fresh endless winter, and this attempt won't count.",
-    accept: "Abandon it",
-    decline: "Keep going",
-    is_destructive: true,
-  )
+  may_leave = @world.winter.is_over()
+    or await dialog.confirm(
+      "Abandon spell {number}?",
+      detail: "You'll go back to a fresh endless winter, and this attempt won't count.",
+      accept: "Abandon it",
+      decline: "Keep going",
+      is_destructive: true,
+    )
 
   if may_leave { begin(World(endless_seed)) }
 }
@@ -114,4 +120,8 @@ pub action leave_spell(number: SpellNumber) {
 fn begin(take fresh: World) {
   explain.stop()
   @world = fresh
+
+  // The ending's buttons go with it, and on a phone the field may be out of sight above them.
+  Window.focus("spell-button")
+  Window.scroll_into_view("stage")
 }

@@ -1,6 +1,6 @@
 // A cold spell, as the page shows it.
 import test_tabs { BrowserTab, becomes_true, css, open_tab, wait }
-import ./tabs { read_journal }
+import ./tabs { read_journal, touch }
 
 with test_tabs
 
@@ -118,4 +118,120 @@ test "a lost bird stays struck through, and following it tells when and how it d
   tab.click("Ember")
   expect tab.texts(css(".doing")) == ["Ran out of fat on Day 1, at 02:00."]
   expect read_journal(tab)[0][5..] == ["2", "Fleck", "Ember", "22"]
+}
+
+// ## The end
+
+// Plays on to the ending, and returns its figures.
+fn finish(tab: BrowserTab) -> List<Text> {
+  tab.click("Fast")
+  while tab.count(css(".epilogue")) == 0 { wait(5s) }
+  tab.texts(css(".epilogue dd"))
+}
+
+fn count_names(cell: Str) -> Int {
+  if cell == "None" { 0 } else { cell.split(',').list().size }
+}
+
+test "the ending accounts for every bird, stays as it is, and works by keyboard on a small phone" {
+  set_time_limit(960s)
+  tab = open_page()
+  tab.resize(320, 568)
+  tab.click("Start a cold spell")
+  for _ in 0..2 { tab.click("Scatter seed") }
+  figures = finish(tab)
+  (lines, through) = (read_journal(tab), 24 - tab.count(css(".flock .lost")))
+  expect lines.map(line => line[1]) == ["−12 °C", "−20 °C", "−30 °C", "−10 °C", "−28 °C"]
+  (caught, starved) =
+    (lines.sum(line => count_names(line[6])), lines.sum(line => count_names(line[7])))
+  expect through + caught + starved == 24 and caught != starved and lines[4][8] == "{through}"
+  expect figures == ["{through} of 24", "{caught}", "{starved}", "18", "{through}"]
+  expect tab.texts(css(".epilogue dt"))
+    == ["Came through", "Caught", "Starved", "Handfuls left", "Your best"]
+
+  expect tab.is_focused(css(".epilogue > h2"))
+  for box in tab.bounding_boxes(css(".epilogue :is(dl, button)")) {
+    expect box.y >= 0.0 and box.y + box.height <= 568.0
+  }
+
+  for width in [761, 844, 1024, 1040, 1280, 2560, 667, 390, 320] {
+    tab.resize(width, 568)
+    (card, cells) = (tab.bounding_box(css(".epilogue")), tab.bounding_boxes(css(".journal td")))
+    expect not card.overlaps(tab.bounding_box(css("aside")))
+      and not tab.overflows_horizontally(css("html"))
+    for i, cell in cells {
+      expect cell.x >= card.x and cell.x + cell.width <= card.x + card.width
+      expect not cells[..i].any(other => other.overlaps(cell))
+    }
+  }
+
+  // The last dawn's news goes by itself.
+  wait(10s)
+  ended = tab.screen()
+  wait(60s)
+  tab.press_in(css(".field canvas"), "enter")
+  touch(tab, 200.0, 250.0)
+  expect ["Scatter seed", "Send a hawk", "Pause", "Play", "Fast"].all(
+    label => tab.is_disabled(label)
+  )
+  wait(1s)
+  expect tab.screen() == ended and tab.texts(css(".clock")) == ["Day 6 · 08:00"]
+
+  // A spell that's over is left with no question.
+  tab.focus(css(".epilogue > h2"))
+  for _ in 0..3 { tab.press("tab") }
+  expect tab.is_focused("Endless winter")
+  tab.press("enter")
+  expect tab.texts(css(".clock")) == ["Day 1 · 08:00"]
+    and tab.count(css(".epilogue, .almanac")) == 0
+  expect tab.is_focused("Start a cold spell") and tab.bounding_box(css(".field canvas")).y == 0.0
+}
+
+// Feeds the flock by the holly through the afternoons of the two bitter days.
+fn feed(tab: BrowserTab) {
+  for day in [3, 5] {
+    for hour in 11..=15 {
+      wait_for(tab, "Day {day} · {hour}:")
+      for _ in 0..2 { touch(tab, 150.0, 540.0) }
+    }
+  }
+}
+
+// How many came through, and the best.
+fn score(figures: [Text]) -> (Int, Int) {
+  (
+    figures[0].cut(' ').0.to_int() else panic("no number"),
+    figures[4].to_int() else panic("no best"),
+  )
+}
+
+test "the best is the most of any finished attempt, and each spell has its own" {
+  set_time_limit(1920s)
+  tab = open_page()
+  tab.resize(1280, 784)
+  tab.click("Start a cold spell")
+  (unfed, best) = score(finish(tab))
+  expect best == unfed
+
+  tab.click("Try spell 1 again")
+  expect is_fresh_spell(tab, 1)
+  feed(tab)
+  (fed, second_best) = score(finish(tab))
+  expect fed > unfed and second_best == fed
+
+  // This attempt is abandoned with all 24 alive.
+  tab.click("Try spell 1 again")
+  tab.click("Leave the spell")
+  tab.click("Abandon it")
+  tab.click("Start a cold spell")
+  (unfed_again, third_best) = score(finish(tab))
+  expect unfed_again < fed < 24 and third_best == fed
+
+  tab.click("Start spell 2")
+  expect is_fresh_spell(tab, 2)
+  expect tab.texts(css(".almanac b")) == ["−10 °C", "0 °C", "−23 °C", "−26 °C", "−26 °C"]
+  (next, its_best) = score(finish(tab))
+  expect next < fed and its_best == next
+  expect tab.texts(css(".epilogue .row button"))
+    == ["Try spell 2 again", "Start spell 3", "Endless winter"]
 }

@@ -14,7 +14,9 @@ pub view Almanac(cold: Spell, handfuls: Int) {
       for i, weather in cold.days key i {
         is_tonight = @tonight == i + 1
         <li aria-current={is_tonight}>
-          <small>if is_tonight { "Tonight" } else { "Day {i + 1}" }</small>
+          <small>
+            if is_tonight { "Tonight" } else { "Day {i + 1}" }
+          </small>
           <b>{words.temperature(weather.forecast)}</b>
           <small class="wide-only">{words.grams(night.target(weather.forecast))}</small>
         </li>

@@ -9,7 +9,9 @@ pub view Controls() {
   live spell_number = play.world.winter.spell?.number
 
   <div class="controls row">
-    <button on.click={play.scatter()}><Icon name={icons.wheat}/>"Scatter seed"</button>
+    <button disabled={play.end is not none} on.click={play.scatter()}>
+      <Icon name={icons.wheat}/>"Scatter seed"
+    </button>
     <button disabled={not play.world.can_send_hawk()} on.click={play.send_hawk()}>
       <Icon name={icons.feather}/>"Send a hawk"
     </button>
@@ -29,13 +31,22 @@ pub view Controls() {
     </label>
     <div class="segmented" role="group" aria-label="Pace">
       for pace in play.Pace.all {
-        <button aria-pressed={play.pace == pace} on.click={play.set_pace(pace)}>
+        <button
+          aria-pressed={play.pace == pace}
+          disabled={play.end is not none}
+          on.click={play.set_pace(pace)}
+        >
           {pace.label}
         </button>
       }
     </div>
     // It's one button either way, so that it keeps the focus.
-    <button on.click={if @spell_number is some(number) { play.leave_spell(number) } else { play.start_spell(1) }}>
+    <button
+      id="spell-button"
+      on.click={
+        if @spell_number is some(number) { play.leave_spell(number) } else { play.start_spell(1) }
+      }
+    >
       <Icon name={icons.snowflake} class="wide-only"/>
       if @spell_number is none { "Start a cold spell" } else { "Leave the spell" }
     </button>
