@@ -60,7 +60,7 @@ view Page() {
           <p class="no-gpu">"This page needs WebGPU to draw the field."</p>
         }
       </div>
-      if play.world.winter.spell is some(cold) and play.world.winter.sack() is some(handfuls) {
+      if play.world.winter.spell is some(cold) and play.world.winter.sack is some(handfuls) {
         <Almanac cold={cold} handfuls={handfuls}/>
       }
       <Controls/>

@@ -27,6 +27,7 @@ pub type Bird {
   roosted_with: Fat,
 }
   claim @choice < @plan.outlook.prospects.size
+  claim if @activity == :busy { @reserve.fat > 0 }
   // Whatever a bird is busy with, its plan rates nothing higher, given its fat and the time left.
   claim if @activity == :busy {
     every option in 0..@plan.outlook.prospects.size {
@@ -110,7 +111,10 @@ pub fn Bird.end_turn(edit self, edit land: Field, edit rng: Rng) -> Fat {
     result == kind.meal(old @plan.from)
   }
 
-  claim land.meals() == (old land).meals() - Int(result > 0 and site is :pile(_))
+  claim if (old self).is_true_to(old land) {
+    land.meals() == (old land).meals() - Int(result > 0 and site is :pile(_))
+  }
+
   claim @experience.prospects.size == old @experience.prospects.size
   claim every i, was in old @experience.prospects {
     was.site == site or @experience.prospects[i] == was

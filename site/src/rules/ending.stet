@@ -17,7 +17,7 @@ pub fn of(season: Winter) -> Ending? {
     through: season.living(),
     caught: season.journal.lines.sum(line => line.names(:caught).size),
     starved: season.journal.lines.sum(line => line.names(:starved).size),
-    handfuls: try season.sack(),
+    handfuls: try season.sack,
   }
 }
 

@@ -23,6 +23,8 @@ pub data Report {
 
 // The birds that were lost in this way, in the order that they died.
 pub fn Report.names(self, cause: Cause) -> List<Text> {
+  claim result.size == @losses.count(loss => loss.cause == cause)
+
   @losses.filter(loss => loss.cause == cause).map(loss => loss.name)
 }
 

@@ -7,6 +7,7 @@ pub const spell_days = 5
 
 // How many handfuls a spell gives the viewer.
 pub const full_sack = 20
+pub type Handfuls = Int where 0 <= it <= full_sack
 
 // A bitter night is forecast at least this cold, and a mild one at most.
 const bitter = 26

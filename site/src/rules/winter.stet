@@ -10,7 +10,7 @@ import ./habitat { Exposure, Turn, turns_per_day }
 import ./journal { Journal, Loss, Report }
 import ./names
 import ./night { Forecast, max_surprise }
-import ./spell { Spell, SpellNumber, flock_stream, full_sack, spell_days }
+import ./spell { Handfuls, Spell, SpellNumber, flock_stream, full_sack, spell_days }
 
 pub const usual_forecast = 12
 const newcomers_per_dawn = 4
@@ -32,9 +32,10 @@ pub data Bar { fat: Fat, need: Fat }
 
 pub fn Bar.is_gold(self) -> Bool { @fat >= @need }
 
-// With no `spell`, the winter is endless.
+// With no `spell`, the winter is endless, and has no sack.
 pub type Winter {
   pub readonly spell: Spell? = none,
+  pub readonly sack: Handfuls? = none,
   pub readonly birds: List<Bird>,
   pub readonly field: Field,
   pub readonly forecast: Forecast = usual_forecast,
@@ -54,6 +55,9 @@ pub type Winter {
   claim @today.chill <= @today.forecast + max_surprise
   // Each bird that began the day is alive, or is one of the day's losses.
   claim @today.losses.size + @living() == @today.flock
+  claim every method except [advance, act, pass_watch, break_day, stoop_at] {
+    @today.losses == old @today.losses
+  }
   // Only a dawn touches the journal.
   claim every method except [advance, break_day] { @journal == old @journal }
   // Nothing changes a spell's weather, and its forecast is always that of the day.
@@ -61,19 +65,21 @@ pub type Winter {
   claim @today.day >= 1
   claim if @spell is some(cold) { @forecast == cold.weather(@today.day).forecast }
   // A spell stops at a dawn, with a line for each of its days. No newcomer makes up for a loss.
-  claim if @is_over() { @tick == 0 }
+  claim if @is_over() {
+    @tick == 0 and @today.losses.is_empty() and every member in @birds { member.activity != :busy }
+  }
   claim if @spell is not none {
     @journal.lines.size == @today.day - 1 <= spell_days
       and @journal.lines.sum(line => line.losses.size) + @today.flock == flock_size
   }
+  claim if @spell is not none {
+    @is_over() == (@journal.lines.size == 5 or @journal.lines.last()?.survived == 0)
+  }
   // In a spell, the meals in the sack, on the snow and eaten add up to 400.
-  claim if @sack() is some(handfuls) {
-    handfuls >= 0
-      and handfuls * handful
-          + @field.meals()
-          + @journal.lines.sum(line => line.meals)
-          + @today.meals
-        == 400
+  claim (@sack is none) == (@spell is none)
+  claim if @sack is some(handfuls) {
+    eaten = @journal.lines.sum(line => line.meals) + @today.meals
+    handfuls * handful + @field.meals() + eaten == 400
   }
   // The clock and the night's chill are in the hands of `advance` and its helpers alone.
   claim every method except [advance, fall_night, break_day] {
@@ -109,14 +115,21 @@ pub fn Winter.new(seed: Int) -> Winter {
 
 pub fn Winter.of_spell(number: SpellNumber) -> Winter {
   claim result.spell == Spell(number) and result.tick == 0 and result.today.day == 1
-  claim result.living() == flock_size
+  claim result.living() == flock_size and result.sack == 20
   claim result.field.is_as_rich_as(Spell(number).weather(1).clearings)
 
   cold = Spell(number)
   first = cold.weather(1)
   var rng = random.stream(number, flock_stream)
   birds = new_flock(first.forecast, edit rng)
-  Winter { spell: cold, birds, field: Field(first.clearings), forecast: first.forecast, rng }
+  Winter {
+    spell: cold,
+    sack: full_sack,
+    birds,
+    field: Field(first.clearings),
+    forecast: first.forecast,
+    rng,
+  }
 }
 
 fn new_flock(forecast: Forecast, edit rng: Rng) -> List<Bird> {
@@ -286,9 +299,25 @@ pub fn Winter.advance(edit self) -> List<Event> {
     if @tick == 0 and was.is_alive() { @birds[seat].experience.calm_from == 0 }
   }
 
+  // A bird that runs out of fat joins the day's losses, and a meal that leaves the snow is counted.
+  claim every seat, was in old @birds {
+    if was.is_alive() and not @birds[seat].is_alive() {
+      @today.losses.has(Loss { name: was.name, cause: :starved, tick: old @tick })
+    }
+  }
+
+  claim if @tick != 0 {
+    every i, loss in old @today.losses { @today.losses.get(i) == loss }
+  }
+
+  claim if @tick != 0 {
+    @today.meals - old @today.meals == (old @field).meals() - @field.meals()
+  }
+
   // Each dawn writes up the day that has ended, and the next begins with the birds that are there.
   claim if @tick == 0 {
-    @journal.lines.last() == Report { ..old @today, survived: (old self).living() }
+    kept = (old @journal.lines)[Int(old @journal.lines.size == 10)..]
+    @journal.lines == kept + [Report { ..old @today, survived: (old self).living() }]
       and @today == Report { day: old @today.day + 1, flock: @living() }
   } else {
     @journal == old @journal and @today.day == old @today.day and @today.flock == old @today.flock
@@ -308,6 +337,8 @@ pub fn Winter.advance(edit self) -> List<Event> {
 }
 
 fn Winter.act(edit self, seat: Seat, edit events: List<Event>) {
+  proved require not @is_over()
+
   edit member = @birds[seat]
   if not member.is_alive() { return }
   if member.activity is :busy | :hiding {
@@ -338,6 +369,8 @@ fn Winter.fall_night(edit self) {
 }
 
 fn Winter.pass_watch(edit self, edit events: List<Event>) {
+  proved require not @is_over()
+
   for seat, edit member in @birds {
     if not member.is_alive() { continue }
     member.shiver(@today.chill)
@@ -349,6 +382,9 @@ fn Winter.pass_watch(edit self, edit events: List<Event>) {
 }
 
 fn Winter.break_day(edit self, edit events: List<Event>) {
+  proved require @tick == 0 and not @is_over()
+  proved require every member in @birds { member.activity != :busy }
+
   report = Report { ..@today, survived: @living() }
   @journal.write(report)
   events.push(:dawned(report))
@@ -377,15 +413,9 @@ fn Winter.break_day(edit self, edit events: List<Event>) {
 
 // ## Seed
 
-// The handfuls that are left. The endless winter has no sack.
-pub fn Winter.sack(self) -> Int? {
-  if @spell is none { return none }
-  full_sack - @journal.lines.sum(line => line.handfuls) - @today.handfuls
-}
-
 fn Winter.reach_for_a_handful(self) {
   if @is_over() { fail SpellIsOver {} }
-  if @sack() == 0 { fail Refusal.empty_sack }
+  if @sack == 0 { fail Refusal.empty_sack }
 }
 
 pub fn Winter.add_pile(edit self, exposure: Exposure) -> SiteId {
@@ -394,6 +424,7 @@ pub fn Winter.add_pile(edit self, exposure: Exposure) -> SiteId {
   @reach_for_a_handful()
   pile = @field.add_pile(exposure)
   @today.handfuls += 1
+  if edit @sack is some(handfuls) { handfuls -= 1 }
   pile
 }
 
@@ -401,6 +432,7 @@ pub fn Winter.top_up(edit self, id: SiteId) {
   @reach_for_a_handful()
   @field.top_up(id)
   @today.handfuls += 1
+  if edit @sack is some(handfuls) { handfuls -= 1 }
 }
 
 // ## The hawk
@@ -447,6 +479,9 @@ pub fn Winter.stoop_at(edit self, seat: Seat) -> Bool {
   claim every other: Seat {
     (result and other == seat) or @birds[other] == old @birds[other]
   }
+
+  spec loss = Loss { name: old @birds[seat].name, cause: :caught, tick: old @tick }
+  claim @today.losses == if result { old @today.losses + [loss] } else { old @today.losses }
 
   claim before habitat.catch_chance(exposure, load) {
     exposure == old @birds[seat].place().exposure and load == old @birds[seat].fat()

@@ -386,7 +386,7 @@ test "a first day with three handfuls, 33 meals, two hawks and three deaths" {
   expect winter.journal.lines == [line]
   expect (line.handfuls, line.meals, line.hawks, line.survived) == (3, 33, 2, 21)
   expect line.names(:caught) == ["Burr"] and line.names(:starved) == ["Fitch", "Ember"]
-  expect (winter.living(), winter.field.sites[pile].stock, winter.sack()) == (21, 27, some(17))
+  expect (winter.living(), winter.field.sites[pile].stock, winter.sack) == (21, 27, some(17))
 
   _ = until_dawn(edit winter)
   expect winter.birds[burr].name == "Burr" and winter.loss_of(burr) == strike

@@ -44,7 +44,9 @@ pub type World {
   }
   // Once a spell is over, neither time nor the viewer changes it.
   claim every pub method {
-    if (old @winter).is_over() { identical(@winter, old @winter) and @time == old @time }
+    if (old @winter).is_over() {
+      identical(@winter, old @winter) and identical(@time, old @time)
+    }
   }
 
 pub fn World.new(seed: Int) -> World { stage(Winter(seed), seed) }
@@ -139,11 +141,11 @@ pub fn World.scatter(edit self, aim: Vec2) {
   claim if succeeds {
     @winter.field.meals() == (old @winter.field).meals() + handful
       and @winter.today.handfuls == old @winter.today.handfuls + 1
-      and if (old @winter).sack() is some(handfuls) { @winter.sack() == handfuls - 1 }
+      and if (old @winter).sack is some(handfuls) { @winter.sack == handfuls - 1 }
   }
 
   // An empty sack refuses ahead of the snow's limits, and only an empty one says that it's empty.
-  claim (fails Refusal.empty_sack) == ((old @winter).sack() == 0 and not (old @winter).is_over())
+  claim (fails Refusal.empty_sack) == ((old @winter).sack == 0 and not (old @winter).is_over())
 
   claim if fails { identical(self, old self) }
 

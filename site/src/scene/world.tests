@@ -370,9 +370,9 @@ test "an empty sack refuses ahead of the other limits, and a refused handful sta
   }
 
   expect world.scatter(far_apart[0]) fails Refusal.pile_too_large
-  expect world.winter.sack() == 2
+  expect world.winter.sack == 2
   for place in far_apart[6..] { world.scatter(place) }
-  expect (world.winter.sack(), world.piles().size, meals_shown(world)) == (some(0), 8, 400)
+  expect (world.winter.sack, world.piles().size, meals_shown(world)) == (some(0), 8, 400)
 
   grains = world.specks.size
   for place in [vec2(100, 30), far_apart[0], far_apart[7]] {
@@ -386,7 +386,7 @@ test "the endless winter has no sack" {
   var world = World(1)
   for handful_thrown in 0..18 { world.scatter(far_apart[handful_thrown / 3]) }
   for pile in [6, 7, 7] { world.scatter(far_apart[pile]) }
-  expect world.winter.sack() is none and meals_shown(world) == 420
+  expect world.winter.sack is none and meals_shown(world) == 420
 }
 
 test "whatever the viewer does in a spell, its lines tell what was seen and its meals add up" {
@@ -396,10 +396,10 @@ test "whatever the viewer does in a spell, its lines tell what was seen and its 
   while not world.winter.is_over() {
     watch_a_day(edit world, edit rng)
     eaten = world.winter.journal.lines.sum(line => line.meals)
-    expect world.winter.sack().map(left => left * 20 + meals_shown(world) + eaten) == 400
+    expect world.winter.sack.map(left => left * 20 + meals_shown(world) + eaten) == 400
   }
 
-  expect world.winter.sack() == 0
+  expect world.winter.sack == 0
 }
 
 test "once a spell is over, time, seed, hawks and the slider change nothing" {
