@@ -38,11 +38,15 @@ In site/src, rules/ has the winter in whole numbers, scene/ acts out what it dec
 - **A bird that roosts with its target sees the dawn,** going by the forecast at nightfall. The night takes its whole cost and no more. This is proved of a night that runs undisturbed, and the claims on each tick cover the rest.
 - **A bar that's gold at night stays gold until dawn, and that bird sees the dawn.** At nightfall the bars measure against the target, and each watch takes its worst cost off that, by the forecast at nightfall. Moving the slider at night changes no bar until dawn. How a bar is drawn is only tested.
 - **Weight slows escape.** Anywhere that a hawk can reach, its chance of a catch is greater for a fatter bird. A strike is one throw of the dice, made before the alarm, and can take only the bird that it's aimed at. Its chance is worked out from that bird's own fat and place, and it never catches one in a place with no exposure. Time alone never marks a bird as caught. That the dice follow the chance, and that a hawk ever catches a bird, are only tested.
-- **Seed is never lost.** A handful adds exactly 20 meals to the snow and takes none from any pile, or it's refused and changes nothing. A new pile is refused just when there are eight, and a top-up just when it would pass 60 meals. As time passes, a pile loses one meal for each bird that feeds there, and nothing else takes any. Whether a touch makes a pile or joins one, and the message for a refusal, are only tested.
+- **Seed is never lost.** A handful adds exactly 20 meals to the snow and takes none from any pile, or it's refused and changes nothing. The snow refuses a new pile just when there are eight, and a top-up just when it would pass 60 meals. As time passes, a pile loses one meal for each bird that feeds there, and nothing else takes any. Whether a touch makes a pile or joins one, and the message for a refusal, are only tested.
+- **In a spell, the meals in the sack, on the snow and eaten always add up to 400.** A handful that lands takes one from the sack. While a spell runs, a handful is refused for an empty sack just when the sack is empty, whatever other limit it meets.
+- **Nothing that the viewer does changes a spell's starting birds, weather or sunrise clearings.** They're all made from its number alone. Each day's forecast, each night's real chill and each sunrise's clearings are the ones made then, and the chill is within 4 °C of the forecast. Every spell has two forecasts of −26 °C or colder and two of −14 °C or milder, and none repeats the one before. Spell 1's own five are only tested.
+- **Every journal line adds up.** Its losses and the birds that saw the dawn come to the birds that began the day. Each bird that dies joins that day's losses with its name, the cause and the time. A line has the forecast at nightfall, the real chill, each handful that landed and each meal that left the snow. Only a dawn touches the journal: it adds one line, drops the oldest if there were ten, and changes no other. Counting hawks, and finding a followed bird among the losses, are only tested.
+- **A spell ends just when its journal has five lines, or one with no survivor.** No newcomer arrives in it. Those that came through, were caught and starved add up to 24, and after that nothing changes the birds, the snow or the clock. Recording an ending leaves that spell's best at the greater of the two, and touches no other spell's. That the page records each ending, and no abandoned attempt, is only tested.
 - **The field recovers.** At each dawn the hedges are full, and each clearing has some food.
 - **From the present turn to sunset, the map's bands are the choices of the bird's own plan,** for every living weight. The past hours, and where the bands are drawn, are only tested.
 
-The proofs are about calls that return. Some things are checked as the page runs, and would stop it: that each pile has a place on the snow, that a top-up is of a pile that's still there, that a bird finds room at a pile, and any index or range that the compiler couldn't prove.
+The proofs are about calls that return. Some things are checked as the page runs, and would stop it: that each pile has a place on the snow, that a top-up is of a pile that's still there, that a bird finds room at a pile, that time never moves on in a spell that's over, and any index or range that the compiler couldn't prove.
 
 ## What's only tested
 
@@ -50,6 +54,9 @@ The proofs are about calls that return. Some things are checked as the page runs
 - That most birds in the open flee before 13:00 and stay in their last two turns, and that one which is missed and stays is seen to dodge.
 - That nights fall and hawks catch as often as birds expect.
 - That each meal, flight, death and arrival is told once, and that each dawn's report adds up.
+- That each journal line tells what could be seen in the field, through days of a viewer's meddling in either kind of winter, and that the page shows it.
+- Whole spells on the page: starting, leaving, the slider, the empty sack, lost birds, the ending and the best. A spell's forecasts and sack are in sight and clear of the field in any window, and its ending works by keyboard on a small phone.
+- That the map's dot stays put all night.
 - That birds learn and forget, that caution gives way to gambles, and that the cold sends more of them into the open.
 - That the scene runs eight ticks a second and does nothing more to the rules, and sends each bird where they have it, through two days of a viewer's meddling.
 - The picture. Page tests look for the sky, snow, plants, shadows, birds, tracks, seed, hawk, falling snow, flying grain, stars, aurora and the followed bird's marker, and lose the GPU and get it back. They read the page's text, each fat bar by day and at each watch of the night, and every cell of one bird's map. The specks from meals and strikes are tested in the scene, and not in the picture.
@@ -69,6 +76,10 @@ The proofs are about calls that return. Some things are checked as the page runs
 - A night may be 4 °C colder or milder than forecast, and is settled at nightfall. A later change of forecast is for the next one.
 - From nightfall, the bar of a bird that the hawk took is empty, whatever fat it had.
 - Birds stand in rings round a pile, clear of each other and of any seed. That's only for show, and they all share the pile's exposure.
-- Flying between places costs nothing extra. Up to four newcomers replace the lost at each dawn.
+- Flying between places costs nothing extra. In the endless winter, up to four newcomers replace the lost at each dawn.
+- Time stands still while the page asks about abandoning a spell. A spell that's over is left with no question. The pace carries over to each new spell or winter, and a fresh endless winter is the one that the page opens on.
+- After spell 1, the fifth forecast is from −15 to −24 °C, and the five come in any order.
+- Only a spell tells when a lost bird died, as the clock read then. So 02:00 in the first night is on Day 1. The journal names the lost in the order that they died.
+- The ending lies over the field, or under the controls on a phone, and the birds can still be followed. The whole picture stops, with the clock at 08:00 of the next day. A touch on the snow then gets no message.
 
-The page uses Stet's look, icons and toasts. It leaves out extra/zoomable, since the whole field is always in view and a touch means seed, and shortcuts, tooltips and dialogs, since its few controls are all labeled and in sight, and its only keys belong to the field while that has the focus.
+The page uses Stet's look, icons, toasts and dialog, and extra/data_table for the journal. It leaves out extra/zoomable, since the whole field is always in view and a touch means seed, and shortcuts and tooltips, since its few controls are all labeled and in sight, and its only keys belong to the field while that has the focus. The ending isn't a dialog, since that would shut the viewer out of the notebook.

@@ -403,7 +403,7 @@ test "a dawn adds a line to the journal, which tells of that day and stays as it
   expect lost.sorted() == "Sprig, {starved}".split_text(", ").list().map(name => "{name}").sorted()
   expect tab.has_text(css(".toasts"), "−15 °C. 9 birds ran out of fat, and 14 saw the dawn.")
   labels =
-    "Forecast,Real chill,Handfuls,Meals eaten,Hawks,Caught,Starved,Saw dawn".split(',').list()
+    "Forecast,Real chill,Handfuls,Meals of seed,Hawks,Caught,Starved,Saw dawn".split(',').list()
   for i, label in labels {
     expect tab.attribute(css(".journal td:nth-child({i + 2})"), "data-label") == "{label}"
   }

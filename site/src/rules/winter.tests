@@ -1,3 +1,5 @@
+import ./ending
+
 // The percentage of the birds that are out feeding in these turns which are in a clearing.
 fn gambling(edit winter: Winter, turns: Int) -> Int {
   var feeding = 0, in_clearings = 0
@@ -346,7 +348,8 @@ test "if the last bird dies at noon on Day 3, the spell ends at the next dawn" {
 
   expect winter.is_over() and winter.tick == 0
   expect winter.journal.lines.map(line => line.day) == [1, 2, 3]
-  expect winter.journal.lines[2].survived == 0
+  end = ending.of(winter) else panic("it's over")
+  expect (winter.journal.lines[2].survived, end.through, end.caught + end.starved) == (0, 0, 24)
 }
 
 // Sends every living bird to roost now, with plenty of fat unless it's one of the `lean`.

@@ -37,7 +37,7 @@ const columns = [
   data_table.column("forecast", "Forecast", sortable: false),
   data_table.column("chill", "Real chill", sortable: false),
   data_table.column("handfuls", "Handfuls", sortable: false),
-  data_table.column("meals", "Meals eaten", sortable: false),
+  data_table.column("meals", "Meals of seed", sortable: false),
   data_table.column("hawks", "Hawks", sortable: false),
   data_table.column("caught", "Caught", sortable: false),
   data_table.column("starved", "Starved", sortable: false),
