@@ -58,6 +58,14 @@ pub type Winter {
   claim every method except [advance, act, pass_watch, break_day, stoop_at] {
     @today.losses == old @today.losses
   }
+  // Only seed that lands adds to the day's handfuls, and only time touches its other figures.
+  claim every method except [add_pile, top_up, break_day] {
+    if @today.day == old @today.day { @today.handfuls == old @today.handfuls }
+  }
+  claim every method except [advance, act, fall_night, break_day] {
+    (@today.day, @today.flock, @today.forecast, @today.meals)
+      == (old @today.day, old @today.flock, old @today.forecast, old @today.meals)
+  }
   // Only a dawn touches the journal.
   claim every method except [advance, break_day] { @journal == old @journal }
   // Nothing changes a spell's weather, and its forecast is always that of the day.
