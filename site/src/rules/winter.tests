@@ -325,8 +325,8 @@ test "each of a spell's forecasts takes effect as its day begins, and no other c
 }
 
 // Puts a desperate bird of the same name in the open, and stoops at it until it's caught.
-fn catch_now(edit winter: Winter, seat: Seat) {
-  var quarry = Bird(winter.birds[seat].name, 100, 12, edit winter.rng)
+fn catch_now(edit winter: Winter, seat: Seat, carrying: Fat = 100) {
+  var quarry = Bird(winter.birds[seat].name, carrying, 12, edit winter.rng)
   quarry.begin_turn(31, 12, Field(Clearings(edit winter.rng)), edit winter.rng)
   expect quarry.is_in_the_open()
   winter.birds[seat] = quarry
@@ -394,4 +394,42 @@ test "a first day with three handfuls, 33 meals, two hawks and three deaths" {
   _ = until_dawn(edit winter)
   expect winter.birds[burr].name == "Burr" and winter.loss_of(burr) == strike
   for seat, member in winter.birds { expect (winter.loss_of(seat) is none) == member.is_alive() }
+}
+
+// ## A lost bird's bar
+
+fn has_empty_bar(winter: Winter, seat: Seat) -> Bool {
+  winter.bar(seat).fat == 0 and not winter.bar(seat).is_gold()
+}
+
+test "on a spell's Day 4, 1.35 g makes a living bird's bar gold, and leaves a caught one's empty" {
+  var winter = Winter.of_spell(1)
+  while winter.today.day < 4 { _ = winter.advance() }
+  for seat in [0, 1] {
+    winter.birds[seat] = Bird(winter.birds[seat].name, 135, 10, edit winter.rng)
+  }
+
+  winter.birds[1].be_caught()
+  expect winter.bar(0) == Bar { fat: 135, need: 129 } and winter.bar(0).is_gold()
+  expect has_empty_bar(winter, 1) and winter.birds[1].fat() == 135
+}
+
+test "a caught bird's bar stays empty under a milder forecast, until a newcomer takes its seat" {
+  var winter = Winter(1)
+  for seat in 0..6 { catch_now(edit winter, seat, carrying: 110) }
+  expect has_empty_bar(winter, 0)
+  winter.set_forecast(0)
+  expect has_empty_bar(winter, 0) and winter.bar(6).need == 89 and winter.birds[0].fat() == 110
+
+  skip_to_nightfall(edit winter, [])
+  expect until_dawn(edit winter).losses.size == 6
+  expect winter.birds[..4].all(member => member.is_alive() and 14 <= member.fat() <= 40)
+  while not winter.is_night() {
+    for seat in 0..4 {
+      expect winter.bar(seat) == Bar { fat: winter.birds[seat].fat(), need: 89 }
+    }
+
+    expect has_empty_bar(winter, 4) and has_empty_bar(winter, 5)
+    _ = winter.advance()
+  }
 }
