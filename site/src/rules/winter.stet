@@ -178,6 +178,13 @@ pub fn Winter.loss_of(self, seat: Seat) -> (Int, Loss)? {
 // By day a bird needs its target. By night it needs to outlast the worst that the rest of the night
 // could be, going by the forecast at nightfall, so that no bar gives away the real chill.
 pub fn Winter.bar(self, seat: Seat) -> Bar {
+  // A living bird's bar has its own fat. Any other's is empty, and is never gold.
+  claim if @birds[seat].is_alive() {
+    result.fat == @birds[seat].fat()
+  } else {
+    result.fat == 0 and not result.is_gold()
+  }
+
   member = @birds[seat]
   if not @is_night() {
     return Bar { fat: member.fat(), need: night.target(@forecast) }
