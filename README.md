@@ -5,7 +5,7 @@ Twenty-four small birds have one short winter day to put on the fat that the nig
 - **Touch the snow** to scatter seed. It's safe beside a hedge, and a lure in the open. With a keyboard, Tab to the field, aim with the arrows and press Enter. A handful is 20 meals. One that would make a ninth pile, or take a pile past 60 meals, is refused whole, and the page says why.
 - **Send a hawk.** One also comes unasked now and then.
 - **Change the forecast,** and every bird plans for it at its next turn.
-- **Pick a bird's name** to follow it, and see a map of its plan. The bar under a name turns gold once the bird has its target, or at night, enough for the worst that the rest of the night could cost. At night, the map's dot stays at the fat that the bird roosted with, until its next turn.
+- **Pick a bird's name** to follow it, and see a map of its plan. The bar under a name turns gold once the bird has its target, or at night, enough for the worst that the rest of the night could cost. A lost bird's bar is empty, though following it still gives the fat that it died with. At night, the map's dot stays at the fat that the bird roosted with, until its next turn.
 - **Read the journal.** Each dawn adds a line: the day, the forecast at nightfall and the real chill, the handfuls that landed and the meals of seed eaten, the hawks that came, the names of the birds caught and starved, and how many saw the dawn. A line never changes, and the endless winter keeps its last ten.
 - **Start a cold spell,** and see one flock through it. The page opens on an endless winter, and asks before it abandons a spell for a fresh one.
 
@@ -37,6 +37,7 @@ In site/src, rules/ has the winter in whole numbers, scene/ acts out what it dec
 - **A colder forecast never lowers the target,** which is the least fat at dusk that the plan rates as sure of dawn. Nor does a colder forecast improve a bird's odds at any hour or weight.
 - **A bird that roosts with its target sees the dawn,** going by the forecast at nightfall. The night takes its whole cost and no more. This is proved of a night that runs undisturbed, and the claims on each tick cover the rest.
 - **A bar that's gold at night stays gold until dawn, and that bird sees the dawn.** At nightfall the bars measure against the target, and each watch takes its worst cost off that, by the forecast at nightfall. Moving the slider at night changes no bar until dawn. How a bar is drawn is only tested.
+- **A bird that isn't alive has an empty bar, which is never gold,** at any hour of either kind of winter, and once a spell is over. A living bird's bar has its own fat. That the page draws them so is only tested.
 - **Weight slows escape.** Anywhere that a hawk can reach, its chance of a catch is greater for a fatter bird. A strike is one throw of the dice, made before the alarm, and can take only the bird that it's aimed at. Its chance is worked out from that bird's own fat and place, and it never catches one in a place with no exposure. Time alone never marks a bird as caught. That the dice follow the chance, and that a hawk ever catches a bird, are only tested.
 - **Seed is never lost.** A handful adds exactly 20 meals to the snow and takes none from any pile, or it's refused and changes nothing. The snow refuses a new pile just when there are eight, and a top-up just when it would pass 60 meals. As time passes, a pile loses one meal for each bird that feeds there, and nothing else takes any. Whether a touch makes a pile or joins one, and the message for a refusal, are only tested.
 - **In a spell, the meals in the sack, on the snow and eaten always add up to 400.** A handful that lands takes one from the sack. While a spell runs, a handful is refused for an empty sack just when the sack is empty, whatever other limit it meets.
@@ -74,7 +75,6 @@ The proofs are about calls that return. Some things are checked as the page runs
 - Clearings thaw as the day goes on, and the late gambles depend on it. Without that, the best plan is to gamble in the morning, while still light.
 - Birds are hopeful. A plan assumes that each place stays as good as it seems now, though the flock picks it over. At −12 °C, birds rate their odds at sunrise at about 98%, and 94% see the next dawn. At −30 °C it's about 90% and 77%.
 - A night may be 4 °C colder or milder than forecast, and is settled at nightfall. A later change of forecast is for the next one.
-- From nightfall, the bar of a bird that the hawk took is empty, whatever fat it had.
 - Birds stand in rings round a pile, clear of each other and of any seed. That's only for show, and they all share the pile's exposure.
 - Flying between places costs nothing extra. In the endless winter, up to four newcomers replace the lost at each dawn.
 - Time stands still while the page asks about abandoning a spell. A spell that's over is left with no question. The pace carries over to each new spell or winter, and a fresh endless winter is the one that the page opens on.

@@ -66,6 +66,7 @@ aside h1 { font-size: 1.5rem; font-weight: 500; }
 .flock span { display: block; height: 3px; background: #e8683c; transition: width 0.4s; }
 .flock .enough { background: #ffd23c; }
 .flock .lost { opacity: 0.45; text-decoration: line-through; }
+.flock .lost span { transition: none; }
 
 /* It lies over the field. On a phone it comes after the controls, and in a low window it covers them. */
 .epilogue {

@@ -185,16 +185,15 @@ pub fn Winter.bar(self, seat: Seat) -> Bar {
     result.fat == 0 and not result.is_gold()
   }
 
-  member = @birds[seat]
-  if not @is_night() {
-    return Bar { fat: member.fat(), need: night.target(@forecast) }
+  need = if @is_night() {
+    night.need(@today.forecast, night.watches - @watches_passed())
+  } else {
+    night.target(@forecast)
   }
 
   // A bird that the hawk took still has its fat, but that won't get it to dawn.
-  Bar {
-    fat: if member.is_alive() { member.fat() } else { 0 },
-    need: night.need(@today.forecast, night.watches - @watches_passed()),
-  }
+  member = @birds[seat]
+  Bar { fat: if member.is_alive() { member.fat() } else { 0 }, need }
 }
 
 // Each watch is paid for at its middle tick.
