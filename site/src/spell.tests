@@ -1,18 +1,8 @@
 // A cold spell, as the page shows it.
-import test_tabs { BrowserTab, becomes_true, css, open_tab, wait }
-import ./tabs { read_journal, touch }
+import test_tabs { BrowserTab, becomes_true, css, wait }
+import ./tabs { open_page, read_journal, touch, wait_for }
 
 with test_tabs
-
-fn open_page() -> BrowserTab {
-  tab = open_tab("/")
-  tab.set_frame_rate(4)
-  tab
-}
-
-fn wait_for(tab: BrowserTab, time: Str) {
-  while not tab.has_text(css(".clock"), time) { wait(250ms) }
-}
 
 fn is_fresh_spell(tab: BrowserTab, number: Int) -> Bool {
   tab.texts(css(".almanac h2, .living, .sack"))

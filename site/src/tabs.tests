@@ -1,5 +1,15 @@
 // Helpers for the tests that open the page.
-import test_tabs { BrowserTab, TestColor, css, open_blank_tab, wait }
+import test_tabs { BrowserTab, TestColor, css, open_blank_tab, open_tab, wait }
+
+pub fn open_page() -> BrowserTab {
+  tab = open_tab("/")
+  tab.set_frame_rate(4)
+  tab
+}
+
+pub fn wait_for(tab: BrowserTab, time: Str) {
+  while not tab.has_text(css(".clock"), time) { wait(250ms) }
+}
 
 // Beside the notebook and above the controls, this window leaves 960 by 720 for the field. The GPU
 // is drawn in software, so it only draws when a test looks.
