@@ -13,6 +13,9 @@ import ./views/diary { Diary }
 import ./views/epilogue { Epilogue }
 import ./views/notebook { Flock, Notebook }
 
+// Each message can be withdrawn when its winter is left, which a plain toast can't be.
+claim never uses toasts.show
+
 var screen: HTMLCanvasElement? = none
 var has_gpu: Bool? = none
 

@@ -1,4 +1,5 @@
 // The page's messages: how long they stay, and where they lie.
+import random
 import sim { always }
 import test_tabs { BrowserTab, becomes_true, css, wait }
 import ./tabs { open_page, wait_for }
@@ -12,6 +13,11 @@ fn messages(tab: BrowserTab) -> List<Text> {
 
 fn tells_only(tab: BrowserTab, opening: Str) -> Bool {
   messages(tab) is [message] and message.starts_with(opening)
+}
+
+// A pile takes three handfuls at most, so the last of these is refused.
+fn overfeed(tab: BrowserTab) {
+  for _ in 0..4 { tab.press_in(css(".field canvas"), "enter") }
 }
 
 // No new winter has news of its own this soon, even on Fast.
@@ -57,4 +63,72 @@ test "a dawn's message stays if the viewer keeps going, and goes if the spell is
   tab.click("Leave the spell")
   tab.click("Abandon it")
   expect_silence(tab)
+}
+
+type Step = send_hawk | overfeed | let_a_second_pass | keep_going | change_winter
+
+// Eighteen steps are too few for a dawn or a wild hawk, so each message has a step behind it.
+test "whatever the viewer does, each message is about the winter on the page" {
+  set_time_limit(240s)
+  var rng = random.new(each(1..=8))
+  tab = open_page()
+  tab.click("Fast")
+  var in_spell = false, hawks = 0, refusals = 0
+  for _ in 0..18 {
+    shown = messages(tab)
+    match Step.all[rng.below(Step.all.size)] {
+      :send_hawk => if tab.is_enabled("Send a hawk") {
+        tab.click("Send a hawk")
+        hawks += 1
+        wait(1s)
+      }
+      :overfeed => {
+        overfeed(tab)
+        refusals = 1
+      }
+      :let_a_second_pass => wait(1s)
+      :keep_going => if in_spell {
+        for label in ["Leave the spell", "Keep going"] { tab.click(label) }
+        expect messages(tab) == shown
+      }
+      :change_winter => {
+        tab.click(css("#spell-button"))
+        if in_spell { tab.click("Abandon it") }
+        (in_spell, hawks, refusals) = (not in_spell, 0, 0)
+      }
+    }
+
+    of_hawks = messages(tab).count(message => message.starts_with("The hawk"))
+    expect of_hawks <= hawks and tab.count(css(".toast")) - of_hawks <= refusals
+  }
+}
+
+test "a message goes after five seconds, or when it's dismissed" {
+  set_time_limit(240s)
+  tab = open_page()
+  wait(4s)
+  tab.click("Send a hawk")
+  expect becomes_true(5s, () => tells_only(tab, "The hawk"))
+  wait(4750ms)
+  expect tells_only(tab, "The hawk")
+  wait(500ms)
+  expect tab.count(css(".toast")) == 0
+
+  tab.click("Send a hawk")
+  expect becomes_true(5s, () => tells_only(tab, "The hawk"))
+  tab.click("Dismiss")
+  expect tab.count(css(".toast")) == 0
+}
+
+test "news that's held by the pointer stacks up no higher than three" {
+  set_time_limit(240s)
+  tab = open_page()
+  tab.click("Fast")
+  wait(2s)
+  for hawk in 1..=5 {
+    tab.press_in("Send a hawk", "enter")
+    expect becomes_true(5s, () => tab.is_enabled("Send a hawk"))
+    tab.hover(css(".toast:last-child"))
+    expect messages(tab).size == min(hawk, 3)
+  }
 }
