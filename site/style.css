@@ -42,6 +42,8 @@ canvas:focus-visible + .aim { display: block; }
 }
 .forecast { width: 15rem; gap: 0; text-align: center; white-space: nowrap; }
 .toasts { --toasts-inset: 3rem calc(320px + 1rem) auto auto; }
+/* The newest message comes first. */
+.toast:nth-child(n + 4 of [data-kind="info"]):not(:focus-within) { display: none; }
 dialog { background: #1a2550; }
 
 aside { --gap: 0.8rem; box-sizing: border-box; width: 320px; padding: 1rem 1.1rem; overflow-y: auto; background: #111934; }

@@ -13,8 +13,9 @@ import ./views/diary { Diary }
 import ./views/epilogue { Epilogue }
 import ./views/notebook { Flock, Notebook }
 
-// Each message can be withdrawn when its winter is left, which a plain toast can't be.
+// Each message comes from an action that's stopped when a winter begins, and goes with it.
 claim never uses toasts.show
+claim never uses toasts.show_with_button except [play.tell, play.explain]
 
 var screen: HTMLCanvasElement? = none
 var has_gpu: Bool? = none

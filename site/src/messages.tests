@@ -128,7 +128,7 @@ test "news that's held by the pointer stacks up no higher than three" {
   for hawk in 1..=5 {
     tab.press_in("Send a hawk", "enter")
     expect becomes_true(5s, () => tab.is_enabled("Send a hawk"))
-    tab.hover(css(".toast:last-child"))
+    tab.hover(css(".toast:first-child"))
     expect messages(tab).size == min(hawk, 3)
   }
 }

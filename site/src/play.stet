@@ -8,7 +8,7 @@ import ./rules/ending { Bests }
 import ./rules/field { Refusal }
 import ./rules/night { Forecast }
 import ./rules/spell { SpellNumber }
-import ./scene/world { World }
+import ./scene/world { News, World }
 import ./views/words
 
 // A hidden tab gets no frames, so the gap between two is limited.
@@ -50,8 +50,15 @@ task keep_time {
       unspent -= longest_step
     }
 
-    for news in @world.take_news() { toasts.show(words.tell(news)) }
+    for news in @world.take_news() { tell(news) }
   }
+}
+
+// Only a toast that has a button goes when its action is stopped.
+action tell(news: News) {
+  overlap if running
+
+  _ = await toasts.show_with_button(words.tell(news), "OK", duration: 5s)
 }
 
 pub fn touch(event: PointerEvent) { scatter_at(event.x, event.y, event.width, event.height) }
@@ -85,7 +92,7 @@ fn throw(place: Vec2) {
   }
 }
 
-// A toast with a button goes when its action is stopped, so these never stack up.
+// Each of these puts the last one away, so they never stack up.
 action explain(refusal: Refusal) {
   restart if running
 
@@ -118,6 +125,7 @@ pub action leave_spell(number: SpellNumber) {
 }
 
 fn begin(take fresh: World) {
+  tell.stop()
   explain.stop()
   @world = fresh
 
