@@ -1,7 +1,7 @@
 // The page's messages: how long they stay, and where they lie.
 import random
 import sim { always }
-import test_tabs { BrowserTab, becomes_true, css, wait }
+import test_tabs { BrowserTab, becomes_true, css, open_blank_tab, wait }
 import ./tabs { open_page, wait_for }
 
 with test_tabs
@@ -131,4 +131,71 @@ test "news that's held by the pointer stacks up no higher than three" {
     tab.hover(css(".toast:first-child"))
     expect messages(tab).size == min(hawk, 3)
   }
+}
+
+// ## On a phone
+
+fn open_phone(width: Int, height: Int) -> BrowserTab {
+  tab = open_blank_tab()
+  tab.add_touch_screen()
+  tab.resize(width, height)
+  tab.set_frame_rate(4)
+  tab.visit("/")
+  tab
+}
+
+fn covers(tab: BrowserTab, target: Str) -> Bool {
+  kept_clear = tab.bounding_boxes(target)
+  tab.bounding_boxes(css(".toast")).any(message => kept_clear.any(box => box.overlaps(message)))
+}
+
+const instruments = css(".clock, .almanac, .controls")
+const outcome = css(".epilogue :is(dl, button)")
+
+fn has_newest(tab: BrowserTab, opening: Str) -> Bool {
+  messages(tab) is [newest, ..] and newest.starts_with(opening)
+}
+
+// The newest message is all in the window, and no other lies over it.
+fn can_be_read(tab: BrowserTab, width: Int, height: Int) -> Bool {
+  boxes = tab.bounding_boxes(css(".toast"))
+  newest = boxes[0]
+  (newest.x >= 0.0 and newest.x + newest.width <= F64(width))
+    and (newest.y >= 0.0 and newest.y + newest.height <= F64(height))
+    and not boxes[1..].any(other => other.overlaps(newest))
+    and not tab.overflows_horizontally(css(".toast:first-child"))
+}
+
+fn is_at_the_top(tab: BrowserTab) -> Bool { tab.bounding_box(css(".field canvas")).y == 0.0 }
+
+test "on a phone, a dawn, a hawk and a refusal can each be read, and leave Pause to be tapped" {
+  set_time_limit(480s)
+  (width, height) = each((320, 568), (360, 640))
+  tab = open_phone(width, height)
+  if each(true, false) { tab.tap("Start a cold spell") }
+  tab.tap("Fast")
+  wait_for(tab, "Day 2")
+  for opening in ["The night fell", "The hawk", "A pile holds"] {
+    if opening == "The hawk" { tab.tap("Send a hawk") }
+    if opening == "A pile holds" { overfeed(tab) }
+    expect becomes_true(2s, () => has_newest(tab, opening))
+    expect is_at_the_top(tab) and can_be_read(tab, width, height)
+    expect not covers(tab, instruments)
+  }
+
+  tab.tap("Pause")
+  paused_at = tab.texts(css(".clock"))
+  wait(2s)
+  expect tab.texts(css(".clock")) == paused_at and is_at_the_top(tab)
+}
+
+test "on a phone, upright or sideways, the last dawn's message leaves the ending clear" {
+  set_time_limit(960s)
+  (width, height) = each((320, 568), (360, 640), (844, 390))
+  tab = open_phone(width, height)
+  tab.tap("Start a cold spell")
+  tab.tap("Fast")
+  while tab.count(css(".epilogue")) == 0 { wait(2s) }
+  expect tells_only(tab, "The night fell") and can_be_read(tab, width, height)
+  expect not covers(tab, outcome)
 }
