@@ -199,3 +199,54 @@ test "on a phone, upright or sideways, the last dawn's message leaves the ending
   expect tells_only(tab, "The night fell") and can_be_read(tab, width, height)
   expect not covers(tab, outcome)
 }
+
+// Phones upright and sideways, some with a browser's bars showing, and then tablets and screens.
+const windows = [
+  (320, 454), (320, 568), (360, 640), (390, 844), (430, 932), (568, 320), (640, 360), (667, 331),
+  (760, 360), (761, 360), (844, 340), (932, 430), (761, 481), (768, 1024), (1024, 768), (1200, 600),
+  (1201, 600), (1280, 784), (2560, 1300),
+]
+
+test "in any window, with the most messages that can be up, the clock and controls are clear" {
+  set_time_limit(480s)
+  tab = open_phone(1280, 784)
+  if each(true, false) { tab.tap("Start a cold spell") }
+  tab.tap("Fast")
+  wait_for(tab, "Day 2")
+  for _ in 0..2 {
+    tab.tap("Send a hawk")
+    expect becomes_true(3s, () => tab.is_enabled("Send a hawk"))
+  }
+
+  overfeed(tab)
+  expect messages(tab).size == 4
+  for (width, height) in windows {
+    tab.resize(width, height)
+    expect has_newest(tab, "A pile holds") and can_be_read(tab, width, height)
+    expect is_at_the_top(tab) and not covers(tab, instruments)
+  }
+}
+
+test "in any window, a message at the ending is clear of it, and of the controls above it" {
+  set_time_limit(960s)
+  tab = open_phone(320, 568)
+  tab.tap("Start a cold spell")
+  tab.tap("Fast")
+  while tab.count(css(".epilogue")) == 0 { wait(2s) }
+  for (width, height) in windows {
+    tab.resize(width, height)
+    tab.scroll_by(css("main"), 0.0, -10_000.0)
+    expect is_at_the_top(tab) and not covers(tab, outcome)
+
+    // In a low, wide window the ending itself lies over the controls.
+    is_over_them = tab.bounding_box(css(".epilogue")).overlaps(tab.bounding_box(css(".controls")))
+    expect is_over_them or not covers(tab, instruments)
+
+    if width <= 760 {
+      tab.scroll_by(css("main"), 0.0, tab.bounding_box(css(".epilogue")).y)
+    }
+
+    expect tells_only(tab, "The night fell") and can_be_read(tab, width, height)
+    expect not covers(tab, outcome)
+  }
+}
