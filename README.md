@@ -9,7 +9,7 @@ Twenty-four small birds have one short winter day to put on the fat that the nig
 - **Read the journal.** Each dawn adds a line: the day, the forecast at nightfall and the real chill, the handfuls that landed and the meals of seed eaten, the hawks that came, the names of the birds caught and starved, and how many saw the dawn. A line never changes, and the endless winter keeps its last ten.
 - **Start a cold spell,** and see one flock through it. The page opens on an endless winter, and asks before it abandons a spell for a fresh one.
 
-Dawns, hawks and refused handfuls each get a message, which goes after five seconds or when it's dismissed. Every message is about the spell or winter on the page, so they all go when another begins. Asking to leave and then keeping going withdraws none.
+Dawns, hawks and refused handfuls each get a message, which goes after five seconds or when it's dismissed. Every message is about the spell or winter on the page, so they all go when another begins. Asking to leave and then keeping going withdraws none. On a phone with the page at its top, no message covers the clock, the forecasts, the sack or the controls, and in no window does one cover the ending's figures or buttons.
 
 ## A cold spell
 
@@ -60,6 +60,7 @@ The proofs are about calls that return. Some things are checked as the page runs
 - That each journal line tells what could be seen in the field, through days of a viewer's meddling in either kind of winter, and that the page shows it.
 - Whole spells on the page: starting, leaving, the slider, the empty sack, lost birds, the ending and the best. A spell's forecasts and sack are in sight and clear of the field in any window, and its ending works by keyboard on a small phone.
 - That every message goes when a spell or a winter begins. The compiler only checks that each is shown in a way that can be withdrawn.
+- That the newest message can be read whole, and that none covers the clock, the controls or the ending, in windows from a small phone's, upright or sideways, to a wide screen's.
 - That the map's dot stays put all night.
 - That birds learn and forget, that caution gives way to gambles, and that the cold sends more of them into the open.
 - That the scene runs eight ticks a second and does nothing more to the rules, and sends each bird where they have it, through two days of a viewer's meddling.
@@ -81,7 +82,7 @@ The proofs are about calls that return. Some things are checked as the page runs
 - Birds stand in rings round a pile, clear of each other and of any seed. That's only for show, and they all share the pile's exposure.
 - Flying between places costs nothing extra. In the endless winter, up to four newcomers replace the lost at each dawn.
 - Time stands still while the page asks about abandoning a spell. A spell that's over is left with no question. The pace carries over to each new spell or winter, and a fresh endless winter is the one that the page opens on.
-- Each message has an OK button as well as its ×, since only such a toast can be withdrawn.
+- Each message has an OK button as well as its ×, since only such a toast can be withdrawn. A phone shows just the newest, under the clock and with no ×, and an older one that it hid comes back if it has time left. Elsewhere, three pieces of news and a refusal can show at once. At the ending, a message lies over the top of the journal on a narrow screen. On a wider one it lies over the page's title, as it always does if that window is low.
 - After spell 1, the fifth forecast is from −15 to −24 °C, and the five come in any order.
 - Only a spell tells when a lost bird died, as the clock read then. So 02:00 in the first night is on Day 1. The journal names the lost in the order that they died.
 - The ending lies over the field, or under the controls on a phone, and the birds can still be followed. The whole picture stops, with the clock at 08:00 of the next day. A touch on the snow then gets no message.

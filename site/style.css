@@ -109,7 +109,17 @@ aside h1 { font-size: 1.5rem; font-weight: 500; }
   .almanac li { padding-inline: 0; }
   .epilogue { position: static; max-height: none; padding-inline: 1.1rem; border-radius: 0; background: #1a2550; box-shadow: none; }
   aside { width: auto; }
-  .toasts { --toasts-inset: auto 1rem 1rem auto; }
+  .toasts { --toasts-inset: 2.5rem 0.5rem auto; width: auto; max-width: none; }
+
+  /* The ending is scrolled to the top of the window, so a message goes under its buttons and moves with them. */
+  .epilogue .journal { anchor-name: --journal; }
+  main:has(.epilogue) .toasts { --toasts-inset: calc(anchor(top) - 0.5rem) 0.5rem auto; position-anchor: --journal; }
+}
+
+/* A phone has room for one short message, whose OK does what the × would. */
+@media (max-width: 760px), (max-height: 480px) {
+  .toast { font-size: 14px; }
+  .toast:not(:first-child), .toast [aria-label="Dismiss"] { display: none; }
 }
 
 @media (max-height: 480px) {
@@ -117,6 +127,12 @@ aside h1 { font-size: 1.5rem; font-weight: 500; }
   .almanac b + small { display: none; }
 }
 
+/* Where the ending is in the way, or the picture is too low, messages lie over the title instead. */
+@media (min-width: 761px) {
+  main:has(.epilogue) .toasts { --toasts-inset: 0 0.5rem auto auto; max-width: calc(320px - 1rem); }
+}
+
 @media (max-height: 480px) and (min-width: 761px) {
+  .toasts { --toasts-inset: 0 0.5rem auto auto; max-width: calc(320px - 1rem); }
   .epilogue { inset: 0 320px 0 0; max-width: none; max-height: none; border-radius: 0; box-shadow: none; }
 }

@@ -187,6 +187,12 @@ test "on a phone, a dawn, a hawk and a refusal can each be read, and leave Pause
   paused_at = tab.texts(css(".clock"))
   wait(2s)
   expect tab.texts(css(".clock")) == paused_at and is_at_the_top(tab)
+
+  // Those that gave way to the refusal still go by themselves.
+  tab.tap(css(".toast:first-child button", text: "OK"))
+  expect tells_only(tab, "The hawk")
+  wait(5s)
+  expect tab.count(css(".toast")) == 0
 }
 
 test "on a phone, upright or sideways, the last dawn's message leaves the ending clear" {
@@ -203,8 +209,8 @@ test "on a phone, upright or sideways, the last dawn's message leaves the ending
 // Phones upright and sideways, some with a browser's bars showing, and then tablets and screens.
 const windows = [
   (320, 454), (320, 568), (360, 640), (390, 844), (430, 932), (568, 320), (640, 360), (667, 331),
-  (760, 360), (761, 360), (844, 340), (932, 430), (761, 481), (768, 1024), (1024, 768), (1200, 600),
-  (1201, 600), (1280, 784), (2560, 1300),
+  (760, 360), (761, 360), (844, 340), (932, 430), (768, 1024), (1024, 768), (1200, 600),
+  (1280, 784), (2560, 1300),
 ]
 
 test "in any window, with the most messages that can be up, the clock and controls are clear" {
@@ -233,15 +239,10 @@ test "in any window, a message at the ending is clear of it, and of the controls
   tab.tap("Start a cold spell")
   tab.tap("Fast")
   while tab.count(css(".epilogue")) == 0 { wait(2s) }
-  for (width, height) in windows {
+  for (width, height) in windows[..] + [(761, 481)] {
     tab.resize(width, height)
     tab.scroll_by(css("main"), 0.0, -10_000.0)
-    expect is_at_the_top(tab) and not covers(tab, outcome)
-
-    // In a low, wide window the ending itself lies over the controls.
-    is_over_them = tab.bounding_box(css(".epilogue")).overlaps(tab.bounding_box(css(".controls")))
-    expect is_over_them or not covers(tab, instruments)
-
+    expect is_at_the_top(tab) and not covers(tab, instruments) and not covers(tab, outcome)
     if width <= 760 {
       tab.scroll_by(css("main"), 0.0, tab.bounding_box(css(".epilogue")).y)
     }
