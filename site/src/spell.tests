@@ -106,7 +106,7 @@ test "a lost bird stays struck through, and following it tells when and how it d
   expect tab.texts(css(".living, .flock .lost")) == ["22 birds", "Ember", "Fleck"]
   expect tab.texts(css(".doing")) == ["Taken by the hawk on Day 1, at 15:15."]
   tab.click("Ember")
-  expect tab.texts(css(".doing")) == ["Ran out of fat on Day 1, at 02:00."]
+  expect tab.texts(css(".doing")) == ["Ran out of fat in the night after Day 1, at 02:00."]
   expect read_journal(tab)[0][5..] == ["2", "Fleck", "Ember", "22"]
 }
 

@@ -1,0 +1,15 @@
+import ../rules/clock { day_ticks, flock_size, watch_ticks }
+
+fn starved(day: Int, tick: clock.Tick) -> Text {
+  mourn(day, Loss { name: "Pip", cause: :starved, tick })
+}
+
+test "a bird that starves at a watch did so in the night after its day" {
+  first_watch = day_ticks + watch_ticks / 2
+  expect starved(1, first_watch + 2 * watch_ticks)
+    == "Ran out of fat in the night after Day 1, at 02:00."
+  expect starved(2, first_watch) == "Ran out of fat in the night after Day 2, at 18:00."
+  expect starved(5, first_watch + 3 * watch_ticks)
+    == "Ran out of fat in the night after Day 5, at 06:00."
+  expect starved(3, 16 * flock_size) == "Ran out of fat on Day 3, at 12:00."
+}
