@@ -84,7 +84,7 @@ The proofs are about calls that return. Some things are checked as the page runs
 - Time stands still while the page asks about abandoning a spell. A spell that's over is left with no question. The pace carries over to each new spell or winter, and a fresh endless winter is the one that the page opens on.
 - Each message has an OK button as well as its ×, since only such a toast can be withdrawn. A phone shows just the newest, under the clock and with no ×, and an older one that it hid comes back if it has time left. Elsewhere, three pieces of news and a refusal can show at once. At the ending, a message lies over the top of the journal on a narrow screen. On a wider one it lies over the page's title, as it always does if that window is low.
 - After spell 1, the fifth forecast is from −15 to −24 °C, and the five come in any order.
-- Only a spell tells when a lost bird died, as the clock read then. So 02:00 in the first night is on Day 1. The journal names the lost in the order that they died.
+- Only a spell tells when a lost bird died, as the clock read then. From nightfall to dawn it says "in the night after Day 1", though the clock still reads Day 1. The journal names the lost in the order that they died.
 - The ending lies over the field, or under the controls on a phone, and the birds can still be followed. The whole picture stops, with the clock at 08:00 of the next day. A touch on the snow then gets no message.
 
 The page uses Stet's look, icons, toasts and dialog, and extra/data_table for the journal. It leaves out extra/zoomable, since the whole field is always in view and a touch means seed, and shortcuts and tooltips, since its few controls are all labeled and in sight, and its only keys belong to the field while that has the focus. The ending isn't a dialog, since that would shut the viewer out of the notebook.

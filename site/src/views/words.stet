@@ -34,7 +34,8 @@ pub fn mourn(day: Int, loss: Loss) -> Text {
     :starved => "Ran out of fat"
   }
 
-  "{how} on Day {day}, at {clock.label(loss.tick)}."
+  date = if loss.tick < clock.day_ticks { "on Day {day}" } else { "in the night after Day {day}" }
+  "{how} {date}, at {clock.label(loss.tick)}."
 }
 
 pub fn explain(refusal: Refusal) -> Text {
