@@ -83,6 +83,8 @@ aside h1 { font-size: 1.5rem; font-weight: 500; }
 .through dd { color: #ffd23c; }
 
 .journal { --gap: 0.2rem; container: journal / inline-size; }
+/* No line is lit under the pointer, since none can be picked. */
+.journal tr { --row-background: transparent; }
 .journal :is(th, td) { background: none; border-color: #2c3c74; }
 .journal td:is([data-label="Caught"], [data-label="Starved"]) { white-space: normal; }
 @container journal (width < 40rem) {
