@@ -3,20 +3,28 @@
 Twenty-four small birds have one short winter day to put on the fat that the night will burn. Hedges are safe and meager, clearings are rich and unreliable, and a heavy bird is easier for a hawk to catch. Every quarter of an hour, each bird plans backward from sunset, from its own experience. Their tracks are blue near cover, and burn from violet to orange in the open as the light runs out. A day and a night take two minutes.
 
 - **Touch the snow** to scatter seed. It's safe beside a hedge, and a lure in the open. With a keyboard, Tab to the field, aim with the arrows and press Enter. A handful is 20 meals. One that would make a ninth pile, or take a pile past 60 meals, is refused whole, and the page says why.
+- **Take it back** undoes the last handful that landed, once, by day, by night or while paused. Its 20 meals leave its pile, which goes if that leaves none, and the journal doesn't count it. No other pile changes, and no bird's fat. A bird that had chosen a pile which goes finds nothing there, and pays for its turn. It's too late once the birds have left fewer than 20 meals in that pile, or a dawn has written the handful in the journal. The button is disabled when there's none to take back, and pressing it moves the focus to "Scatter seed".
 - **Send a hawk.** One also comes unasked now and then.
 - **Change the forecast,** and every bird plans for it at its next turn.
 - **Pick a bird's name** to follow it, and see a map of its plan. The bar under a name turns gold once the bird has its target, or at night, enough for the worst that the rest of the night could cost. A lost bird's bar is empty, though following it still gives the fat that it died with. At night, the map's dot stays at the fat that the bird roosted with, until its next turn.
-- **Read the journal.** Each dawn adds a line: the day, the forecast at nightfall and the real chill, the handfuls that landed and the meals of seed eaten, the hawks that came, the names of the birds caught and starved, and how many saw the dawn. A line never changes, and the endless winter keeps its last ten.
+- **Read the journal.** Each dawn adds a line: the day, the forecast at nightfall and the real chill, the handfuls that landed and weren't taken back, the meals of seed eaten, the hawks that came, the names of the birds caught and starved, and how many saw the dawn. A line never changes, and the endless winter keeps its last ten.
 - **Start a cold spell,** and see one flock through it. The page opens on an endless winter, and asks before it abandons a spell for a fresh one.
 
-Dawns, hawks and refused handfuls each get a message, which goes after five seconds or when it's dismissed. Every message is about the spell or winter on the page, so they all go when another begins. Asking to leave and then keeping going withdraws none. On a phone with the page at its top, no message covers the clock, the forecasts, the sack or the controls, and in no window does one cover the ending's figures or buttons.
+Dawns, hawks and refused handfuls each get a message, which goes after five seconds or when it's dismissed. Every message is about the spell or winter on the page, so they all go when another begins. Asking to leave and then keeping going withdraws none. On a phone with the page at its top, no message covers the clock, the forecasts, the sack or the controls, and in no window does one cover the ending's figures or buttons. In any window, older messages give way before they cover a control.
+
+## Open questions
+
+Taking back a handful meets two older rules, and in both places the older rule is kept and the button is disabled.
+
+- **What if birds have eaten some of it?** With fewer than 20 meals in its pile, 20 can't leave the snow, and a whole handful in the sack would make more than 400. Birds eat a pile's older seed first, so a top-up can be taken back for as long as the pile has 20. The endless winter does the same.
+- **What if a dawn has passed?** The handful is then in a line of the journal, which never changes, so the journal couldn't stop counting it.
 
 ## A cold spell
 
 - It's five days and nights, from 08:00 on Day 1, with 24 new birds, untouched snow and an empty journal. No newcomers arrive. Following a lost bird tells when and how it died.
 - Spells are numbered, and the button starts spell 1, whose forecasts are −12, −20, −30, −10 and −28 °C. Each later spell has its own five, with two of −26 °C or colder and two of −14 °C or milder. Each takes effect as its day begins, and the slider can't be moved.
 - A spell's number settles its starting birds, its forecasts, each night's real chill and each sunrise's clearings. Nothing that the viewer does changes them.
-- The sack has 20 handfuls. One that lands leaves it, and one that's refused doesn't. An empty sack refuses ahead of the other two limits. The meals in the sack, on the snow and eaten always add up to 400.
+- The sack starts with 20 handfuls, and never has more. One that lands leaves it, and one that's refused doesn't. One that's taken back returns to it, even if it's empty. An empty sack refuses ahead of the other two limits. The meals in the sack, on the snow and eaten always add up to 400.
 - It ends at the dawn after its fifth night, or at the first dawn with no bird alive. The clock stops, and seed, hawks and the pace change nothing. The page shows how it went, with the most birds brought through that spell since the page was opened, and offers it again, the next one or the endless winter.
 
 ## Running it
