@@ -60,8 +60,8 @@ pub type Field { pub readonly sites: Map<SiteId, Site>, piles_made: Int = 0 }
       }
     }
   }
-  // Only a search takes seed away, whatever methods are added later.
-  claim every method except [search] {
+  // Only a search or the viewer's own hand takes seed away, whatever methods are added later.
+  claim every method except [search, take_back] {
     every number: Int { @stock(:pile(number)) >= (old self).stock(:pile(number)) }
   }
 
@@ -172,6 +172,21 @@ pub fn Field.top_up(edit self, id: SiteId) {
 
   if @sites[id].stock + handful > largest_pile { fail Refusal.pile_too_large }
   @sites[id].stock += handful
+}
+
+pub fn Field.has_a_handful_in(self, id: SiteId) -> Bool {
+  id is :pile(_) and @sites.get(id) is some(site) and site.stock >= handful
+}
+
+// A pile that's left with nothing is gone, as when the birds have finished it.
+pub fn Field.take_back(edit self, id: SiteId) {
+  proved require @has_a_handful_in(id)
+  claim @stock(id) == old @stock(id) - handful and @meals() == old @meals() - handful
+  claim @sites.has(id) == (old @stock(id) > handful)
+  claim every other: SiteId { other == id or @sites.get(other) == (old @sites).get(other) }
+
+  @sites[id].stock -= handful
+  if @sites[id].stock == 0 { remove(edit @sites, id) }
 }
 
 // This keeps the piles in order of age.

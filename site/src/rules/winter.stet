@@ -32,7 +32,8 @@ pub data Bar { fat: Fat, need: Fat }
 
 pub fn Bar.is_gold(self) -> Bool { @fat >= @need }
 
-// With no `spell`, the winter is endless, and has no sack.
+// With no `spell`, the winter is endless, and has no sack. `last_handful` is the pile that today's
+// last one landed on, unless it has been taken back.
 pub type Winter {
   pub readonly spell: Spell? = none,
   pub readonly sack: Handfuls? = none,
@@ -42,6 +43,7 @@ pub type Winter {
   pub readonly tick: Tick = 0,
   pub readonly today: Report = Report { day: 1, flock: flock_size },
   pub readonly journal: Journal = Journal(),
+  pub readonly last_handful: SiteId? = none,
   arrivals: Size = 0,
   rng: Rng,
 }
@@ -58,10 +60,17 @@ pub type Winter {
   claim every method except [advance, act, pass_watch, break_day, stoop_at] {
     @today.losses == old @today.losses
   }
-  // Only seed that lands adds to the day's handfuls, and only time touches its other figures.
-  claim every method except [add_pile, top_up, break_day] {
-    if @today.day == old @today.day { @today.handfuls == old @today.handfuls }
+  // Only seed that lands or is taken back changes the day's handfuls, or which was the last. Only
+  // time touches the day's other figures.
+  claim every method except [add_pile, top_up, take_back, break_day] {
+    if @today.day == old @today.day {
+      @today.handfuls == old @today.handfuls and @last_handful == old @last_handful
+    }
   }
+  // A handful that can be taken back is one of today's, so no day's count goes below zero.
+  claim @today.handfuls >= Int(@last_handful is not none)
+  claim every line in @journal.lines { line.handfuls >= 0 }
+  claim if @is_over() { @last_handful is none }
   claim every method except [advance, act, fall_night, break_day] {
     (@today.day, @today.flock, @today.forecast, @today.meals)
       == (old @today.day, old @today.flock, old @today.forecast, old @today.meals)
@@ -89,12 +98,16 @@ pub type Winter {
     eaten = @journal.lines.sum(line => line.meals) + @today.meals
     handfuls * handful + @field.meals() + eaten == 400
   }
+  // The journal counts just the handfuls that are out of the sack, which never has more than 20.
+  claim if @sack is some(handfuls) {
+    handfuls + @journal.lines.sum(line => line.handfuls) + @today.handfuls == 20 and handfuls <= 20
+  }
   // The clock and the night's chill are in the hands of `advance` and its helpers alone.
   claim every method except [advance, fall_night, break_day] {
     @tick == old @tick and @today.chill == old @today.chill
   }
-  // Seed only goes as time passes, and `advance` says that it then goes to a bird's meal.
-  claim every method except [advance, act] {
+  // Seed only goes if it's taken back, or as time passes, when `advance` says that a bird eats it.
+  claim every method except [advance, act, take_back] {
     every number: Int {
       @field.stock(:pile(number)) >= (old @field).stock(:pile(number))
     }
@@ -423,6 +436,9 @@ fn Winter.break_day(edit self, edit events: List<Event>) {
   }
 
   @today = Report { day: report.day + 1, flock: count_living(@birds) }
+
+  // The line has counted this handful, and a line never changes.
+  @last_handful = none
 }
 
 // ## Seed
@@ -434,19 +450,54 @@ fn Winter.reach_for_a_handful(self) {
 
 pub fn Winter.add_pile(edit self, exposure: Exposure) -> SiteId {
   claim if succeeds { @field.sites.get(result)?.exposure == exposure }
+  claim if succeeds { @last_handful == result and @can_take_back() }
 
   @reach_for_a_handful()
   pile = @field.add_pile(exposure)
   @today.handfuls += 1
   if edit @sack is some(handfuls) { handfuls -= 1 }
+  @last_handful = pile
   pile
 }
 
 pub fn Winter.top_up(edit self, id: SiteId) {
+  claim if succeeds { @last_handful == id and @can_take_back() }
+
   @reach_for_a_handful()
   @field.top_up(id)
   @today.handfuls += 1
   if edit @sack is some(handfuls) { handfuls -= 1 }
+  @last_handful = id
+}
+
+// What the birds have eaten can't come back, so the pile must still have a whole handful.
+pub fn Winter.can_take_back(self) -> Bool {
+  claim result == (@last_handful is some(pile) and pile is :pile(_) and @field.stock(pile) >= 20)
+
+  @last_handful is some(pile) and @field.has_a_handful_in(pile)
+}
+
+pub fn Winter.take_back(edit self) {
+  proved require @can_take_back()
+
+  // Its pile is 20 meals smaller, and nothing happens to any other place, or to any bird.
+  claim every id: SiteId {
+    if id == old @last_handful {
+      @field.stock(id) == (old @field).stock(id) - 20
+    } else {
+      @field.sites.get(id) == (old @field).sites.get(id)
+    }
+  }
+
+  claim @birds == old @birds
+  claim @today == Report { ..old @today, handfuls: old @today.handfuls - 1 }
+  claim if old @sack is some(handfuls) { @sack == handfuls + 1 }
+  claim @last_handful is none
+
+  pile = @last_handful.take() else panic("there's a handful to take back")
+  @field.take_back(pile)
+  @today.handfuls -= 1
+  if edit @sack is some(handfuls) { handfuls += 1 }
 }
 
 // ## The hawk
