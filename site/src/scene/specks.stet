@@ -21,6 +21,14 @@ pub fn burst(kind: Kind, spot: Spot, count: Size, edit rng: Rng) -> List<Speck> 
   })
 }
 
+// Removes the latest specks of this kind, if they're still in the air.
+pub fn recall(edit specks: List<Speck>, kind: Kind, count: Size) {
+  for _ in 0..count {
+    latest = specks.find_last_where(speck => speck.kind == kind) else return
+    _ = specks.remove(latest)
+  }
+}
+
 pub fn drift(edit specks: List<Speck>, seconds: F32) {
   for edit speck in specks {
     speck.age += seconds / speck.kind.seconds

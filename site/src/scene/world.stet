@@ -16,6 +16,7 @@ import ./specks { Speck }
 
 const tick_seconds: F32 = 0.125
 const pile_reach: Vec2 = vec2(6, 3)
+const grains_thrown = 30
 
 // One hop through the snow. Its `heat` is 0.0 near cover, and rises to 1.0 in the open at dusk.
 pub data Track { from: Vec2, to: Vec2, heat: F32 }
@@ -144,6 +145,8 @@ pub fn World.scatter(edit self, aim: Vec2) {
       and if (old @winter).sack is some(handfuls) { @winter.sack == handfuls - 1 }
   }
 
+  claim if succeeds { @winter.can_take_back() }
+
   // An empty sack refuses ahead of the snow's limits, and only an empty one says that it's empty.
   claim (fails Refusal.empty_sack) == ((old @winter).sack == 0 and not (old @winter).is_over())
 
@@ -157,7 +160,26 @@ pub fn World.scatter(edit self, aim: Vec2) {
   }
 
   @pile_places.retain((id, _) => @winter.field.sites.has(id))
-  @burst(:grain, Spot { place }.raised(6), 30)
+  @burst(:grain, Spot { place }.raised(6), grains_thrown)
+}
+
+pub fn World.take_back(edit self) {
+  // A whole handful comes back, just once, or there's none to take and nothing changes.
+  claim if (old @winter).can_take_back() {
+    @winter.field.meals() == (old @winter.field).meals() - handful
+      and @winter.today.handfuls == old @winter.today.handfuls - 1
+      and if (old @winter).sack is some(handfuls) { @winter.sack == handfuls + 1 }
+  } else {
+    identical(self, old self)
+  }
+
+  claim not @winter.can_take_back()
+
+  if not @winter.can_take_back() { return }
+  @winter.take_back()
+
+  // While the page is paused, its grain would hang over bare snow.
+  specks.recall(edit @specks, :grain, grains_thrown)
 }
 
 fn World.pile_near(self, place: Vec2) -> SiteId? {

@@ -209,6 +209,7 @@ fn meddle(edit world: World, edit rng: Rng) {
     }
     3 => world.send_hawk()
     4 => world.set_forecast(rng.between(0, 30))
+    5 => world.take_back()
     else => {}
   }
 }
@@ -409,12 +410,100 @@ test "once a spell is over, time, seed, hawks and the slider change nothing" {
   ended = copy world
   run(edit world, 60.0)
   expect world.scatter(vec2(50, 60)) fails SpellIsOver {}
+  world.take_back()
   world.send_hawk()
   world.set_forecast(0)
   (now, was) = (world.winter, ended.winter)
   expect (now.tick, now.forecast, now.today, now.field) == (0, 28, was.today, was.field)
   expect now.birds == was.birds and now.journal == was.journal
   expect world.figures == ended.figures and world.hawk is none and world.time == ended.time
+}
+
+// ## Taking back a handful
+
+test "a top-up that's taken back leaves its pile in place, and a refused throw isn't the last" {
+  var world = World.of_spell(1)
+  place = vec2(95, 60)
+  for nudge in [0, 1, 2] { world.scatter(place + vec2(F32(nudge), 0)) }
+  expect world.scatter(place) fails Refusal.pile_too_large
+  for _ in 0..2 {
+    world.take_back()
+    expect world.piles() == [(place, 40)] and world.winter.sack == 18
+  }
+
+  world.scatter(place)
+  expect world.piles() == [(place, 60)] and world.winter.sack == 17
+}
+
+test "a pile that's taken back no longer counts among the eight" {
+  var world = World(1)
+  for place in far_apart { world.scatter(place) }
+  expect world.scatter(vec2(100, 30)) fails Refusal.too_many_piles
+  world.take_back()
+  seven = far_apart[..7].map(place => (place, 20))
+  expect world.piles() == seven
+  world.scatter(vec2(100, 30))
+  expect world.piles() == seven + [(vec2(100, 30), 20)] and world.winter.today.handfuls == 8
+}
+
+test "a handful goes back into an empty sack, and can be thrown again" {
+  var world = World.of_spell(1)
+  for handful_thrown in 0..20 { world.scatter(far_apart[handful_thrown / 3]) }
+  expect world.scatter(far_apart[7]) fails Refusal.empty_sack
+  world.take_back()
+  seven = far_apart[..6].map(place => (place, 60)) + [(far_apart[6], 20)]
+  expect world.piles() == seven and world.winter.sack == 1
+  world.scatter(far_apart[7])
+  expect world.piles() == seven + [(far_apart[7], 20)] and world.winter.sack == 0
+}
+
+test "the grain in the air goes back with its handful, and no other speck does" {
+  var world = World(1)
+  run(edit world, 58.0)
+  world.scatter(far_apart[0])
+  run(edit world, each(0.0, 0.4))
+  world.scatter(far_apart[1])
+  run(edit world, each(0.0, 0.6, 1.0))
+  others = world.specks.filter(speck => speck.kind != :grain or speck.spot.place != far_apart[1])
+  world.take_back()
+  expect world.specks == others and others.any(speck => speck.kind == :crumb)
+}
+
+// The model goes by what can be seen: the piles, and the day on the clock.
+test "through throws, meals and dawns, a handful comes back just as a plain model says" {
+  set_time_limit(120s)
+  seed = each(1..=3)
+  var world = each(World(seed), World.of_spell(seed)), rng = random.new(-seed)
+  var last: (Vec2, Int)? = none, taken = 0, too_late = 0
+  while world.winter.today.day < 4 {
+    (piles, was) = (world.piles(), world.winter)
+    match rng.below(4) {
+      0 => {
+        place = far_apart[rng.below(3)]
+        throw(edit world, place)
+        if world.piles() != piles { last = (place, was.today.day) }
+      }
+      1 => {
+        source =
+          piles.find_where(((place, meals)) => last == (place, was.today.day) and meals >= 20)
+        expect was.can_take_back() == (source is not none)
+        world.take_back()
+        var expected = piles
+        if source is some(i) { expected[i].1 -= 20 }
+        returned = Int(source is not none)
+        expect world.piles() == expected.filter(((_, meals)) => meals > 0)
+        expect world.winter.sack == was.sack.map(left => left + returned)
+        expect world.winter.today.handfuls == was.today.handfuls - returned
+        expect world.winter.birds == was.birds and world.winter.journal == was.journal
+        taken += returned
+        too_late += Int(last is not none and source is none)
+        last = none
+      }
+      else => run(edit world, 6.0 * rng.float())
+    }
+  }
+
+  expect taken > 0 and too_late > 0
 }
 
 // ## A crowd at a pile
