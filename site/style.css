@@ -40,6 +40,7 @@ canvas:focus-visible + .aim { display: block; }
   --gap: 0.4rem 0.6rem; box-sizing: border-box; min-height: 64px; padding: 0.45rem 0.6rem;
   justify-content: center; background: #111934;
 }
+.controls button { padding-inline: 0.5rem; }
 .forecast { width: 15rem; gap: 0; text-align: center; white-space: nowrap; }
 .toasts { --toasts-inset: 3rem calc(320px + 1rem) auto auto; }
 /* The newest message comes first. */
@@ -106,7 +107,7 @@ aside h1 { font-size: 1.5rem; font-weight: 500; }
   main { display: block; height: auto; }
   .stage { height: 80svh; min-height: 320px; }
   .stage:has(.almanac) { height: min(80svh + 72px, 100svh); }
-  .controls button { padding-inline: 0.5rem; }
+  .controls { --gap: 0.4rem; }
   .almanac ol { order: 1; width: 100%; }
   .almanac li { padding-inline: 0; }
   .epilogue { position: static; max-height: none; padding-inline: 1.1rem; border-radius: 0; background: #1a2550; box-shadow: none; }
@@ -116,6 +117,11 @@ aside h1 { font-size: 1.5rem; font-weight: 500; }
   /* The ending is scrolled to the top of the window, so a message goes under its buttons and moves with them. */
   .epilogue .journal { anchor-name: --journal; }
   main:has(.epilogue) .toasts { --toasts-inset: calc(anchor(top) - 0.5rem) 0.5rem auto; position-anchor: --journal; }
+}
+
+/* A touch screen's larger words would put the three buttons on two rows. */
+@media (max-width: 359px) {
+  .controls button { font-size: 14px; }
 }
 
 /* A phone has room for one short message, whose OK does what the × would. */

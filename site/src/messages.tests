@@ -1,8 +1,8 @@
 // The page's messages: how long they stay, and where they lie.
 import random
 import sim { always }
-import test_tabs { BrowserTab, becomes_true, css, open_blank_tab, wait }
-import ./tabs { open_page, wait_for }
+import test_tabs { BrowserTab, becomes_true, css, wait }
+import ./tabs { open_page, open_phone, wait_for }
 
 with test_tabs
 
@@ -134,15 +134,6 @@ test "news that's held by the pointer stacks up no higher than three" {
 }
 
 // ## On a phone
-
-fn open_phone(width: Int, height: Int) -> BrowserTab {
-  tab = open_blank_tab()
-  tab.add_touch_screen()
-  tab.resize(width, height)
-  tab.set_frame_rate(4)
-  tab.visit("/")
-  tab
-}
 
 fn covers(tab: BrowserTab, target: Str) -> Bool {
   kept_clear = tab.bounding_boxes(target)

@@ -92,6 +92,13 @@ fn throw(place: Vec2) {
   }
 }
 
+// This disables its button, and may make a refusal untrue.
+pub fn take_back() {
+  explain.stop()
+  @world.take_back()
+  Window.focus("scatter-button")
+}
+
 // Each of these puts the last one away, so they never stack up.
 action explain(refusal: Refusal) {
   restart if running

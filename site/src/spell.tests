@@ -182,7 +182,7 @@ test "the ending accounts for every bird, stays as it is, and works by keyboard 
   wait(60s)
   tab.press_in(css(".field canvas"), "enter")
   touch(tab, 200.0, 250.0)
-  expect ["Scatter seed", "Send a hawk", "Pause", "Play", "Fast"].all(
+  expect ["Scatter seed", "Take it back", "Send a hawk", "Pause", "Play", "Fast"].all(
     label => tab.is_disabled(label)
   )
   wait(1s)

@@ -7,6 +7,15 @@ pub fn open_page() -> BrowserTab {
   tab
 }
 
+pub fn open_phone(width: Int, height: Int) -> BrowserTab {
+  tab = open_blank_tab()
+  tab.add_touch_screen()
+  tab.resize(width, height)
+  tab.set_frame_rate(4)
+  tab.visit("/")
+  tab
+}
+
 pub fn wait_for(tab: BrowserTab, time: Str) {
   while not tab.has_text(css(".clock"), time) { wait(250ms) }
 }

@@ -9,11 +9,14 @@ pub view Controls() {
   live spell_number = play.world.winter.spell?.number
 
   <div class="controls row">
-    <button disabled={play.end is not none} on.click={play.scatter()}>
-      <Icon name={icons.wheat}/>"Scatter seed"
+    <button id="scatter-button" disabled={play.end is not none} on.click={play.scatter()}>
+      <Icon name={icons.wheat} class="wide-only"/>"Scatter seed"
+    </button>
+    <button disabled={not play.world.winter.can_take_back()} on.click={play.take_back()}>
+      <Icon name={icons.undo_2} class="wide-only"/>"Take it back"
     </button>
     <button disabled={not play.world.can_send_hawk()} on.click={play.send_hawk()}>
-      <Icon name={icons.feather}/>"Send a hawk"
+      <Icon name={icons.feather} class="wide-only"/>"Send a hawk"
     </button>
     <label class="forecast">
       <span>
