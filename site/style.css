@@ -6,7 +6,7 @@ body { margin: 0; }
 main { display: flex; height: 100dvh; }
 
 .stage { display: flex; flex-direction: column; flex: 1; min-width: 0; }
-.field { position: relative; flex: 1; }
+.field { position: relative; flex: 1; anchor-name: --field; }
 .field canvas { position: absolute; inset: 0; width: 100%; height: 100%; cursor: crosshair; }
 .field canvas:focus-visible { outline-offset: -2px; }
 .aim {
@@ -129,6 +129,22 @@ aside h1 { font-size: 1.5rem; font-weight: 500; }
   .toast { font-size: 14px; }
   .toast:not(:first-child), .toast [aria-label="Dismiss"] { display: none; }
 }
+
+/* Elsewhere the list is as high as its room, and shows as many as would fit at their longest. */
+@media (min-width: 761px) and (min-height: 481px) {
+  .toasts {
+    container: messages / size; pointer-events: none;
+    height: min(anchor-size(--field height) - 3rem, var(--room, 100dvh));
+  }
+  .toast { pointer-events: auto; }
+
+  /* The room ends above a question's buttons, and at the ending above the birds' names. */
+  main:has(dialog[open]) .toasts { --room: calc(50dvh - 3rem); }
+  main:has(.epilogue) .toasts { --room: min(19rem, 100dvh - 20rem); }
+}
+@container messages (height < 25.5rem) { .toast:nth-child(n + 4) { display: none; } }
+@container messages (height < 19.5rem) { .toast:nth-child(n + 3) { display: none; } }
+@container messages (height < 13.5rem) { .toast:nth-child(n + 2) { display: none; } }
 
 @media (max-height: 480px) {
   .almanac { row-gap: 0; padding-block: 0.1rem; }

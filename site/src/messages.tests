@@ -2,7 +2,7 @@
 import random
 import sim { always }
 import test_tabs { BrowserTab, becomes_true, css, wait }
-import ./tabs { open_page, open_phone, wait_for }
+import ./tabs { open_page, open_phone, touch, wait_for }
 
 with test_tabs
 
@@ -141,6 +141,7 @@ fn covers(tab: BrowserTab, target: Str) -> Bool {
 }
 
 const instruments = css(".clock, .almanac, .controls")
+const answers = css("dialog button:not(.toast *)")
 const outcome = css(".epilogue :is(dl, button)")
 
 fn has_newest(tab: BrowserTab, opening: Str) -> Bool {
@@ -197,25 +198,31 @@ test "on a phone, upright or sideways, the last dawn's message leaves the ending
   expect not covers(tab, outcome)
 }
 
-// Phones upright and sideways, some with a browser's bars showing, and then tablets and screens.
+// Phones upright and sideways, some with a browser's bars showing, then tablets and screens, and
+// then small windows that are no phone's.
 const windows = [
   (320, 454), (320, 568), (360, 640), (390, 844), (430, 932), (568, 320), (640, 360), (667, 331),
   (760, 360), (761, 360), (844, 340), (932, 430), (768, 1024), (1024, 768), (1200, 600),
-  (1280, 784), (2560, 1300),
+  (1280, 784), (2560, 1300), (761, 481), (761, 540), (761, 620), (900, 481), (1280, 481),
 ]
+
+// A dawn, two hawks and a refusal, all within five seconds.
+fn bring_four_messages(tab: BrowserTab) {
+  tab.click("Fast")
+  wait_for(tab, "Day 2")
+  for _ in 0..2 {
+    tab.click("Send a hawk")
+    expect becomes_true(3s, () => tab.is_enabled("Send a hawk"))
+  }
+
+  overfeed(tab)
+}
 
 test "in any window, with the most messages that can be up, the clock and controls are clear" {
   set_time_limit(480s)
   tab = open_phone(1280, 784)
   if each(true, false) { tab.tap("Start a cold spell") }
-  tab.tap("Fast")
-  wait_for(tab, "Day 2")
-  for _ in 0..2 {
-    tab.tap("Send a hawk")
-    expect becomes_true(3s, () => tab.is_enabled("Send a hawk"))
-  }
-
-  overfeed(tab)
+  bring_four_messages(tab)
   expect messages(tab).size == 4
   for (width, height) in windows {
     tab.resize(width, height)
@@ -224,13 +231,37 @@ test "in any window, with the most messages that can be up, the clock and contro
   }
 }
 
+test "in a small window, older messages give way to the controls, and to a question's buttons" {
+  set_time_limit(480s)
+  tab = open_page()
+  tab.resize(761, 481)
+  tab.click("Start a cold spell")
+  bring_four_messages(tab)
+  expect has_newest(tab, "A pile holds") and can_be_read(tab, 761, 481)
+  expect messages(tab).size == 2 and not covers(tab, instruments)
+
+  tab.click("Leave the spell")
+  for (width, height) in windows {
+    tab.resize(width, height)
+    expect has_newest(tab, "A pile holds") and can_be_read(tab, width, height)
+    expect tab.count(answers) == 2 and not covers(tab, answers)
+  }
+
+  // They're back where there's room, and the snow under the last of them can still be touched.
+  tab.click("Keep going")
+  tab.resize(1366, 625)
+  expect messages(tab).size == 4
+  touch(tab, 900.0, 450.0)
+  expect tab.texts(css(".sack")) == ["16 handfuls left"]
+}
+
 test "in any window, a message at the ending is clear of it, and of the controls above it" {
   set_time_limit(960s)
   tab = open_phone(320, 568)
   tab.tap("Start a cold spell")
   tab.tap("Fast")
   while tab.count(css(".epilogue")) == 0 { wait(2s) }
-  for (width, height) in windows[..] + [(761, 481)] {
+  for (width, height) in windows {
     tab.resize(width, height)
     tab.scroll_by(css("main"), 0.0, -10_000.0)
     expect is_at_the_top(tab) and not covers(tab, instruments) and not covers(tab, outcome)
