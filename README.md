@@ -43,16 +43,18 @@ In site/src, rules/ has the winter in whole numbers, scene/ acts out what it dec
 - **Under a hawk, too.** A bird that an alarm finds in the open flees just when the plan that it holds rates that higher than staying. No other bird flees, and an alarm kills none. That those two ratings are the true odds is only tested.
 - **The plan is made from that bird's own experience,** and weighs every landmark and each pile that the bird has spotted. Every living bird sees a hawk's alarm, which its plans are given until two more turns have passed, or until dawn. A search moves its belief about that place toward what it really found, and changes no other. That birds spot piles at all is only tested.
 - **A place is as exposed in a bird's plan, and under a hawk, as it is in the field.** A pile keeps the exposure that it was scattered with. Working that out from where the snow was touched is only tested.
-- **Fat rises only by eating, and falls by exact costs,** for every bird in the flock. It always equals what the bird arrived with, plus what it has eaten, less what it has burned. A bird eats only a meal that it takes from the place it chose. It pays for a turn at its own tick, for a dash only if it makes one, and for each watch of the night. Each takes exactly its cost, or all that's left, and nothing else takes any. Seed, the forecast and sending a hawk change no bird directly. The claims use the code's own sizes of meals and costs, which tests pin.
+- **Fat rises only by eating, and falls by exact costs,** for every bird in the flock. It always equals what the bird arrived with, plus what it has eaten, less what it has burned. A bird eats only a meal that it takes from the place it chose. It pays for a turn at its own tick, for a dash only if it makes one, and for each watch of the night. Each takes exactly its cost, or all that's left, and nothing else takes any. Seed, taking it back, the forecast and sending a hawk change no bird directly. The claims use the code's own sizes of meals and costs, which tests pin.
 - **A colder forecast never lowers the target,** which is the least fat at dusk that the plan rates as sure of dawn. Nor does a colder forecast improve a bird's odds at any hour or weight.
 - **A bird that roosts with its target sees the dawn,** going by the forecast at nightfall. The night takes its whole cost and no more. This is proved of a night that runs undisturbed, and the claims on each tick cover the rest.
 - **A bar that's gold at night stays gold until dawn, and that bird sees the dawn.** At nightfall the bars measure against the target, and each watch takes its worst cost off that, by the forecast at nightfall. Moving the slider at night changes no bar until dawn. How a bar is drawn is only tested.
 - **A bird that isn't alive has an empty bar, which is never gold,** at any hour of either kind of winter, and once a spell is over. A living bird's bar has its own fat. That the page draws them so is only tested.
 - **Weight slows escape.** Anywhere that a hawk can reach, its chance of a catch is greater for a fatter bird. A strike is one throw of the dice, made before the alarm, and can take only the bird that it's aimed at. Its chance is worked out from that bird's own fat and place, and it never catches one in a place with no exposure. Time alone never marks a bird as caught. That the dice follow the chance, and that a hawk ever catches a bird, are only tested.
-- **Seed is never lost.** A handful adds exactly 20 meals to the snow and takes none from any pile, or it's refused and changes nothing. The snow refuses a new pile just when there are eight, and a top-up just when it would pass 60 meals. As time passes, a pile loses one meal for each bird that feeds there, and nothing else takes any. Whether a touch makes a pile or joins one, and the message for a refusal, are only tested.
+- **Seed is never lost.** A handful adds exactly 20 meals to the snow and takes none from any pile, or it's refused and changes nothing. The snow refuses a new pile just when there are eight, and a top-up just when it would pass 60 meals. As time passes, a pile loses one meal for each bird that feeds there, and nothing else takes any but taking a handful back. Whether a touch makes a pile or joins one, and the message for a refusal, are only tested.
+- **Taking back a handful changes no other pile, and no bird.** It takes exactly 20 meals from the pile that the last handful landed on, and one from the day's handfuls, and puts one in a spell's sack. A handful that lands can be taken back just until that's done, another lands, a dawn comes or its pile has fewer than 20 meals. With none to take back, as once a spell is over, nothing changes. That piles keep their places in the picture is only tested.
+- **The sack never has more than 20 handfuls.** Those in it and those that the journal and the present day count always add up to 20, and no day's count is below zero.
 - **In a spell, the meals in the sack, on the snow and eaten always add up to 400.** A handful that lands takes one from the sack. While a spell runs, a handful is refused for an empty sack just when the sack is empty, whatever other limit it meets.
 - **Nothing that the viewer does changes a spell's starting birds, weather or sunrise clearings.** They're all made from its number alone. Each day's forecast, each night's real chill and each sunrise's clearings are the ones made then, and the chill is within 4 °C of the forecast. Every spell has two forecasts of −26 °C or colder and two of −14 °C or milder, and none repeats the one before. Spell 1's own five are only tested.
-- **Every journal line adds up.** Its losses and the birds that saw the dawn come to the birds that began the day. Each bird that dies joins that day's losses with its name, the cause and the time. A line has the forecast at nightfall, the real chill, each handful that landed and each meal that left the snow. Only a dawn touches the journal: it adds one line, drops the oldest if there were ten, and changes no other. Counting hawks, and finding a followed bird among the losses, are only tested.
+- **Every journal line adds up.** Its losses and the birds that saw the dawn come to the birds that began the day. Each bird that dies joins that day's losses with its name, the cause and the time. A line has the forecast at nightfall, the real chill, each handful that landed and wasn't taken back, and each meal that left the snow. Only a dawn touches the journal: it adds one line, drops the oldest if there were ten, and changes no other. Counting hawks, and finding a followed bird among the losses, are only tested.
 - **A spell ends just when its journal has five lines, or one with no survivor.** No newcomer arrives in it. Those that came through, were caught and starved add up to 24, and after that nothing changes the birds, the snow or the clock. Recording an ending leaves that spell's best at the greater of the two, and touches no other spell's. That the page records each ending, and no abandoned attempt, is only tested.
 - **The field recovers.** At each dawn the hedges are full, and each clearing has some food.
 - **From the present turn to sunset, the map's bands are the choices of the bird's own plan,** for every living weight. The past hours, and where the bands are drawn, are only tested.
@@ -67,8 +69,9 @@ The proofs are about calls that return. Some things are checked as the page runs
 - That each meal, flight, death and arrival is told once, and that each dawn's report adds up.
 - That each journal line tells what could be seen in the field, through days of a viewer's meddling in either kind of winter, and that the page shows it.
 - Whole spells on the page: starting, leaving, the slider, the empty sack, lost birds, the ending and the best. A spell's forecasts and sack are in sight and clear of the field in any window, and its ending works by keyboard on a small phone.
+- Taking back a handful on the page: when the button is disabled, the focus, the bare snow, and the controls on a 320 by 568 phone.
 - That every message goes when a spell or a winter begins. The compiler only checks that each is shown in a way that can be withdrawn.
-- That the newest message can be read whole, and that none covers the clock, the controls or the ending, in windows from a small phone's, upright or sideways, to a wide screen's.
+- That the newest message can be read whole, and that none covers the clock, the controls, the buttons of the question about leaving or the ending, in windows from a small phone's, upright or sideways, to a wide screen's.
 - That the map's dot stays put all night.
 - That birds learn and forget, that caution gives way to gambles, and that the cold sends more of them into the open.
 - That the scene runs eight ticks a second and does nothing more to the rules, and sends each bird where they have it, through two days of a viewer's meddling.
@@ -90,7 +93,8 @@ The proofs are about calls that return. Some things are checked as the page runs
 - Birds stand in rings round a pile, clear of each other and of any seed. That's only for show, and they all share the pile's exposure.
 - Flying between places costs nothing extra. In the endless winter, up to four newcomers replace the lost at each dawn.
 - Time stands still while the page asks about abandoning a spell. A spell that's over is left with no question. The pace carries over to each new spell or winter, and a fresh endless winter is the one that the page opens on.
-- Each message has an OK button as well as its ×, since only such a toast can be withdrawn. A phone shows just the newest, under the clock and with no ×, and an older one that it hid comes back if it has time left. Elsewhere, three pieces of news and a refusal can show at once. At the ending, a message lies over the top of the journal on a narrow screen. On a wider one it lies over the page's title, as it always does if that window is low.
+- Each message has an OK button as well as its ×, since only such a toast can be withdrawn. A phone shows just the newest, under the clock and with no ×, and an older one that it hid comes back if it has time left. Elsewhere, three pieces of news and a refusal can show at once, and the oldest give way in the same manner where the longest messages wouldn't all fit over the field. At the ending, a message lies over the top of the journal on a narrow screen. On a wider one it lies over the page's title, as it always does if that window is low.
+- Taking back a handful puts away a refusal's message, which may no longer be true, and that handful's grain if it's still in the air. If a top-up is all that's left of a pile, the pile goes with it. When a bird or a dawn disables the button, the focus isn't moved, since an Enter that came just too late would then scatter seed.
 - After spell 1, the fifth forecast is from −15 to −24 °C, and the five come in any order.
 - Only a spell tells when a lost bird died, as the clock read then. From nightfall to dawn it says "in the night after Day 1", though the clock still reads Day 1. The journal names the lost in the order that they died.
 - The ending lies over the field, or under the controls on a phone, and the birds can still be followed. The whole picture stops, with the clock at 08:00 of the next day. A touch on the snow then gets no message.

@@ -186,6 +186,9 @@ pub fn Field.take_back(edit self, id: SiteId) {
   claim every other: SiteId { other == id or @sites.get(other) == (old @sites).get(other) }
 
   @sites[id].stock -= handful
+  prove @sites.values().sum(site => if site.habitat == :seed { site.stock } else { 0 })
+    == old @meals() - handful
+
   if @sites[id].stock == 0 { remove(edit @sites, id) }
 }
 
