@@ -39,27 +39,51 @@ In site/src, rules/ has the winter in whole numbers, scene/ acts out what it dec
 
 ## What's proved
 
-- **A bird keeps to its plan.** While a bird is doing what it chose, its plan rates no option higher, given its fat and the turn in which it chose. The plan's odds at sunset are those of outlasting the night, and at each earlier turn they're those of its best option. Each living bird plans at every turn, for the time that's really left and the forecast of the moment. That a rating is the true odds is only tested.
-- **Under a hawk, too.** A bird that an alarm finds in the open flees just when the plan that it holds rates that higher than staying. No other bird flees, and an alarm kills none. That those two ratings are the true odds is only tested.
-- **The plan is made from that bird's own experience,** and weighs every landmark and each pile that the bird has spotted. Every living bird sees a hawk's alarm, which its plans are given until two more turns have passed, or until dawn. A search moves its belief about that place toward what it really found, and changes no other. That birds spot piles at all is only tested.
-- **A place is as exposed in a bird's plan, and under a hawk, as it is in the field.** A pile keeps the exposure that it was scattered with. Working that out from where the snow was touched is only tested.
-- **Fat rises only by eating, and falls by exact costs,** for every bird in the flock. It always equals what the bird arrived with, plus what it has eaten, less what it has burned. A bird eats only a meal that it takes from the place it chose. It pays for a turn at its own tick, for a dash only if it makes one, and for each watch of the night. Each takes exactly its cost, or all that's left, and nothing else takes any. Seed, taking it back, the forecast and sending a hawk change no bird directly. The claims use the code's own sizes of meals and costs, which tests pin.
-- **A colder forecast never lowers the target,** which is the least fat at dusk that the plan rates as sure of dawn. Nor does a colder forecast improve a bird's odds at any hour or weight.
-- **A bird that roosts with its target sees the dawn,** going by the forecast at nightfall. The night takes its whole cost and no more. This is proved of a night that runs undisturbed, and the claims on each tick cover the rest.
-- **A bar that's gold at night stays gold until dawn, and that bird sees the dawn.** At nightfall the bars measure against the target, and each watch takes its worst cost off that, by the forecast at nightfall. Moving the slider at night changes no bar until dawn. How a bar is drawn is only tested.
-- **A bird that isn't alive has an empty bar, which is never gold,** at any hour of either kind of winter, and once a spell is over. A living bird's bar has its own fat. That the page draws them so is only tested.
-- **Weight slows escape.** Anywhere that a hawk can reach, its chance of a catch is greater for a fatter bird. A strike is one throw of the dice, made before the alarm, and can take only the bird that it's aimed at. Its chance is worked out from that bird's own fat and place, and it never catches one in a place with no exposure. Time alone never marks a bird as caught. That the dice follow the chance, and that a hawk ever catches a bird, are only tested.
-- **Seed is never lost.** A handful adds exactly 20 meals to the snow and takes none from any pile, or it's refused and changes nothing. The snow refuses a new pile just when there are eight, and a top-up just when it would pass 60 meals. As time passes, a pile loses one meal for each bird that feeds there, and nothing else takes any but taking a handful back. Whether a touch makes a pile or joins one, and the message for a refusal, are only tested.
-- **Taking back a handful changes no other pile, and no bird.** It takes exactly 20 meals from the pile that the last handful landed on, and one from the day's handfuls, and puts one in a spell's sack. A handful that lands can be taken back just until that's done, another lands, a dawn comes or its pile has fewer than 20 meals. With none to take back, as once a spell is over, nothing changes. That piles keep their places in the picture is only tested.
-- **The sack never has more than 20 handfuls.** Those in it and those that the journal and the present day count always add up to 20, and no day's count is below zero.
-- **In a spell, the meals in the sack, on the snow and eaten always add up to 400.** A handful that lands takes one from the sack. While a spell runs, a handful is refused for an empty sack just when the sack is empty, whatever other limit it meets.
-- **Nothing that the viewer does changes a spell's starting birds, weather or sunrise clearings.** They're all made from its number alone. Each day's forecast, each night's real chill and each sunrise's clearings are the ones made then, and the chill is within 4 °C of the forecast. Every spell has two forecasts of −26 °C or colder and two of −14 °C or milder, and none repeats the one before. Spell 1's own five are only tested.
-- **Every journal line adds up.** Its losses and the birds that saw the dawn come to the birds that began the day. Each bird that dies joins that day's losses with its name, the cause and the time. A line has the forecast at nightfall, the real chill, each handful that landed and wasn't taken back, and each meal that left the snow. Only a dawn touches the journal: it adds one line, drops the oldest if there were ten, and changes no other. Counting hawks, and finding a followed bird among the losses, are only tested.
-- **A spell ends just when its journal has five lines, or one with no survivor.** No newcomer arrives in it. Those that came through, were caught and starved add up to 24, and after that nothing changes the birds, the snow or the clock. Recording an ending leaves that spell's best at the greater of the two, and touches no other spell's. That the page records each ending, and no abandoned attempt, is only tested.
-- **The field recovers.** At each dawn the hedges are full, and each clearing has some food.
-- **From the present turn to sunset, the map's bands are the choices of the bird's own plan,** for every living weight. The past hours, and where the bands are drawn, are only tested.
+Three limits apply to all of these:
 
-The proofs are about calls that return. Some things are checked as the page runs, and would stop it: that each pile has a place on the snow, that a top-up is of a pile that's still there, that a bird finds room at a pile, that time never moves on in a spell that's over, and any index or range that the compiler couldn't prove.
+- The proofs are about the winter's rules. That the page shows their results, and that its controls reach them, is only tested.
+- A bird's odds are its own plan's ratings. That those are the true odds under its beliefs is only tested, at sunset and under a hawk as well.
+- Most numbers in the claims are the code's own: the sizes of meals and costs, 24 birds, eight piles, 60 meals, 4 °C and an alarm's two turns. Tests check that they're the right ones.
+
+### Birds
+
+- **A bird keeps to its plan.** Each living bird plans at every turn, for the time that's left and the forecast of the moment. It takes an option that the plan rates best for its fat. The plan is worked out backward from sunset, and each earlier turn is as good as its best option.
+- **The plan comes from that bird's own experience.** It weighs the spruce, every hedge and clearing, and each pile that the bird has spotted. A search moves the bird's belief about that place toward what it found, and changes no other. That birds spot piles at all is only tested.
+- **Fat rises only by eating, and falls by exact costs.** A bird eats only a meal that it takes from the place it chose. It pays for each turn, each dash that it makes and each of the night's four watches. Each takes exactly its cost, or all that's left, and nothing else takes any. Scattering seed, taking it back, changing the forecast and sending a hawk change no bird directly.
+- **A colder forecast never lowers the target,** which is the least fat at dusk that the plan rates as sure of dawn. Nor does it improve a bird's odds at any hour or weight, if its beliefs are the same.
+- **A bird that roosts with its target sees the dawn,** going by the forecast at nightfall. The night takes its whole cost and no more.
+- **A bar that's gold at night stays gold until dawn, and that bird sees the dawn.** At nightfall a bar measures against the target, and that falls at each watch by the most that the watch could cost. Moving the slider at night changes no bar until dawn. That a bar turns gold at all is only tested.
+- **A bird that isn't alive has an empty bar, which is never gold.** A living bird's bar has its own fat.
+- **From the present turn to sunset, the map has the kind of place that the plan would choose,** at every living weight. The past hours are only tested.
+
+### Hawks
+
+- **A bird keeps to its plan under a hawk, too.** One that an alarm finds in the open flees just when its plan rates that higher than staying. No other bird flees, and an alarm kills none.
+- **Every living bird sees an alarm,** and takes it into its plans for its next two turns, or until dawn. That each hawk raises an alarm is only tested.
+- **Weight slows escape.** Anywhere that a hawk can reach, its chance of a catch is greater for a fatter bird. The chance comes from that bird's own fat and place. That catches really follow that chance, or happen at all, is only tested.
+- **Only a strike catches a bird.** It's one throw of the dice, made before the alarm. It can take only the bird that it's aimed at, and never one in the spruce. That a hawk strikes no more than once is only tested.
+- **A place is as exposed in a bird's plan, and under a hawk, as it is in the field.** A pile's exposure never changes. Working it out from where the snow was touched is only tested.
+
+### Seed
+
+- **Seed is never lost.** A handful adds exactly 20 meals to the snow, or it's refused and changes nothing. A pile loses one meal for each bird that feeds there, and nothing else takes any but "Take it back".
+- **The snow refuses a new pile just when there are eight, and a top-up just when it would pass 60 meals.** Whether a touch makes a pile or joins one, and which it joins, is only tested. REVIEWS.md has cases where that goes wrong.
+- **Taking back a handful changes no other pile, and no bird.** It takes exactly 20 meals from the pile that the last handful landed on, and one from the day's count of handfuls. In a spell, it puts one in the sack. That piles keep their places is only tested.
+- **A handful that lands can be taken back once.** It's too late only when another has landed, a dawn has come or its pile has fewer than 20 meals. With none to take back, as once a spell is over, nothing changes.
+- **The sack never has more than 20 handfuls.** Those in it and those thrown and not taken back always add up to 20. While a spell runs, a handful is refused for an empty sack just when the sack is empty, whatever other limit it meets.
+- **In a spell, the meals in the sack, on the snow and eaten always add up to 400.**
+- **The field recovers.** At each dawn the hedges are full, and each clearing has some food.
+
+### Spells and the journal
+
+- **Nothing that the viewer does changes a spell's weather or sunrise clearings.** Its number settles each forecast, each night's real chill and each sunrise's clearings, and the chill is within 4 °C of the forecast. It starts with 24 living birds. That they're the same birds at every attempt is only tested.
+- **Every spell has two forecasts of −26 °C or colder and two of −14 °C or milder,** and none repeats the five of the spell before. Spell 1's own five are only tested.
+- **Every journal line adds up.** The birds lost and those that saw the dawn come to the birds that began the day. Each death is recorded with its name, cause and time. A line has the forecast at nightfall, the real chill, the handfuls that landed and weren't taken back, and the meals of seed eaten. Counting hawks, and finding a followed bird's death in the journal, are only tested.
+- **A line never changes.** Only a dawn touches the journal. It adds one line, and drops the oldest if there were ten.
+- **A spell ends just when its journal has five lines, or one with no survivor.** No newcomer arrives in it. Those that came through, were caught and starved add up to 24. After the end, nothing changes the birds, the snow or the clock.
+- **Recording an ending keeps the greater of its score and that spell's best,** and touches no other spell's. That each ending is recorded, and no abandoned attempt, is only tested.
+
+Some things are checked as the page runs instead, and would stop it if they failed: that each pile has a place on the snow, that a top-up is of a pile that's still there, that a bird finds room at a pile, that time never moves on in a spell that's over, and any index or range that the compiler couldn't prove.
 
 ## What's only tested
 
