@@ -36,3 +36,33 @@ Two bugs, both in how a touch becomes a handful. Places are in pixels from the f
 - The controls on a touch screen in 17 sizes of window. Four messages at once in 15 sizes, with and without the question about leaving, and two at the ending, with the notebook scrolled to either end.
 
 I tried no other browser, and no real GPU or phone.
+
+## 2027-01-09, a second review, at 480af1a
+
+One more bug. The code hasn't changed since the review above, so its two still stand. I drove the built page in Chromium, and ran the scene from tests that aren't committed.
+
+### Bug
+
+**Seed hangs in the spruce, and the hawk takes birds that are drawn in it.** At 1280 by 784, pause and start spell 1. Click the middle of the spruce, at (145, 200), three times. Press "Send a hawk", and then "Play".
+
+- Right: the picture and the danger agree. README.md says that a strike never takes a bird in the spruce, and the picture is all that tells a viewer whether seed is in cover. So seed and birds that are shown in the tree are safe, or else they aren't shown there.
+- Seen: the pile is drawn halfway up the tree, and birds stand on the boughs round it, as they do at roost. About two seconds later, "The hawk took Sprig, who was carrying 0.34 g of fat." Sprig was drawn inside the tree, at about (182, 262). It happened in five runs of five.
+- That pile has an exposure of 49 out of 100, where one at the foot of the trunk has 4. Of 150 hawks, each sent at a different moment of the first hour, 17 made a catch, and 7 of those were of a bird drawn in the tree. With the pile at the trunk's foot, or beside the holly, none did.
+
+### For the owner to decide
+
+- **A forecast can change tonight after the birds' last plan.** On a fresh page, I moved the slider to −30 °C while the clock read 16:00, when no bird had a turn left. Thirteen bars were gold, and all 24 birds starved. The same move at 16:30 was for the next night, and 22 lived. README.md says that a night is settled at nightfall, but the page doesn't say which night the slider is for.
+- **In the endless winter, a followed bird turns into another without a word.** Follow Lichen on a fresh page. It starves at 06:00, and about two seconds later on Play the notebook shows Nib, alive and roosting. Only the journal still names Lichen.
+- **With forced colors, as in a high-contrast theme, the notebook loses its bars.** In Chromium's emulation of a light theme, only the followed bird has one. The map's hours and grams are white on white, and its legend is all black.
+- **A screen reader is given the slider's value as 12 for −12 °C,** so the number rises as the forecast falls.
+
+### Also tried, with no bug found
+
+- Double clicks on "Try spell 1 again", "Start spell 2", "Abandon it" and a message's OK, and double taps on the first in four sizes of window. None threw seed on the field underneath.
+- Messages that were hovered, tapped or focused, and then hidden, withdrawn or dismissed, with and without the question about leaving. None got stuck.
+- 120 days of the endless winter under constant hawks, at −30 °C, at 0 °C and with the forecast dropped each dusk. Nothing panicked, and each hawk was gone within six seconds.
+- About 4,300 stoops, from hawks sent all through Day 1 of spells 1 and 2. None took a bird from its perch, or took one that was still drawn in cover at a clearing's odds.
+- Spells 1 to 30, each played five ways. Seed by the holly brought 492 to 580 of the 720 birds through, against 368 with none. Over 60 days at −12 °C and at −30 °C, the odds and survival were within about two points of README.md's.
+- Spells 1 to 3 on the page under constant hawks, whose endings and journals added up, and the last ending in ten sizes of window. The slider across a change of winter, and windows from 60 pixels high to 9,000 wide.
+
+I tried no other browser, no screen reader, and no real GPU or phone.
