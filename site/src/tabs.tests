@@ -32,6 +32,18 @@ pub fn open_field() -> BrowserTab {
   tab
 }
 
+// A small phone's field, which no notice about the GPU lies over.
+pub fn open_phone_field() -> BrowserTab {
+  tab = open_blank_tab()
+  tab.add_touch_screen()
+  tab.add_gpu()
+  tab.resize(320, 568)
+  tab.set_frame_rate(4)
+  tab.visit("/")
+  tab.set_gpu_drawing(false)
+  tab
+}
+
 pub fn look_after(tab: BrowserTab, time: Duration) {
   wait(time)
   tab.set_gpu_drawing(true)
@@ -44,6 +56,12 @@ pub fn touch(tab: BrowserTab, x: F64, y: F64) {
   tab.point_at(css(".field canvas"), x, y)
   tab.pointer_down()
   tab.pointer_up()
+}
+
+// Taps the field with a finger, in the same way.
+pub fn tap(tab: BrowserTab, x: F64, y: F64) {
+  tab.finger_down(css(".field canvas"), x, y)
+  tab.finger_up()
 }
 
 pub fn color(tab: BrowserTab, x: F64, y: F64) -> TestColor {

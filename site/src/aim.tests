@@ -1,0 +1,60 @@
+// Where a handful goes, as the page shows it.
+import test_tabs { BrowserTab, TestColor, css }
+import ./tabs { color, look_after, open_field, open_phone_field, shows, tap, touch }
+
+with test_tabs
+
+const too_full = "A pile holds 60 meals at most, and that one has no room for 20 more."
+
+fn pause_in_a_spell(tab: BrowserTab) -> BrowserTab {
+  for label in ["Pause", "Start a cold spell"] { tab.click(label) }
+  tab
+}
+
+fn sack(tab: BrowserTab) -> Int {
+  tab.texts(css(".sack"))[0].cut(' ').0.to_int() else panic("the sack has no number")
+}
+
+fn is_quiet(tab: BrowserTab) -> Bool { tab.count(css(".toast")) == 0 }
+
+fn is_full(tab: BrowserTab) -> Bool { tab.has_text(css(".toasts"), too_full) }
+
+fn is_seed(seen: TestColor) -> Bool { seen.r > seen.b + 80 }
+
+// ## The spruce
+
+// The colors across the tree and down it, through the place that the test clicks.
+fn boughs(tab: BrowserTab) -> List<TestColor> {
+  List.filled_by(30, i => color(tab, F64(115 + 2 * i), 200.0))
+    + List.filled_by(50, i => color(tab, 145.0, F64(100 + 4 * i)))
+}
+
+test "seed that's thrown at the spruce falls to the foot of its trunk, and none stays on the boughs" {
+  set_time_limit(1920s)
+  tab = pause_in_a_spell(open_field())
+  foot = (130, 335, 160, 350)
+  look_after(tab, 0s)
+  bare = boughs(tab)
+  expect not shows(tab, foot, is_seed, spacing: 3)
+
+  for _ in 0..3 { touch(tab, 145.0, 200.0) }
+  look_after(tab, 0s)
+  expect boughs(tab) == bare and shows(tab, foot, is_seed, spacing: 3)
+  expect sack(tab) == 17 and is_quiet(tab)
+  touch(tab, 145.0, 100.0)
+  expect sack(tab) == 17 and is_full(tab)
+}
+
+test "on a phone, two taps on the spruce make one pile of 40 at its foot" {
+  set_time_limit(960s)
+  tab = pause_in_a_spell(open_phone_field())
+  for _ in 0..2 { tap(tab, 48.0, 100.0) }
+  expect sack(tab) == 18
+
+  // The trunk stands 48% of the way down the picture.
+  foot = tab.bounding_box(css(".field canvas")).height * 0.52
+  tap(tab, 48.0, foot)
+  expect sack(tab) == 17 and is_quiet(tab)
+  tap(tab, 48.0, foot)
+  expect sack(tab) == 17 and is_full(tab)
+}
