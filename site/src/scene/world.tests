@@ -1,6 +1,7 @@
 import math { tau }
 import shading { direction, mix }
 import ../paint/lens { Lens, scale_at }
+import ../paint/picture
 import ../rules/field { Landmark, Refusal }
 import ../rules/winter { SpellIsOver }
 
@@ -586,4 +587,90 @@ test "wherever piles lie, close together or at an edge, a window of any shape sh
     birds = crowd(edit world)
     check_crowd(birds, world.piles(), Lens(F32(width), F32(height)))
   }
+}
+
+// ## The spruce
+
+// A place on the spruce or near it, or in the sky over it.
+fn near_the_spruce(aim: (u8, u8)) -> Vec2 {
+  vec2(F32(aim.0), F32(aim.1)) / 255 * vec2(64, 66) - vec2(0, 30)
+}
+
+// The window may have changed since the seed was thrown.
+fn check_piles(world: World) {
+  for (place, meals) in world.piles() {
+    for lens in picture.windows {
+      expect picture.is_clear_of_the_boughs(picture.seed(place, meals), lens)
+    }
+  }
+}
+
+fn is_in_the_air(bird: Figure) -> Bool { bird.move.gait is :flying | :dodging }
+
+fn is_clear_of_the_spruce(bird: Figure) -> Bool {
+  strokes = picture.bird(bird)
+  picture.windows.all(lens => picture.is_clear_of_the_boughs(strokes, lens))
+}
+
+type Aims = List<(u8, u8)> where 1 <= it.size <= 4
+
+test "wherever seed is thrown, no window has it on the boughs, or a bird that a hawk could take" (
+  aims: Aims,
+) {
+  set_time_limit(480s)
+  var world = World(2)
+  world.set_forecast(30)
+  for aim in aims {
+    for _ in 0..3 {
+      throw(edit world, near_the_spruce(aim))
+      check_piles(world)
+    }
+  }
+
+  for _ in 0..60 {
+    run(edit world, 0.1)
+    for seat, bird in world.winter.birds {
+      shown = world.figures[seat]
+      if bird.is_in_view() { expect is_in_the_air(shown) or is_clear_of_the_spruce(shown) }
+    }
+  }
+}
+
+// Uses up the dice that would miss, so that the next stoop at this bird takes it.
+fn load_the_dice(edit world: World, seat: Seat) {
+  loop {
+    var trial = copy world.winter
+    if trial.stoop_at(seat) { return }
+    _ = world.winter.stoop_at(seat)
+  }
+}
+
+test "a bird that's struck on the snow by the spruce is clear of the boughs until it's seized" {
+  set_time_limit(480s)
+  var world = World(each(1..=3)), taken = 0
+  world.set_forecast(30)
+  aim = each(vec2(24, 28), vec2(46, 20))
+  for _ in 0..3 { world.scatter(aim) }
+  run(edit world, 4.0)
+  world.send_hawk()
+  while world.hawk?.stage == :searching { world.step(0.02) }
+  for seat, bird in world.winter.birds {
+    if bird.place().site is not :pile(_) { continue }
+    var hunt = copy world, was_in_the_air = false
+    if edit hunt.hawk is some(hunter) { hunter.stage = :stooping(seat) }
+    while hunt.hawk?.stage == :stooping(seat) and hunt.winter.birds[seat].is_in_view() {
+      load_the_dice(edit hunt, seat)
+      was_in_the_air = is_in_the_air(hunt.figures[seat])
+      hunt.step(0.02)
+    }
+
+    taken += Int(hunt.hawk?.stage == :seizing(seat) and not was_in_the_air)
+    while hunt.hawk?.stage == :seizing(seat) {
+      shown = hunt.figures[seat]
+      expect (was_in_the_air and is_in_the_air(shown)) or is_clear_of_the_spruce(shown)
+      hunt.step(0.02)
+    }
+  }
+
+  expect taken >= 2
 }
