@@ -2,12 +2,12 @@
 import shading { Vec2, vec2 }
 import widgets/dialog
 import widgets/toasts
-import ./paint/lens { Lens }
 import ./rules/clock { Seat }
 import ./rules/ending { Bests }
 import ./rules/field { Refusal }
 import ./rules/night { Forecast }
 import ./rules/spell { SpellNumber }
+import ./scene/lens { Lens }
 import ./scene/world { News, World }
 import ./views/words
 

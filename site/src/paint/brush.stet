@@ -3,7 +3,7 @@
 import gpu
 import graphics { RenderPass }
 import shading { Quad, Rgb, Rgba, Vec2, direction, mix, saturate, sin, smoothstep, vec2, white }
-import ./lens { Lens, scale_at }
+import ../scene/lens { Lens, scale_at }
 import ./light { Light }
 
 // `from` and `to` are measured from the place `root` on the ground, with y running up. `sway` is

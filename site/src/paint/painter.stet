@@ -5,11 +5,11 @@ import graphics { RenderPass, Texture }
 import shading { black, transparent }
 import ../rules/clock { Seat }
 import ../rules/night
+import ../scene/lens { Lens }
 import ../scene/world { World }
 import ./birds
 import ./brush { Brush, Stroke }
 import ./hawks
-import ./lens { Lens }
 import ./light { Light }
 import ./litter
 import ./plants

@@ -2,9 +2,9 @@
 import shading { Vec2, mix, vec2 }
 import ../scene/figure { Figure }
 import ../scene/ground
+import ../scene/lens { Lens, scale_at }
 import ./birds
 import ./brush { Brush, Stroke }
-import ./lens { Lens, scale_at }
 import ./light { Light }
 import ./litter
 import ./plants

@@ -3,7 +3,7 @@ import shading {
   Rgb, Vec2, abs, exp, floor, fract, mix, noise, random, rgb, saturate, sin, smoothstep, vec2,
   white,
 }
-import ./lens { Lens }
+import ../scene/lens { Lens }
 import ./light { Light }
 
 pub fn color_at(point: Vec2, lens: Lens, light: Light) -> Rgb {

@@ -1,6 +1,6 @@
 // The snow, with its drifts, its glitter and the shadows that fall on it.
 import shading { Rgb, Vec2, exp, noise, saturate, smoothstep, vec2 }
-import ./lens { Lens }
+import ../scene/lens { Lens }
 import ./light { Light }
 import ./sky
 

@@ -2,7 +2,7 @@
 import gpu
 import graphics { RenderPass }
 import shading { Quad, Vec2, fract, mix, random, sin, smoothstep, vec2, white }
-import ./lens { Lens }
+import ../scene/lens { Lens }
 import ./light { Light }
 
 // Each field runs from 0.0 to 1.0. A flake only falls when the snow is heavier than its `shyness`.

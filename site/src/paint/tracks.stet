@@ -3,8 +3,8 @@
 import gpu
 import graphics { RenderPass }
 import shading { Quad, Rgb, Vec2, abs, saturate, smoothstep, srgb, vec2, white }
+import ../scene/lens { Lens, scale_at }
 import ../scene/world { Track }
-import ./lens { Lens, scale_at }
 import ./light { Light }
 
 const careful = srgb(0x2f5cb8)

@@ -1,9 +1,9 @@
 import math { tau }
 import shading { direction, mix }
-import ../paint/lens { Lens, scale_at }
 import ../paint/picture
 import ../rules/field { Landmark, Refusal }
 import ../rules/winter { SpellIsOver }
+import ./lens { Lens, scale_at }
 
 fn run(edit world: World, seconds: F64) {
   for _ in 0..(seconds * 50.0).to_int_clamped() { world.step(0.02) }

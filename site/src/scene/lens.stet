@@ -1,7 +1,7 @@
 // How the ground is laid out in the picture. The ground stretches to fill a window of any shape,
 // but what stands on it keeps its proportions.
 import shading { Camera2d, Vec2, mix, sqrt, vec2 }
-import ../scene/ground
+import ./ground
 
 const picture_area = 15_000
 

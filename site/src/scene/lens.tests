@@ -1,5 +1,5 @@
 import ../rules/clock
-import ../scene/ground { Spot }
+import ./ground { Spot }
 
 type Pixels = Int where 1 <= it <= 8192
 
