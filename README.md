@@ -3,6 +3,7 @@
 Twenty-four small birds have one short winter day to put on the fat that the night will burn. Hedges are safe and meager, clearings are rich and unreliable, and a heavy bird is easier for a hawk to catch. Every quarter of an hour, each bird plans backward from sunset, from its own experience. Their tracks are blue near cover, and burn from violet to orange in the open as the light runs out. A day and a night take two minutes.
 
 - **Touch the snow** to scatter seed. It's safe beside a hedge, and a lure in the open. With a keyboard, Tab to the field, aim with the arrows and press Enter. A handful is 20 meals. One that would make a ninth pile, or take a pile past 60 meals, is refused whole, and the page says why.
+- **Seed never lies in the spruce.** A handful that would lie on the boughs falls to the snow at the foot of the trunk. It's as exposed as any seed there, and the usual limits apply at that spot. No pile, and no bird that stands at one, is drawn on the boughs in any window, so a hawk never takes a bird that's shown standing in the tree.
 - **Take it back** undoes the last handful that landed, once, by day, by night or while paused. Its 20 meals leave its pile, which goes if that leaves none, and the journal doesn't count it. No other pile changes, and no bird's fat. A bird that had chosen a pile which goes finds nothing there, and pays for its turn. It's too late once the birds have left fewer than 20 meals in that pile, or a dawn has written the handful in the journal. The button is disabled when there's none to take back, and pressing it moves the focus to "Scatter seed".
 - **Send a hawk.** One also comes unasked now and then.
 - **Change the forecast,** and every bird plans for it at its next turn.
@@ -61,7 +62,7 @@ Three limits apply to all of these:
 - **A bird keeps to its plan under a hawk, too.** One that an alarm finds in the open flees just when its plan rates that higher than staying. No other bird flees, and an alarm kills none.
 - **Every living bird sees an alarm,** and takes it into its plans for its next two turns, or until dawn. That each hawk raises an alarm is only tested.
 - **Weight slows escape.** Anywhere that a hawk can reach, its chance of a catch is greater for a fatter bird. The chance comes from that bird's own fat and place. That catches really follow that chance, or happen at all, is only tested.
-- **Only a strike catches a bird.** It's one throw of the dice, made before the alarm. It can take only the bird that it's aimed at, and never one in the spruce. That a hawk strikes no more than once is only tested.
+- **Only a strike catches a bird.** It's one throw of the dice, made before the alarm. It can take only the bird that it's aimed at, and never one that has chosen the spruce. That no other is shown standing there, and that a hawk strikes no more than once, are only tested.
 - **A place is as exposed in a bird's plan, and under a hawk, as it is in the field.** A pile's exposure never changes. Working it out from where the snow was touched is only tested.
 
 ### Seed
@@ -101,6 +102,7 @@ Some things are checked as the page runs instead, and would stop it if they fail
 - That the scene runs eight ticks a second and does nothing more to the rules, and sends each bird where they have it, through two days of a viewer's meddling.
 - The picture. Page tests look for the sky, snow, plants, shadows, birds, tracks, seed, hawk, falling snow, flying grain, stars, aurora and the followed bird's marker, and lose the GPU and get it back. They read the page's text, each fat bar by day and at each watch of the night, and every cell of one bird's map. The specks from meals and strikes are tested in the scene, and not in the picture.
 - That the birds which have landed at a pile hide neither each other nor the seed, for any cluster of piles and any shape of window.
+- That no seed, and no standing bird that a hawk could take, is drawn on the boughs, for handfuls thrown all over and round the tree and seen in seven shapes of window. That a handful falls to the trunk's foot if it's on the boughs, and stays if it's a bird's length clear of them.
 - That the controls are clear of the field in windows from a small phone's to a wide screen's, and that the whole roost is in a picture of any shape.
 - That the map's hours and grams are in their places, and large enough to read on a small phone.
 - That a click, a tap or the keyboard puts seed where it's aimed, and that a right click or a stray drag puts none.
@@ -114,7 +116,9 @@ Some things are checked as the page runs instead, and would stop it if they fail
 - Clearings thaw as the day goes on, and the late gambles depend on it. Without that, the best plan is to gamble in the morning, while still light.
 - Birds are hopeful. A plan assumes that each place stays as good as it seems now, though the flock picks it over. At −12 °C, birds rate their odds at sunrise at about 98%, and 94% see the next dawn. At −30 °C it's about 90% and 77%.
 - A night may be 4 °C colder or milder than forecast, and is settled at nightfall. A later change of forecast is for the next one.
-- Birds stand in rings round a pile, clear of each other and of any seed. That's only for show, and they all share the pile's exposure.
+- Birds stand in rings round a pile, clear of each other and of any seed. That's only for show, and they all share the pile's exposure. They keep off any snow that the boughs would hide in a narrower or lower window, so near the tree they crowd to one side. At its foot they keep off the holly too.
+- A handful falls from the spruce if the thick of it would touch the outline of the boughs, which runs just outside their tips. A pile never moves, so if it comes to reach behind that outline, as it grows or the window changes, the tree hides that much of it.
+- A bird that the hawk has caught makes a last dash for a hedge, but not for the spruce.
 - Flying between places costs nothing extra. In the endless winter, up to four newcomers replace the lost at each dawn.
 - Time stands still while the page asks about abandoning a spell. A spell that's over is left with no question. The pace carries over to each new spell or winter, and a fresh endless winter is the one that the page opens on.
 - Each message has an OK button as well as its ×, since only such a toast can be withdrawn. A phone shows just the newest, under the clock and with no ×, and an older one that it hid comes back if it has time left. Elsewhere, three pieces of news and a refusal can show at once, and the oldest give way in the same manner where the longest messages wouldn't all fit over the field. At the ending, a message lies over the top of the journal on a narrow screen. On a wider one it lies over the page's title, as it always does if that window is low.

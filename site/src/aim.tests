@@ -58,3 +58,19 @@ test "on a phone, two taps on the spruce make one pile of 40 at its foot" {
   tap(tab, 48.0, foot)
   expect sack(tab) == 17 and is_full(tab)
 }
+
+test "the keyboard's handful falls from the spruce too, going by the picture in this window" {
+  set_time_limit(960s)
+  tab = pause_in_a_spell(open_phone_field())
+  (width, is_on_the_tree) = each((390, true), (2200, false))
+  tab.resize(width, 784)
+  tab.focus(css(".field canvas"))
+  for (key, times) in [("left", 5), ("up", 4), ("enter", 3)] {
+    for _ in 0..times { tab.press(key) }
+  }
+
+  // That was a quarter of the way across, and this is the foot of the trunk.
+  field = tab.bounding_box(css(".field canvas"))
+  tap(tab, field.width * 0.15, field.height * 0.52)
+  expect is_full(tab) == is_on_the_tree and sack(tab) == 16 + Int(is_on_the_tree)
+}

@@ -1,4 +1,5 @@
 // The running world, and what the viewer can do to it.
+import page
 import shading { Vec2, vec2 }
 import widgets/dialog
 import widgets/toasts
@@ -61,7 +62,7 @@ action tell(news: News) {
   _ = await toasts.show_with_button(words.tell(news), "OK", duration: 5s)
 }
 
-pub fn touch(event: PointerEvent) { scatter_at(event.x, event.y, event.width, event.height) }
+pub fn touch(event: PointerEvent) { scatter_at(event.x / event.width, event.y / event.height) }
 
 // The arrows move the aim over the snow, and Enter or the space bar scatters seed there.
 pub fn press(event: KeyEvent) {
@@ -71,23 +72,29 @@ pub fn press(event: KeyEvent) {
     "ArrowRight" => @aim.left = min(@aim.left + aim_step, 95)
     "ArrowUp" => @aim.top = max(@aim.top - aim_step, 30)
     "ArrowDown" => @aim.top = min(@aim.top + aim_step, 95)
-    "Enter" | " " => scatter_at(F64(@aim.left), F64(@aim.top), 100.0, 100.0)
+    "Enter" | " " => scatter_at(F64(@aim.left) / 100.0, F64(@aim.top) / 100.0)
     else => return
   }
 
   event.prevent_default()
 }
 
-fn scatter_at(x: F64, y: F64, width: F64, height: F64) {
-  lens = Lens(F32(width), F32(height))
-  throw(lens.ground_at(vec2(F32(x), F32(y)) * lens.pixel))
+fn field_lens() -> Lens {
+  box = page.rect(".field canvas") else panic("the field is always on the page")
+  Lens(F32(box.width), F32(box.height))
+}
+
+// `across` and `down` are shares of the picture's width and height.
+fn scatter_at(across: F64, down: F64) {
+  lens = field_lens()
+  throw(lens.ground_at(vec2(F32(across), F32(down)) * lens.size))
 }
 
 pub fn scatter() { throw(@world.anywhere()) }
 
 fn throw(place: Vec2) {
   explain.stop()
-  @world.scatter(place) catch failure {
+  @world.scatter(place, field_lens()) catch failure {
     if failure is Refusal(refusal) { explain(refusal) }
   }
 }

@@ -1,5 +1,7 @@
 // Seed on the snow, and specks in the air.
 import shading { Vec2, direction, random, sin, smoothstep, sqrt, srgb, vec2, white }
+import ../scene/boughs
+import ../scene/lens { Lens }
 import ../scene/specks { Speck }
 import ./brush { Brush, Pose }
 
@@ -10,15 +12,17 @@ const down = srgb(0xffe488)
 
 const grains_per_meal = 5
 const golden_angle = 2.4
+const grain_bulk: Vec2 = vec2(0.35, 0.35)
 
 // The grains lie in a spiral, so a pile shrinks from its edge as it's eaten.
-pub fn pile(edit pen: Brush, place: Vec2, meals: Int) {
+pub fn pile(edit pen: Brush, place: Vec2, meals: Int, lens: Lens) {
   for grain in 0..meals * grains_per_meal {
     distance = sqrt(F32(grain)) * (0.22 + random(grain) * 0.26)
-    pen.pose = Pose {
-      root: place + direction(F32(grain) * golden_angle + place.x) * vec2(1, 0.5) * distance,
-    }
+    root = place + direction(F32(grain) * golden_angle + place.x) * vec2(1, 0.5) * distance
 
+    // A pile may come to reach behind the spruce, as it grows or the window changes.
+    if boughs.overlap(lens, root, bulk: grain_bulk) { continue }
+    pen.pose = Pose { root }
     color = if grain % 3 == 0 { sunflower } else { millet }
     pen.line(Vec2.zero(), direction(F32(grain)) * 0.25, 0.17, 0.08, color)
   }

@@ -33,7 +33,7 @@ pub fn Painter.draw(self, world: World, followed: Seat, canvas: HTMLCanvasElemen
   lens = Lens(F32(frame.width), F32(frame.height))
   cold = F32(world.winter.forecast) / night.coldest_forecast
   light = Light(world.phase(), cold, F32(world.time % clock_seconds))
-  actors = gpu.Buffer.of(moving_strokes(world, followed, light))
+  actors = gpu.Buffer.of(moving_strokes(world, followed, lens, light))
 
   (width, height) = (frame.width.ceil_div(2), frame.height.ceil_div(2))
   shadows = frame.render_to_texture(width, height, transparent, format: :r8, (edit pass) => {
@@ -60,9 +60,9 @@ fn draw_backdrop(edit pass: RenderPass, shadows: Texture, lens: Lens, light: Lig
   })
 }
 
-fn moving_strokes(world: World, followed: Seat, light: Light) -> List<Stroke> {
+fn moving_strokes(world: World, followed: Seat, lens: Lens, light: Light) -> List<Stroke> {
   var pen = Brush()
-  for (place, meals) in world.piles() { litter.pile(edit pen, place, meals) }
+  for (place, meals) in world.piles() { litter.pile(edit pen, place, meals, lens) }
   for bird in world.figures.sorted_by(figure => figure.spot().place.y) {
     birds.paint(edit pen, bird, light)
   }

@@ -21,9 +21,9 @@ pub const windows: List<Lens> = [
   Lens(3000, 400),
 ]
 
-pub fn seed(place: Vec2, meals: Int) -> List<Stroke> {
+pub fn seed(place: Vec2, meals: Int, lens: Lens) -> List<Stroke> {
   var pen = Brush()
-  litter.pile(edit pen, place, meals)
+  litter.pile(edit pen, place, meals, lens)
   pen.strokes
 }
 
@@ -78,5 +78,15 @@ pub fn is_on_the_boughs(middle: Vec2, radius: F32, lens: Lens) -> Bool {
 pub fn is_clear_of_the_boughs(strokes: [Stroke], lens: Lens) -> Bool {
   strokes.all(stroke => {
     not ends(stroke, lens).any(((middle, radius)) => is_on_the_boughs(middle, radius, lens))
+  })
+}
+
+const holly: List<Stroke> = plants.strokes().filter(stroke => {
+  stroke.root.x < 47 and stroke.root.y > 48
+})
+
+pub fn is_on_the_holly(place: Vec2, lens: Lens) -> Bool {
+  holly.any(leaf => {
+    ends(leaf, lens).any(((middle, radius)) => (lens.project(place) - middle).length() < radius + 0.3)
   })
 }

@@ -37,6 +37,9 @@ pub fn Plot.along(self, t: F32) -> Vec2 { @center + @reach * (2 * t - 1) }
 
 pub const spruce_height = 50
 
+// The snow in front of the trunk, with room for a full pile.
+pub const spruce_foot: Vec2 = plot(:spruce).center + vec2(0, 4.5)
+
 // How far the spruce's boughs reach to each side at this height.
 pub fn spruce_reach(height: F32) -> F32 { (spruce_height - height) * 0.36 }
 

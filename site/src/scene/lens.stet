@@ -12,6 +12,9 @@ const sky_share = 0.27
 // `pixel` is the width of one pixel, in the picture's units.
 pub data Lens { size: Vec2, pixel: F32 }
 
+// No picture is narrower than this, and none is lower.
+pub const tightest: Lens = Lens { size: vec2(shortest_side, shortest_side), pixel: 1 }
+
 pub fn Lens.new(width: F32, height: F32) -> Lens {
   usual = sqrt(picture_area / max(width * height, 1))
   pixel = max(usual, shortest_side / max(min(width, height), 1))

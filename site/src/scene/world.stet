@@ -8,14 +8,19 @@ import ../rules/journal { Report }
 import ../rules/night { Forecast }
 import ../rules/spell { SpellNumber }
 import ../rules/winter { Event, Winter }
+import ./boughs
 import ./figure { Errand, Figure }
 import ./ground { Plot, Spot, between }
 import ./hawk { Hawk }
+import ./lens { Lens }
 import ./rings
 import ./specks { Speck }
 
 const tick_seconds: F32 = 0.125
 const pile_reach: Vec2 = vec2(6, 3)
+
+// All but a few grains of a handful lie this near its middle.
+const handful_spread: Vec2 = vec2(3, 1.5)
 const grains_thrown = 30
 
 // One hop through the snow. Its `heat` is 0.0 near cover, and rises to 1.0 in the open at dusk.
@@ -136,8 +141,8 @@ pub fn World.phase(self) -> F32 {
 
 // ## Seed
 
-// Seed that's thrown at the sky or past an edge lands as near as it can.
-pub fn World.scatter(edit self, aim: Vec2) {
+// `lens` is that of the picture as the viewer sees it.
+pub fn World.scatter(edit self, aim: Vec2, lens: Lens) {
   // A handful all lands, or it's refused and nothing changes, down to the grain in the air.
   claim if succeeds {
     @winter.field.meals() == (old @winter.field).meals() + handful
@@ -152,7 +157,7 @@ pub fn World.scatter(edit self, aim: Vec2) {
 
   claim if fails { identical(self, old self) }
 
-  place = aim.max(pile_reach * 1.5).min(ground.size - pile_reach * 1.5)
+  place = landing(aim, lens)
   if @pile_near(place) is some(id) {
     @winter.top_up(id)
   } else {
@@ -161,6 +166,13 @@ pub fn World.scatter(edit self, aim: Vec2) {
 
   @pile_places.retain((id, _) => @winter.field.sites.has(id))
   @burst(:grain, Spot { place }.raised(6), grains_thrown)
+}
+
+// Seed that's thrown at the sky or past an edge lands as near as it can, and any that would lie on
+// the spruce falls to its foot.
+fn landing(aim: Vec2, lens: Lens) -> Vec2 {
+  place = aim.max(pile_reach * 1.5).min(ground.size - pile_reach * 1.5)
+  if boughs.overlap(lens, place, spread: handful_spread) { ground.spruce_foot } else { place }
 }
 
 pub fn World.take_back(edit self) {
@@ -275,7 +287,10 @@ fn World.strike(edit self, seat: Seat) -> hawk.Stage {
   }
 
   @news.push(:caught(quarry.name, quarry.fat()))
-  @flee(seat)
+
+  // It makes a last dash for a hedge, but not for the spruce, where no bird is ever taken.
+  cover = ground.cover_near(@figures[seat].spot().place)
+  if cover != ground.plot(:spruce).center { @flee(seat) }
   :seizing(seat)
 }
 

@@ -5,6 +5,9 @@ import ../rules/field { Landmark, Refusal }
 import ../rules/winter { SpellIsOver }
 import ./lens { Lens, scale_at }
 
+// The field in a spell, in a window of 1280 by 784.
+const screen: Lens = Lens(960, 660)
+
 fn run(edit world: World, seconds: F64) {
   for _ in 0..(seconds * 50.0).to_int_clamped() { world.step(0.02) }
 }
@@ -47,8 +50,13 @@ fn is_in_stubble(track: Track) -> Bool { (track.to - vec2(88, 55)).length() < 15
 
 test "seed is as exposed as it's far from cover, and a second handful joins the first" {
   var world = World(1)
-  for aim in [vec2(25, 58), vec2(95, 60), vec2(96, 60), vec2(-50, -50)] { world.scatter(aim) }
-  expect world.piles() == [(vec2(25, 58), 20), (vec2(95, 60), 40), (vec2(9, 4.5), 20)]
+  for aim in [vec2(25, 58), vec2(95, 60), vec2(96, 60), vec2(210, -50), vec2(-50, -50)] {
+    world.scatter(aim, screen)
+  }
+
+  // The snow that's nearest to the top left corner is behind the spruce.
+  expect world.piles()
+    == [(vec2(25, 58), 20), (vec2(95, 60), 40), (vec2(151, 4.5), 20), (vec2(24, 27.5), 20)]
   expect world.winter.field.sites.get(:pile(1))?.exposure == 4
   expect world.winter.field.sites.get(:pile(2))?.exposure == 100
 }
@@ -56,34 +64,34 @@ test "seed is as exposed as it's far from cover, and a second handful joins the 
 test "a ninth pile is refused and buries none, until the birds have finished one" {
   var world = World(1)
   places = List.filled_by(8, i => vec2(F32(16 + 18 * i), 66))
-  for place in places { world.scatter(place) }
-  expect world.scatter(vec2(100, 30)) fails Refusal.too_many_piles
+  for place in places { world.scatter(place, screen) }
+  expect world.scatter(vec2(100, 30), screen) fails Refusal.too_many_piles
   expect world.piles() == places.map(place => (place, 20))
 
-  world.scatter(places[0])
+  world.scatter(places[0], screen)
   expect world.piles()[0] == (places[0], 40)
   while world.piles().size == 8 { world.step(0.02) }
-  world.scatter(vec2(100, 30))
+  world.scatter(vec2(100, 30), screen)
   expect world.piles().size == 8 and world.piles()[7] == (vec2(100, 30), 20)
 }
 
 test "a pile of 40 meals takes a handful, and one of 41 refuses it whole" {
   var world = World(1)
   place = vec2(25, 60)
-  for _ in 0..3 { world.scatter(place) }
+  for _ in 0..3 { world.scatter(place, screen) }
   while world.piles() != [(place, 41)] { world.step(0.02) }
-  expect world.scatter(place) fails Refusal.pile_too_large
+  expect world.scatter(place, screen) fails Refusal.pile_too_large
   expect world.piles() == [(place, 41)]
 
   while world.piles() != [(place, 40)] { world.step(0.02) }
-  world.scatter(place)
+  world.scatter(place, screen)
   expect world.piles() == [(place, 60)]
 }
 
 test "birds come to seed beside a hedge, and finish it" {
   var world = World(1)
   run(edit world, 50.0)
-  world.scatter(vec2(50, 60))
+  world.scatter(vec2(50, 60), screen)
   run(edit world, 5.0)
   expect world.figures.count(bird => {
     bird.errand is :feed(pile, stand)
@@ -192,7 +200,7 @@ fn meals_shown(world: World) -> Int { world.piles().sum(((_, meals)) => meals) }
 
 fn throw(edit world: World, aim: Vec2) {
   (meals, specks_before) = (meals_shown(world), world.specks.size)
-  world.scatter(aim) catch _ {
+  world.scatter(aim, screen) catch _ {
     expect (meals_shown(world), world.specks.size) == (meals, specks_before)
     return
   }
@@ -355,7 +363,7 @@ test "a spell has the same birds and weather, left alone or with all the seed an
   expect quiet.winter.birds == busy.winter.birds
   expect quiet.winter.birds != World.of_spell(number + 1).winter.birds
   expect quiet.winter.birds != World(number).winter.birds
-  for handful_thrown in 0..20 { busy.scatter(far_apart[handful_thrown / 3]) }
+  for handful_thrown in 0..20 { busy.scatter(far_apart[handful_thrown / 3], screen) }
   (chills, sunrises) = weather_seen(edit quiet, 0.02, 0)
   expect weather_seen(edit busy, 0.0125, 10) == (chills, sunrises)
   expect chills.size == 5 and Set.of(sunrises[..5]).size == 5
@@ -368,17 +376,17 @@ const far_apart: List<Vec2> = List.filled_by(8, i => vec2(F32(16 + 18 * i), 66))
 test "an empty sack refuses ahead of the other limits, and a refused handful stays in the sack" {
   var world = World.of_spell(1)
   for place in far_apart[..6] {
-    for _ in 0..3 { world.scatter(place) }
+    for _ in 0..3 { world.scatter(place, screen) }
   }
 
-  expect world.scatter(far_apart[0]) fails Refusal.pile_too_large
+  expect world.scatter(far_apart[0], screen) fails Refusal.pile_too_large
   expect world.winter.sack == 2
-  for place in far_apart[6..] { world.scatter(place) }
+  for place in far_apart[6..] { world.scatter(place, screen) }
   expect (world.winter.sack, world.piles().size, meals_shown(world)) == (some(0), 8, 400)
 
   grains = world.specks.size
   for place in [vec2(100, 30), far_apart[0], far_apart[7]] {
-    expect world.scatter(place) fails Refusal.empty_sack
+    expect world.scatter(place, screen) fails Refusal.empty_sack
   }
 
   expect (world.specks.size, meals_shown(world)) == (grains, 400)
@@ -386,8 +394,8 @@ test "an empty sack refuses ahead of the other limits, and a refused handful sta
 
 test "the endless winter has no sack" {
   var world = World(1)
-  for handful_thrown in 0..18 { world.scatter(far_apart[handful_thrown / 3]) }
-  for pile in [6, 7, 7] { world.scatter(far_apart[pile]) }
+  for handful_thrown in 0..18 { world.scatter(far_apart[handful_thrown / 3], screen) }
+  for pile in [6, 7, 7] { world.scatter(far_apart[pile], screen) }
   expect world.winter.sack is none and meals_shown(world) == 420
 }
 
@@ -410,7 +418,7 @@ test "once a spell is over, time, seed, hawks and the slider change nothing" {
   while not world.winter.is_over() { world.step(0.1) }
   ended = copy world
   run(edit world, 60.0)
-  expect world.scatter(vec2(50, 60)) fails SpellIsOver {}
+  expect world.scatter(vec2(50, 60), screen) fails SpellIsOver {}
   world.take_back()
   world.send_hawk()
   world.set_forecast(0)
@@ -425,45 +433,45 @@ test "once a spell is over, time, seed, hawks and the slider change nothing" {
 test "a top-up that's taken back leaves its pile in place, and a refused throw isn't the last" {
   var world = World.of_spell(1)
   place = vec2(95, 60)
-  for nudge in [0, 1, 2] { world.scatter(place + vec2(F32(nudge), 0)) }
-  expect world.scatter(place) fails Refusal.pile_too_large
+  for nudge in [0, 1, 2] { world.scatter(place + vec2(F32(nudge), 0), screen) }
+  expect world.scatter(place, screen) fails Refusal.pile_too_large
   for _ in 0..2 {
     world.take_back()
     expect world.piles() == [(place, 40)] and world.winter.sack == 18
   }
 
-  world.scatter(place)
+  world.scatter(place, screen)
   expect world.piles() == [(place, 60)] and world.winter.sack == 17
 }
 
 test "a pile that's taken back no longer counts among the eight" {
   var world = World(1)
-  for place in far_apart { world.scatter(place) }
-  expect world.scatter(vec2(100, 30)) fails Refusal.too_many_piles
+  for place in far_apart { world.scatter(place, screen) }
+  expect world.scatter(vec2(100, 30), screen) fails Refusal.too_many_piles
   world.take_back()
   seven = far_apart[..7].map(place => (place, 20))
   expect world.piles() == seven
-  world.scatter(vec2(100, 30))
+  world.scatter(vec2(100, 30), screen)
   expect world.piles() == seven + [(vec2(100, 30), 20)] and world.winter.today.handfuls == 8
 }
 
 test "a handful goes back into an empty sack, and can be thrown again" {
   var world = World.of_spell(1)
-  for handful_thrown in 0..20 { world.scatter(far_apart[handful_thrown / 3]) }
-  expect world.scatter(far_apart[7]) fails Refusal.empty_sack
+  for handful_thrown in 0..20 { world.scatter(far_apart[handful_thrown / 3], screen) }
+  expect world.scatter(far_apart[7], screen) fails Refusal.empty_sack
   world.take_back()
   seven = far_apart[..6].map(place => (place, 60)) + [(far_apart[6], 20)]
   expect world.piles() == seven and world.winter.sack == 1
-  world.scatter(far_apart[7])
+  world.scatter(far_apart[7], screen)
   expect world.piles() == seven + [(far_apart[7], 20)] and world.winter.sack == 0
 }
 
 test "the grain in the air goes back with its handful, and no other speck does" {
   var world = World(1)
   run(edit world, 58.0)
-  world.scatter(far_apart[0])
+  world.scatter(far_apart[0], screen)
   run(edit world, each(0.0, 0.4))
-  world.scatter(far_apart[1])
+  world.scatter(far_apart[1], screen)
   run(edit world, each(0.0, 0.6, 1.0))
   others = world.specks.filter(speck => speck.kind != :grain or speck.spot.place != far_apart[1])
   world.take_back()
@@ -550,7 +558,7 @@ test "a dozen birds stand round a pile, and hide neither each other nor the seed
   var world = World(2)
   run(edit world, 36.0)
   place = vec2(80, 26)
-  for _ in 0..3 { world.scatter(place) }
+  for _ in 0..3 { world.scatter(place, screen) }
   run(edit world, 6.5)
   birds = crowd(edit world)
   expect birds.size >= 12
@@ -580,7 +588,7 @@ test "wherever piles lie, close together or at an edge, a window of any shape sh
   world.set_forecast(30)
   run(edit world, 3.0)
   place = vec2(F32(first.0), F32(first.1)) / 255 * ground.size
-  for _ in 0..3 { world.scatter(place) }
+  for _ in 0..3 { world.scatter(place, screen) }
   for (x, y) in others { throw(edit world, place + vec2(F32(x), F32(y)) / 6) }
   for _ in 0..3 {
     run(edit world, 3.0)
@@ -600,7 +608,7 @@ fn near_the_spruce(aim: (u8, u8)) -> Vec2 {
 fn check_piles(world: World) {
   for (place, meals) in world.piles() {
     for lens in picture.windows {
-      expect picture.is_clear_of_the_boughs(picture.seed(place, meals), lens)
+      expect picture.is_clear_of_the_boughs(picture.seed(place, meals, lens), lens)
     }
   }
 }
@@ -636,6 +644,65 @@ test "wherever seed is thrown, no window has it on the boughs, or a bird that a 
   }
 }
 
+// The place that's drawn so many pixels from the left and the top.
+fn at(x: F32, y: F32, lens: Lens = screen) -> Vec2 { lens.ground_at(vec2(x, y) * lens.pixel) }
+
+// The boughs are ragged, so a grain counts if it's within a bird's length of them. None of the
+// handful is hidden in a window as wide as this.
+fn would_touch_the_boughs(place: Vec2, lens: Lens) -> Bool {
+  picture.seed(place, 20, Lens(1e6, 100))
+    .any(grain => { picture.is_on_the_boughs(lens.project(grain.root), 3, lens) })
+}
+
+test "in any window, a handful falls to the trunk's foot if it's on the boughs, and not if it's clear" {
+  set_time_limit(240s)
+  lens = picture.windows[each(0..picture.windows.size)]
+  fresh = World(1)
+  var fell = 0, stayed = 0
+  for x in 9..=60 by 3 {
+    for y in 5..=31 by 2 {
+      aim = vec2(F32(x), F32(y))
+      var world = copy fresh
+      world.scatter(aim, lens)
+      if world.piles() == [(aim, 20)] {
+        stayed += 1
+        expect not picture.is_on_the_boughs(lens.project(aim), 0, lens)
+        expect picture.seed(aim, 20, lens).size >= 90
+      } else {
+        fell += 1
+        expect world.piles() == [(vec2(24, 27.5), 20)]
+        expect world.winter.field.sites.get(:pile(1))?.exposure == 4
+        expect would_touch_the_boughs(aim, lens)
+      }
+    }
+  }
+
+  expect fell > 0 and stayed > 0
+  expect picture.seed(vec2(24, 27.5), 60, lens).size == 300
+}
+
+test "a handful that falls from the spruce meets the usual limits at its foot" {
+  var world = World(1)
+  for place in far_apart { world.scatter(place, screen) }
+  expect world.scatter(at(145, 200), screen) fails Refusal.too_many_piles
+  world.take_back()
+  for y in [200, 30, 300] { world.scatter(at(145, F32(y)), screen) }
+  expect world.scatter(at(145, 100), screen) fails Refusal.pile_too_large
+  expect world.piles()[7] == (vec2(24, 27.5), 60)
+}
+
+test "birds at a pile under the spruce or beside it stand clear of it, the seed and each other" {
+  var world = World.of_spell(1)
+  (aim, place, handfuls) = each((at(145, 200), vec2(24, 27.5), 3), (at(265, 250), at(265, 250), 2))
+  for _ in 0..handfuls { world.scatter(aim, screen) }
+  expect world.piles() == [(place, 20 * handfuls)]
+  run(edit world, 5.0)
+  landed = world.figures.filter(bird => bird.errand is :feed(_, _) and not is_in_the_air(bird))
+  expect landed.size >= 5 and landed.all(is_clear_of_the_spruce)
+  expect not landed.any(bird => picture.is_on_the_holly(bird.spot().place, screen))
+  check_crowd(landed, world.piles(), screen)
+}
+
 // Uses up the dice that would miss, so that the next stoop at this bird takes it.
 fn load_the_dice(edit world: World, seat: Seat) {
   loop {
@@ -645,29 +712,29 @@ fn load_the_dice(edit world: World, seat: Seat) {
   }
 }
 
-test "a bird that's struck on the snow by the spruce is clear of the boughs until it's seized" {
+test "a bird that's struck beside the spruce neither stands on the boughs nor flies to them" {
   set_time_limit(480s)
   var world = World(each(1..=3)), taken = 0
   world.set_forecast(30)
   aim = each(vec2(24, 28), vec2(46, 20))
-  for _ in 0..3 { world.scatter(aim) }
+  for _ in 0..3 { world.scatter(aim, screen) }
   run(edit world, 4.0)
   world.send_hawk()
   while world.hawk?.stage == :searching { world.step(0.02) }
   for seat, bird in world.winter.birds {
     if bird.place().site is not :pile(_) { continue }
-    var hunt = copy world, was_in_the_air = false
+    var hunt = copy world
     if edit hunt.hawk is some(hunter) { hunter.stage = :stooping(seat) }
     while hunt.hawk?.stage == :stooping(seat) and hunt.winter.birds[seat].is_in_view() {
       load_the_dice(edit hunt, seat)
-      was_in_the_air = is_in_the_air(hunt.figures[seat])
       hunt.step(0.02)
     }
 
-    taken += Int(hunt.hawk?.stage == :seizing(seat) and not was_in_the_air)
+    taken += Int(hunt.hawk?.stage == :seizing(seat))
     while hunt.hawk?.stage == :seizing(seat) {
       shown = hunt.figures[seat]
-      expect (was_in_the_air and is_in_the_air(shown)) or is_clear_of_the_spruce(shown)
+      expect is_in_the_air(shown) or is_clear_of_the_spruce(shown)
+      expect is_clear_of_the_spruce(Figure(shown.move.to, hunt.winter.birds[seat].fat()))
       hunt.step(0.02)
     }
   }
