@@ -1,6 +1,6 @@
 // Where a handful goes, as the page shows it.
 import test_tabs { BrowserTab, TestColor, css }
-import ./tabs { color, look_after, open_field, open_phone_field, shows, tap, touch }
+import ./tabs { color, look_after, open_field, open_page, open_phone_field, shows, tap, touch }
 
 with test_tabs
 
@@ -73,4 +73,54 @@ test "the keyboard's handful falls from the spruce too, going by the picture in 
   field = tab.bounding_box(css(".field canvas"))
   tap(tab, field.width * 0.15, field.height * 0.52)
   expect is_full(tab) == is_on_the_tree and sack(tab) == 16 + Int(is_on_the_tree)
+}
+
+// ## A pile's reach
+
+test "on a phone with eight piles, a tap on the seed of one tops it up" {
+  set_time_limit(960s)
+  tab = pause_in_a_spell(open_phone_field())
+  for pile in 1..=8 { tap(tab, 35.0 * F64(pile), 265.0) }
+  for x in [175.0, 182.0] { tap(tab, x, 265.0) }
+  expect sack(tab) == 10 and is_quiet(tab)
+  tap(tab, 175.0, 265.0)
+  expect sack(tab) == 10 and is_full(tab)
+}
+
+fn open_screen() -> BrowserTab {
+  tab = open_page()
+  tab.resize(1280, 784)
+  pause_in_a_spell(tab)
+}
+
+test "a click inside a full pile is refused, and one clear of it makes another" {
+  set_time_limit(240s)
+  tab = open_screen()
+  for _ in 0..3 { touch(tab, 800.0, 600.0) }
+  for x in [820.0, 780.0] {
+    touch(tab, x, 600.0)
+    expect sack(tab) == 17 and is_full(tab)
+  }
+
+  tab.click("Take it back")
+  expect sack(tab) == 18
+
+  // The first pile still has room for just one more.
+  for x in [700.0, 800.0] { touch(tab, x, 600.0) }
+  expect sack(tab) == 16 and is_quiet(tab)
+  touch(tab, 800.0, 600.0)
+  expect sack(tab) == 16 and is_full(tab)
+}
+
+test "a click within reach of two piles goes to the one whose middle is nearer" {
+  set_time_limit(240s)
+  tab = open_screen()
+  for x in [760.0, 830.0, 760.0, 760.0, 830.0] { touch(tab, x, 600.0) }
+  expect sack(tab) == 15
+  touch(tab, 802.0, 600.0)
+  expect sack(tab) == 14 and is_quiet(tab)
+  for x in [830.0, 760.0] {
+    touch(tab, x, 600.0)
+    expect sack(tab) == 14 and is_full(tab)
+  }
 }
