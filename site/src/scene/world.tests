@@ -741,3 +741,114 @@ test "a bird that's struck beside the spruce neither stands on the boughs nor fl
 
   expect taken >= 2
 }
+
+// ## A pile's reach
+
+// Throws a handful and takes it back. Returns the pile that it went to, or none for a full one.
+fn try_a_handful(edit world: World, aim: Vec2, lens: Lens) -> Vec2? {
+  before = world.piles()
+  world.scatter(aim, lens) catch failure {
+    expect failure is Refusal(:pile_too_large)
+    return none
+  }
+
+  (place, _) = world.piles().first_where(pile => not before.has(pile)) else panic("it's nowhere")
+  world.take_back()
+  place
+}
+
+type Heaps = List<(i8, i8, u8)> where 1 <= it.size <= 8
+
+test "a handful aimed at any grain goes to that pile or a nearer one, and never makes a new one" (
+  middle: (u8, u8),
+  heaps: Heaps,
+  windows: (u8, u8),
+  is_picked_over: Bool,
+) {
+  set_time_limit(480s)
+  (thrown_in, lens) = (picture.windows[windows.0 % 7], picture.windows[windows.1 % 7])
+  var world = World(2)
+  world.set_forecast(30)
+  for (x, y, more) in heaps {
+    aim = vec2(F32(middle.0), F32(middle.1)) / 255 * ground.size + vec2(F32(x), F32(y) / 2) / 6
+    for _ in 0..=more % 3 {
+      _ = world.scatter(aim, thrown_in) catch _ {}
+    }
+  }
+
+  if is_picked_over { run(edit world, 5.5) }
+  piles = world.piles()
+  for (place, meals) in piles {
+    for grain in picture.seed(place, meals, lens) {
+      for (point, radius) in picture.ends(grain, lens) {
+        edge = point + (point - lens.project(place)).normalize_or_zero() * radius
+        within = (lens.project(place) - edge).length() + 0.01
+        near = piles.filter(((other, _)) => (lens.project(other) - edge).length() <= within)
+        match try_a_handful(edit world, lens.ground_at(edge), lens) {
+          some(chosen) => expect near.any(((other, _)) => other == chosen)
+          none => expect near.any(((_, size)) => size > 40)
+        }
+      }
+    }
+  }
+}
+
+test "as a pile is eaten, its reach stays a little wider than its seed, and never less than 3" {
+  var world = World(1), sizes = Set<Int>()
+  place = vec2(60, 62)
+  world.set_forecast(30)
+  for _ in 0..3 { world.scatter(place, screen) }
+  while world.piles() is [(_, meals)] {
+    if sizes.add(meals) {
+      radius = 0.48 * (F32(meals) * 5).sqrt()
+      for step in 0..12 {
+        outward = direction(F32(step) * tau / 12)
+        for offset in [outward * 2.99, outward * vec2(1, 0.5) * (radius + 0.99)] {
+          expect try_a_handful(edit world, place + offset, screen)
+            == if meals > 40 { none } else { some(place) }
+        }
+
+        beyond = outward * vec2(1, 0.5) * (radius + 1.01)
+        clear = place + beyond * max(3.01 / beyond.length(), 1)
+        expect try_a_handful(edit world, clear, screen) == clear
+      }
+    }
+
+    world.step(0.02)
+  }
+
+  expect sizes.size == 60
+}
+
+test "a handful midway between two piles goes to the older, and otherwise to the nearer, even if full" {
+  fresh = World(1)
+  for left in 500..540 {
+    for (older, newer) in [(F32(left), F32(left + 70)), (F32(left + 70), F32(left))] {
+      var world = copy fresh
+      for x in [older, newer, older, newer] { world.scatter(at(x, 600), screen) }
+      (midway, pixel) = ((older + newer) / 2, (newer - older) / 70)
+      expect try_a_handful(edit world, at(midway, 603), screen) == at(older, 600)
+      expect try_a_handful(edit world, at(midway + pixel, 603), screen) == at(newer, 600)
+
+      world.scatter(at(newer, 600), screen)
+      expect try_a_handful(edit world, at(midway, 603), screen) == at(older, 600)
+      expect try_a_handful(edit world, at(midway + pixel, 603), screen) is none
+    }
+  }
+}
+
+test "which pile is nearer goes by the picture, however the ground is stretched" {
+  var world = World(1)
+  (beside, below) = (vec2(95, 50), vec2(100, 53.5))
+  for place in [beside, below, beside, below] { world.scatter(place, screen) }
+  expect try_a_handful(edit world, vec2(100, 50), Lens(300, 2000)) == beside
+  expect try_a_handful(edit world, vec2(100, 50), Lens(3000, 400)) == below
+}
+
+test "a handful aimed at the spruce falls past a pile that a change of window has hidden" {
+  var world = World(1)
+  place = vec2(33, 10)
+  world.scatter(place, Lens(3000, 400))
+  expect world.piles() == [(place, 20)] and picture.seed(place, 20, Lens(400, 600)).is_empty()
+  expect try_a_handful(edit world, place, Lens(400, 600)) == vec2(24, 27.5)
+}
