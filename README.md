@@ -3,6 +3,7 @@
 Twenty-four small birds have one short winter day to put on the fat that the night will burn. Hedges are safe and meager, clearings are rich and unreliable, and a heavy bird is easier for a hawk to catch. Every quarter of an hour, each bird plans backward from sunset, from its own experience. Their tracks are blue near cover, and burn from violet to orange in the open as the light runs out. A day and a night take two minutes.
 
 - **Touch the snow** to scatter seed. It's safe beside a hedge, and a lure in the open. With a keyboard, Tab to the field, aim with the arrows and press Enter. A handful is 20 meals. One that would make a ninth pile, or take a pile past 60 meals, is refused whole, and the page says why.
+- **Touch a pile** to add to it. A handful that's aimed within its reach, in any way, tops it up or is refused. The reach is an oval a little wider than the seed. On a field of 160 by 80 paces, it goes 1 + 0.48 × √(5 × meals) paces to each side and half as far up and down, but never less than 3 in any direction. At 1280 by 784, that's 35, 47 and 56 pixels to each side for 20, 40 and 60 meals. Within reach of two piles, a handful goes to the one whose middle is nearer in the picture, even if it's full, and a tie goes to the older.
 - **Seed never lies in the spruce.** A handful that would lie on the boughs falls to the snow at the foot of the trunk. It's as exposed as any seed there, and the usual limits apply at that spot. No pile, and no bird that stands at one, is drawn on the boughs in any window, so a hawk never takes a bird that's shown standing in the tree.
 - **Take it back** undoes the last handful that landed, once, by day, by night or while paused. Its 20 meals leave its pile, which goes if that leaves none, and the journal doesn't count it. No other pile changes, and no bird's fat. A bird that had chosen a pile which goes finds nothing there, and pays for its turn. It's too late once the birds have left fewer than 20 meals in that pile, or a dawn has written the handful in the journal. The button is disabled when there's none to take back, and pressing it moves the focus to "Scatter seed".
 - **Send a hawk.** One also comes unasked now and then.
@@ -68,7 +69,8 @@ Three limits apply to all of these:
 ### Seed
 
 - **Seed is never lost.** A handful adds exactly 20 meals to the snow, or it's refused and changes nothing. A pile loses one meal for each bird that feeds there, and nothing else takes any but "Take it back".
-- **The snow refuses a new pile just when there are eight, and a top-up just when it would pass 60 meals.** Whether a touch makes a pile or joins one, and which it joins, is only tested. REVIEWS.md has cases where that goes wrong.
+- **The snow refuses a new pile just when there are eight, and a top-up just when it would pass 60 meals.**
+- **A handful that's aimed within a pile's reach never makes a new pile.** That the reach covers the seed as it's drawn, which pile the handful joins, and that one aimed elsewhere makes a pile, are only tested.
 - **Taking back a handful changes no other pile, and no bird.** It takes exactly 20 meals from the pile that the last handful landed on, and one from the day's count of handfuls. In a spell, it puts one in the sack. That piles keep their places is only tested.
 - **A handful that lands can be taken back once.** It's too late only when another has landed, a dawn has come or its pile has fewer than 20 meals. With none to take back, as once a spell is over, nothing changes.
 - **The sack never has more than 20 handfuls.** Those in it and those thrown and not taken back always add up to 20. While a spell runs, a handful is refused for an empty sack just when the sack is empty, whatever other limit it meets.
@@ -117,7 +119,7 @@ Some things are checked as the page runs instead, and would stop it if they fail
 - Birds are hopeful. A plan assumes that each place stays as good as it seems now, though the flock picks it over. At −12 °C, birds rate their odds at sunrise at about 98%, and 94% see the next dawn. At −30 °C it's about 90% and 77%.
 - A night may be 4 °C colder or milder than forecast, and is settled at nightfall. A later change of forecast is for the next one.
 - Birds stand in rings round a pile, clear of each other and of any seed. That's only for show, and they all share the pile's exposure. They keep off any snow that the boughs would hide in a narrower or lower window, so near the tree they crowd to one side. At its foot they keep off the holly too.
-- A handful falls from the spruce if the thick of it would touch the outline of the boughs, which runs just outside their tips. A pile never moves, so if it comes to reach behind that outline, as it grows or the window changes, the tree hides that much of it.
+- A handful falls from the spruce if the thick of it would touch the outline of the boughs, which runs just outside their tips. A pile never moves, so if it comes to reach behind that outline, as it grows or the window changes, the tree hides that much of it. Once its middle is hidden, a handful that's aimed at the tree falls past it.
 - A bird that the hawk has caught makes a last dash for a hedge, but not for the spruce.
 - Flying between places costs nothing extra. In the endless winter, up to four newcomers replace the lost at each dawn.
 - Time stands still while the page asks about abandoning a spell. A spell that's over is left with no question. The pace carries over to each new spell or winter, and a fresh endless winter is the one that the page opens on.

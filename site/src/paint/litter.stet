@@ -1,6 +1,7 @@
 // Seed on the snow, and specks in the air.
-import shading { Vec2, direction, random, sin, smoothstep, sqrt, srgb, vec2, white }
+import shading { Vec2, direction, mix, random, sin, smoothstep, sqrt, srgb, vec2, white }
 import ../scene/boughs
+import ../scene/heap
 import ../scene/lens { Lens }
 import ../scene/specks { Speck }
 import ./brush { Brush, Pose }
@@ -10,15 +11,14 @@ const sunflower = srgb(0x3c2a20)
 const spark = srgb(0xffb428)
 const down = srgb(0xffe488)
 
-const grains_per_meal = 5
 const golden_angle = 2.4
 const grain_bulk: Vec2 = vec2(0.35, 0.35)
 
 // The grains lie in a spiral, so a pile shrinks from its edge as it's eaten.
 pub fn pile(edit pen: Brush, place: Vec2, meals: Int, lens: Lens) {
-  for grain in 0..meals * grains_per_meal {
-    distance = sqrt(F32(grain)) * (0.22 + random(grain) * 0.26)
-    root = place + direction(F32(grain) * golden_angle + place.x) * vec2(1, 0.5) * distance
+  for grain in 0..meals * heap.grains_per_meal {
+    distance = sqrt(F32(grain)) * mix(0.22, heap.loosest, random(grain))
+    root = place + direction(F32(grain) * golden_angle + place.x) * heap.shape * distance
 
     // A pile may come to reach behind the spruce, as it grows or the window changes.
     if boughs.overlap(lens, root, bulk: grain_bulk) { continue }

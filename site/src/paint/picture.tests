@@ -81,12 +81,12 @@ pub fn is_clear_of_the_boughs(strokes: [Stroke], lens: Lens) -> Bool {
   })
 }
 
-const holly: List<Stroke> = plants.strokes().filter(stroke => {
-  stroke.root.x < 47 and stroke.root.y > 48
-})
+const holly: List<Stroke> =
+  plants.strokes().filter(stroke => { stroke.root.x < 47 and stroke.root.y > 48 })
 
 pub fn is_on_the_holly(place: Vec2, lens: Lens) -> Bool {
   holly.any(leaf => {
-    ends(leaf, lens).any(((middle, radius)) => (lens.project(place) - middle).length() < radius + 0.3)
+    ends(leaf, lens)
+      .any(((middle, radius)) => (lens.project(place) - middle).length() < radius + 0.3)
   })
 }

@@ -8,20 +8,19 @@ import ../rules/journal { Report }
 import ../rules/night { Forecast }
 import ../rules/spell { SpellNumber }
 import ../rules/winter { Event, Winter }
-import ./boughs
 import ./figure { Errand, Figure }
 import ./ground { Plot, Spot, between }
 import ./hawk { Hawk }
+import ./heap
 import ./lens { Lens }
 import ./rings
 import ./specks { Speck }
 
 const tick_seconds: F32 = 0.125
-const pile_reach: Vec2 = vec2(6, 3)
-
-// All but a few grains of a handful lie this near its middle.
-const handful_spread: Vec2 = vec2(3, 1.5)
 const grains_thrown = 30
+
+// Two distances in the picture are the same if they differ by less than this, as rounding may.
+const tie = 0.001
 
 // One hop through the snow. Its `heat` is 0.0 near cover, and rises to 1.0 in the open at dusk.
 pub data Track { from: Vec2, to: Vec2, heat: F32 }
@@ -157,8 +156,13 @@ pub fn World.scatter(edit self, aim: Vec2, lens: Lens) {
 
   claim if fails { identical(self, old self) }
 
-  place = landing(aim, lens)
-  if @pile_near(place) is some(id) {
+  // A handful that's aimed within a pile's reach never makes a new one.
+  claim if any id, _ in old @winter.field.sites { (old self).reaches(id, aim, lens) } {
+    every id, _ in @winter.field.sites { (old @winter.field.sites).has(id) }
+  }
+
+  place = if @pile_near(aim, lens) is none { heap.landing(aim, lens) } else { aim }
+  if @pile_near(place, lens) is some(id) {
     @winter.top_up(id)
   } else {
     @pile_places[@winter.add_pile(ground.exposure_at(place))] = place
@@ -166,13 +170,6 @@ pub fn World.scatter(edit self, aim: Vec2, lens: Lens) {
 
   @pile_places.retain((id, _) => @winter.field.sites.has(id))
   @burst(:grain, Spot { place }.raised(6), grains_thrown)
-}
-
-// Seed that's thrown at the sky or past an edge lands as near as it can, and any that would lie on
-// the spruce falls to its foot.
-fn landing(aim: Vec2, lens: Lens) -> Vec2 {
-  place = aim.max(pile_reach * 1.5).min(ground.size - pile_reach * 1.5)
-  if boughs.overlap(lens, place, spread: handful_spread) { ground.spruce_foot } else { place }
 }
 
 pub fn World.take_back(edit self) {
@@ -194,10 +191,24 @@ pub fn World.take_back(edit self) {
   specks.recall(edit @specks, :grain, grains_thrown)
 }
 
-fn World.pile_near(self, place: Vec2) -> SiteId? {
-  @winter.field.sites.keys().first_where(id => {
-    id is :pile(_) and (@place_of_pile(id) - place).length() < pile_reach.y
-  })
+fn World.reaches(self, id: SiteId, aim: Vec2, lens: Lens) -> Bool {
+  id is :pile(_) and heap.reaches(@place_of_pile(id), @winter.field.sites[id].stock, aim, lens)
+}
+
+// Of the piles that reach this place, the one whose middle is nearest in the picture. They come in
+// order of age, so a tie goes to the older.
+fn World.pile_near(self, place: Vec2, lens: Lens) -> SiteId? {
+  claim (result is none) == every id, _ in @winter.field.sites { not @reaches(id, place, lens) }
+  claim if result is some(id) { @winter.field.sites.has(id) and @reaches(id, place, lens) }
+
+  var nearest: SiteId? = none, least: F32 = 0
+  for id, _ in @winter.field.sites {
+    if not @reaches(id, place, lens) { continue }
+    distance = (lens.project(@place_of_pile(id)) - lens.project(place)).length()
+    if nearest is none or distance < least - tie { (nearest, least) = (id, distance) }
+  }
+
+  nearest
 }
 
 // A place for a handful that isn't aimed.
