@@ -124,3 +124,30 @@ test "a click within reach of two piles goes to the one whose middle is nearer" 
     expect sack(tab) == 14 and is_full(tab)
   }
 }
+
+// ## Drags
+
+const snow = css(".field canvas")
+
+// Presses the mouse at the first point, and lets go at the last.
+fn drag(tab: BrowserTab, path: [(F64, F64)]) {
+  for i, (x, y) in path {
+    tab.point_at(snow, x, y)
+    if i == 0 { tab.pointer_down() }
+  }
+
+  tab.pointer_up()
+}
+
+test "a drag throws nothing and gets no message, even if it comes back, but a wobble is a touch" {
+  set_time_limit(240s)
+  tab = open_screen()
+  drag(tab, [(300.0, 500.0), (700.0, 400.0)])
+  drag(tab, [(700.0, 400.0), (600.0, 400.0), (700.0, 400.0)])
+  expect sack(tab) == 20 and is_quiet(tab) and tab.is_disabled("Take it back")
+
+  drag(tab, [(500.0, 500.0), (504.0, 503.0)])
+  expect sack(tab) == 19
+  for _ in 0..3 { touch(tab, 504.0, 503.0) }
+  expect sack(tab) == 17 and is_full(tab)
+}
