@@ -1,6 +1,9 @@
 // Where a handful goes, as the page shows it.
-import test_tabs { BrowserTab, TestColor, css }
-import ./tabs { color, look_after, open_field, open_page, open_phone_field, shows, tap, touch }
+import random
+import test_tabs { BrowserTab, TestColor, css, wait }
+import ./tabs {
+  color, look_after, open_field, open_page, open_phone, open_phone_field, shows, tap, touch,
+}
 
 with test_tabs
 
@@ -150,4 +153,61 @@ test "a drag throws nothing and gets no message, even if it comes back, but a wo
   expect sack(tab) == 19
   for _ in 0..3 { touch(tab, 504.0, 503.0) }
   expect sack(tab) == 17 and is_full(tab)
+}
+
+fn slide(tab: BrowserTab, path: [(F64, F64)]) {
+  for i, (x, y) in path {
+    if i == 0 { tab.finger_down(snow, x, y) } else { tab.finger_move(snow, x, y) }
+  }
+
+  tab.finger_up()
+}
+
+test "by mouse or finger, a press throws a handful just if it never strays more than 10 pixels" {
+  set_time_limit(480s)
+  tab = open_phone(1280, 784)
+  tab.click("Pause")
+  is_finger = each(false, true)
+  var rng = random.new(1)
+  var wanders: List<List<(Int, Int)>> = [
+    [(6, 8)],
+    [(0, 11)],
+    [(-10, 0), (10, 0)],
+    [(6, 0), (12, 0)],
+    [(8, 8), (0, 0)],
+  ]
+  for _ in 0..30 {
+    wanders.push(List.filled_by(rng.between(1, 3), _ => (rng.between(-10, 10), rng.between(-9, 9))))
+  }
+
+  for wander in wanders {
+    path = [(500.0, 500.0)] + wander.map(((x, y)) => (F64(500 + x), F64(500 + y)))
+    if is_finger { slide(tab, path) } else { drag(tab, path) }
+    is_touch = wander.all(((x, y)) => x * x + y * y <= 100)
+    expect tab.is_enabled("Take it back") == is_touch and is_quiet(tab)
+    if is_touch { tab.click("Take it back") }
+  }
+}
+
+test "a drag off the field and back, or onto a full pile, gets no message, and the keys still work" {
+  set_time_limit(240s)
+  tab = open_screen()
+  for _ in 0..3 { touch(tab, 955.0, 600.0) }
+  drag(tab, [(700.0, 600.0), (955.0, 600.0)])
+  tab.pointer_down()
+  tab.hover(css("h1"))
+  tab.point_at(snow, 955.0, 600.0)
+  tab.pointer_up()
+  expect sack(tab) == 17 and is_quiet(tab)
+
+  tab.press_in(snow, "enter")
+  expect sack(tab) == 16
+}
+
+test "a finger scrolls the page from the field, and throws nothing" {
+  set_time_limit(960s)
+  tab = pause_in_a_spell(open_phone_field())
+  slide(tab, [(160.0, 260.0), (160.0, 230.0), (160.0, 160.0), (160.0, 150.0)])
+  wait(1s)
+  expect tab.bounding_box(snow).y < -50.0 and sack(tab) == 20 and is_quiet(tab)
 }
