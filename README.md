@@ -2,7 +2,7 @@
 
 Twenty-four small birds have one short winter day to put on the fat that the night will burn. Hedges are safe and meager, clearings are rich and unreliable, and a heavy bird is easier for a hawk to catch. Every quarter of an hour, each bird plans backward from sunset, from its own experience. Their tracks are blue near cover, and burn from violet to orange in the open as the light runs out. A day and a night take two minutes.
 
-- **Touch the snow** to scatter seed. It's safe beside a hedge, and a lure in the open. With a keyboard, Tab to the field, aim with the arrows and press Enter. A handful is 20 meals. One that would make a ninth pile, or take a pile past 60 meals, is refused whole, and the page says why.
+- **Touch the snow** to scatter seed. It's safe beside a hedge, and a lure in the open. A press that ever strays more than 10 pixels from where it began is a drag, by mouse or finger, which throws nothing and gets no message. A finger can scroll the page from the field. With a keyboard, Tab to the field, aim with the arrows and press Enter. A handful is 20 meals. One that would make a ninth pile, or take a pile past 60 meals, is refused whole, and the page says why.
 - **Touch a pile** to add to it. A handful that's aimed within its reach, in any way, tops it up or is refused. The reach is an oval a little wider than the seed. On a field of 160 by 80 paces, it goes 1 + 0.48 × √(5 × meals) paces to each side and half as far up and down, but never less than 3 in any direction. At 1280 by 784, that's 35, 47 and 56 pixels to each side for 20, 40 and 60 meals. Within reach of two piles, a handful goes to the one whose middle is nearer in the picture, even if it's full, and a tie goes to the older.
 - **Seed never lies in the spruce.** A handful that would lie on the boughs falls to the snow at the foot of the trunk. It's as exposed as any seed there, and the usual limits apply at that spot. No pile, and no bird that stands at one, is drawn on the boughs in any window, so a hawk never takes a bird that's shown standing in the tree.
 - **Take it back** undoes the last handful that landed, once, by day, by night or while paused. Its 20 meals leave its pile, which goes if that leaves none, and the journal doesn't count it. No other pile changes, and no bird's fat. A bird that had chosen a pile which goes finds nothing there, and pays for its turn. It's too late once the birds have left fewer than 20 meals in that pile, or a dawn has written the handful in the journal. The button is disabled when there's none to take back, and pressing it moves the focus to "Scatter seed".
@@ -107,7 +107,7 @@ Some things are checked as the page runs instead, and would stop it if they fail
 - That no seed, and no standing bird that a hawk could take, is drawn on the boughs, for handfuls thrown all over and round the tree and seen in seven shapes of window. That a handful falls to the trunk's foot if it's on the boughs, and stays if it's a bird's length clear of them.
 - That the controls are clear of the field in windows from a small phone's to a wide screen's, and that the whole roost is in a picture of any shape.
 - That the map's hours and grams are in their places, and large enough to read on a small phone.
-- That a click, a tap or the keyboard puts seed where it's aimed, and that a right click or a stray drag puts none.
+- That a click, a tap or the keyboard puts seed where it's aimed, that a right click or a drag puts none, and that a finger can still scroll the page.
 
 ## Choices
 

@@ -189,7 +189,7 @@ test "by mouse or finger, a press throws a handful just if it never strays more 
   }
 }
 
-test "a drag off the field and back, or onto a full pile, gets no message, and the keys still work" {
+test "a drag off the field and back, or onto a full pile, gets no message, and holds nothing up" {
   set_time_limit(240s)
   tab = open_screen()
   for _ in 0..3 { touch(tab, 955.0, 600.0) }
@@ -202,6 +202,10 @@ test "a drag off the field and back, or onto a full pile, gets no message, and t
 
   tab.press_in(snow, "enter")
   expect sack(tab) == 16
+
+  // This is how a screen reader clicks.
+  tab.fire_event(snow, "click")
+  expect sack(tab) == 15
 }
 
 test "a finger scrolls the page from the field, and throws nothing" {
@@ -210,4 +214,6 @@ test "a finger scrolls the page from the field, and throws nothing" {
   slide(tab, [(160.0, 260.0), (160.0, 230.0), (160.0, 160.0), (160.0, 150.0)])
   wait(1s)
   expect tab.bounding_box(snow).y < -50.0 and sack(tab) == 20 and is_quiet(tab)
+  tab.fire_event(snow, "click")
+  expect sack(tab) == 19
 }

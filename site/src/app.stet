@@ -53,6 +53,9 @@ view Page() {
           tabindex="0"
           aria-label="A snowy field with an old spruce, three hedges and three clearings, where a flock of small birds feeds. The arrow keys aim, and Enter scatters seed."
           on.mount={@screen = element}
+          on.pointerdown={play.make_contact(event)}
+          on.pointermove={play.track(event)}
+          on.pointercancel={play.lose_contact()}
           on.click={play.touch(event)}
           on.keydown={play.press(event)}
         ></canvas>

@@ -26,6 +26,11 @@ pub table Pace | label: Str | speed: F64 {
 pub data Aim { left: Int, top: Int }
 const aim_step = 5
 
+// A press on the field, and where it began. It's a drag once it has strayed more than
+// `most_wobble` pixels from there.
+data Contact { pointer: Int, x: F64, y: F64, is_drag: Bool = false }
+const most_wobble = 10.0
+
 const endless_seed = 2
 
 pub var world = World(endless_seed)
@@ -33,6 +38,7 @@ pub var bests = Bests()
 pub var followed: Seat = 0
 pub var pace = Pace.normal
 pub var aim = Aim { left: 50, top: 60 }
+var contact: Contact? = none
 
 pub live end = ending.of(@world.winter)
 
@@ -62,7 +68,25 @@ action tell(news: News) {
   _ = await toasts.show_with_button(words.tell(news), "OK", duration: 5s)
 }
 
-pub fn touch(event: PointerEvent) { scatter_at(event.x / event.width, event.y / event.height) }
+pub fn make_contact(event: PointerEvent) {
+  @contact = Contact { pointer: event.id, x: event.x, y: event.y }
+}
+
+pub fn track(event: PointerEvent) {
+  if edit @contact is some(held) and held.pointer == event.id {
+    (across, down) = (event.x - held.x, event.y - held.y)
+    if across * across + down * down > most_wobble * most_wobble { held.is_drag = true }
+  }
+}
+
+// The browser has taken the press over to scroll, and will send no click.
+pub fn lose_contact() { @contact = none }
+
+// A drag ends with a click too, and a screen reader may click with no press at all.
+pub fn touch(event: PointerEvent) {
+  if @contact.take() is some(held) and held.is_drag { return }
+  scatter_at(event.x / event.width, event.y / event.height)
+}
 
 // The arrows move the aim over the snow, and Enter or the space bar scatters seed there.
 pub fn press(event: KeyEvent) {
