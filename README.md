@@ -8,7 +8,7 @@ Twenty-four small birds have one short winter day to put on the fat that the nig
 - **Take it back** undoes the last handful that landed, once, by day, by night or while paused. Its 20 meals leave its pile, which goes if that leaves none, and the journal doesn't count it. No other pile changes, and no bird's fat. A bird that had chosen a pile which goes finds nothing there, and pays for its turn. It's too late once the birds have left fewer than 20 meals in that pile, or a dawn has written the handful in the journal. The button is disabled when there's none to take back, and pressing it moves the focus to "Scatter seed".
 - **Send a hawk.** One also comes unasked now and then.
 - **Change the forecast,** and every bird plans for it at its next turn.
-- **Pick a bird's name** to follow it, and see a map of its plan. The bar under a name turns gold once the bird has its target, or at night, enough for the worst that the rest of the night could cost. A lost bird's bar is empty, though following it still gives the fat that it died with. At night, the map's dot stays at the fat that the bird roosted with, until its next turn.
+- **Pick a bird's name** to follow it, and see a map of its plan. The bar under a name turns gold once the bird has its target, or at night, enough for the worst that the rest of the night could cost. A lost bird's bar is empty, though following it still gives the fat that it died with. At night, the map's dot stays at the fat that the bird roosted with, until its next turn. When a newcomer takes the place of the followed bird, the notebook follows the newcomer, and says whose place it took and how that bird died. The line stays until a name is picked, the next dawn comes, or another spell or winter begins.
 - **Read the journal.** Each dawn adds a line: the day, the forecast at nightfall and the real chill, the handfuls that landed and weren't taken back, the meals of seed eaten, the hawks that came, the names of the birds caught and starved, and how many saw the dawn. A line never changes, and the endless winter keeps its last ten.
 - **Start a cold spell,** and see one flock through it. The page opens on an endless winter, and asks before it abandons a spell for a fresh one.
 
@@ -82,6 +82,7 @@ Three limits apply to all of these:
 - **Nothing that the viewer does changes a spell's weather or sunrise clearings.** Its number settles each forecast, each night's real chill and each sunrise's clearings, and the chill is within 4 °C of the forecast. It starts with 24 living birds. That they're the same birds at every attempt is only tested.
 - **Every spell has two forecasts of −26 °C or colder and two of −14 °C or milder,** and none repeats the five of the spell before. Spell 1's own five are only tested.
 - **Every journal line adds up.** The birds lost and those that saw the dawn come to the birds that began the day. Each death is recorded with its name, cause and time. A line has the forecast at nightfall, the real chill, the handfuls that landed and weren't taken back, and the meals of seed eaten. Counting hawks, and finding a followed bird's death in the journal, are only tested.
+- **A newcomer's arrival is always told,** with its name, the lost bird's, and whether the hawk took that one. When the notebook shows this is only tested.
 - **A line never changes.** Only a dawn touches the journal. It adds one line, and drops the oldest if there were ten.
 - **A spell ends just when its journal has five lines, or one with no survivor.** No newcomer arrives in it. Those that came through, were caught and starved add up to 24. After the end, nothing changes the birds, the snow or the clock.
 - **Recording an ending keeps the greater of its score and that spell's best,** and touches no other spell's. That each ending is recorded, and no abandoned attempt, is only tested.

@@ -50,6 +50,7 @@ dialog { background: #1a2550; }
 aside { --gap: 0.8rem; box-sizing: border-box; width: 320px; padding: 1rem 1.1rem; overflow-y: auto; background: #111934; }
 aside h1 { font-size: 1.5rem; font-weight: 500; }
 .notebook { --gap: 0.4rem; }
+.arrival { color: #ffd23c; }
 .doing { min-height: 3em; }
 .kind-roost { --kind: #2b5a58; }
 .kind-hedge { --kind: #4f7fd8; }

@@ -8,6 +8,7 @@ import ./rules/ending { Bests }
 import ./rules/field { Refusal }
 import ./rules/night { Forecast }
 import ./rules/spell { SpellNumber }
+import ./rules/winter { Arrival }
 import ./scene/lens { Lens }
 import ./scene/world { News, World }
 import ./views/words
@@ -36,11 +37,16 @@ const endless_seed = 2
 pub var world = World(endless_seed)
 pub var bests = Bests()
 pub var followed: Seat = 0
+var picked_on_day = 1
 pub var pace = Pace.normal
 pub var aim = Aim { left: 50, top: 60 }
 var contact: Contact? = none
 
 pub live end = ending.of(@world.winter)
+
+// The newcomer that took the followed bird's place at dawn, unless a name has been picked since.
+pub live arrival: Arrival? =
+  if @picked_on_day < @world.winter.today.day { @world.arrivals.get(@followed) } else { none }
 
 task keep_time {
   var last_frame = await Window.next_frame()
@@ -143,7 +149,10 @@ pub fn set_forecast(forecast: Forecast) { @world.set_forecast(forecast) }
 
 pub fn set_pace(chosen: Pace) { @pace = chosen }
 
-pub fn follow(seat: Seat) { @followed = seat }
+pub fn follow(seat: Seat) {
+  @followed = seat
+  @picked_on_day = @world.winter.today.day
+}
 
 pub fn start_spell(number: SpellNumber) { begin(World.of_spell(number)) }
 
@@ -166,6 +175,7 @@ fn begin(take fresh: World) {
   tell.stop()
   explain.stop()
   @world = fresh
+  @picked_on_day = 1
 
   // The ending's buttons go with it, and on a phone the field may be out of sight above them.
   Window.focus("spell-button")

@@ -7,7 +7,7 @@ import ./experience { alarm_turns }
 import ./fat { Fat }
 import ./field { Clearings, Field, Refusal, SiteId, handful }
 import ./habitat { Exposure, Turn, turns_per_day }
-import ./journal { Journal, Loss, Report }
+import ./journal { Cause, Journal, Loss, Report }
 import ./names
 import ./night { Forecast, max_surprise }
 import ./spell { Handfuls, Spell, SpellNumber, flock_stream, full_sack, spell_days }
@@ -21,8 +21,11 @@ pub type Event =
   | fled(Seat)
   | retired(Seat)
   | starved(Seat)
-  | arrived(Seat)
+  | arrived(Seat, Arrival)
   | dawned(Report)
+
+// A newcomer, the lost bird whose seat it took, and how that one died.
+pub data Arrival { name: Text, in_place_of: Text, cause: Cause }
 
 // Seed can't be scattered once a spell has ended.
 pub data SpellIsOver {}
@@ -264,9 +267,12 @@ pub fn Winter.advance(edit self) -> List<Event> {
   }
 
   // The dead stay as they are, until a newcomer takes the seat at an endless winter's dawn.
+  // That's always told, with both of their names and how the bird was lost.
   claim every seat, was in old @birds {
     if not was.is_alive() {
-      @birds[seat] == was or (@tick == 0 and @spell is none and result.has(:arrived(seat)))
+      cause: Cause = if was.activity == :caught { :caught } else { :starved }
+      arrival = Arrival { name: @birds[seat].name, in_place_of: was.name, cause }
+      @birds[seat] == was or (@tick == 0 and @spell is none and result.has(:arrived(seat, arrival)))
     }
   }
 
@@ -429,9 +435,15 @@ fn Winter.break_day(edit self, edit events: List<Event>) {
       @birds[seat].greet_dawn(edit @rng)
     } else if room > 0 {
       room -= 1
-      @birds[seat] = newcomer(@birds, @arrivals, @forecast, edit @rng)
+      successor = newcomer(@birds, @arrivals, @forecast, edit @rng)
+      lost = replace(edit @birds[seat], successor)
       @arrivals += 1
-      events.push(:arrived(seat))
+      cause: Cause = if lost.activity == :caught { :caught } else { :starved }
+      events.push(:arrived(seat, Arrival {
+        name: @birds[seat].name,
+        in_place_of: lost.name,
+        cause,
+      }))
     }
   }
 

@@ -95,12 +95,16 @@ test "a hawk catches a bird as often as its weight and its place say" {
   expect (winter.today.names(:caught).size - 4 * (100 + 3 * quarry.fat())).abs() < 100
 }
 
+fn has_arrived(seat: Seat, events: [Event]) -> Bool {
+  events.any(event => event is :arrived(taken, _) and taken == seat)
+}
+
 fn check_one_tick(edit winter: Winter) {
   before = winter.birds.map(member => member.fat())
   events = winter.advance()
   for seat, member in winter.birds {
     has_eaten = events.any(event => event is :ate(eater, _) and eater == seat)
-    expect member.fat() <= before[seat] or has_eaten or events.has(:arrived(seat))
+    expect member.fat() <= before[seat] or has_eaten or has_arrived(seat, events)
     if events.has(:chose(seat)) {
       expect member.plan.from == (winter.tick - 1) / 24
       expect member.plan.outlook.forecast == winter.forecast
@@ -195,7 +199,7 @@ fn glimpse(winter: Winter) -> List<Glimpse> {
 fn check_events(before: [Glimpse], winter: Winter, events: [Event], is_alarm: Bool) {
   for seat, was in before {
     member = winter.birds[seat]
-    if events.has(:arrived(seat)) {
+    if has_arrived(seat, events) {
       expect not was.is_alive and 14 <= member.fat() <= 40
       expect winter.birds.count(other => other.name == member.name) == 1
       continue

@@ -7,7 +7,7 @@ import ../rules/field { Refusal, SiteId, handful }
 import ../rules/journal { Report }
 import ../rules/night { Forecast }
 import ../rules/spell { SpellNumber }
-import ../rules/winter { Event, Winter }
+import ../rules/winter { Arrival, Event, Winter }
 import ./figure { Errand, Figure }
 import ./ground { Plot, Spot, between }
 import ./hawk { Hawk }
@@ -28,7 +28,7 @@ pub data Track { from: Vec2, to: Vec2, heat: F32 }
 pub type News = caught(name: Text, load: Fat) | escaped(name: Text) | dawned(Report)
 
 // There's a figure for each seat in the flock. `into_tick` runs from 0.0 to 1.0 between one tick of
-// the rules and the next.
+// the rules and the next. `arrivals` has the newcomers that came at the last dawn.
 pub type World {
   pub readonly winter: Winter,
   pub readonly figures: List<Figure>,
@@ -36,6 +36,7 @@ pub type World {
   pub readonly specks: List<Speck> = [],
   pub readonly hawk: Hawk? = none,
   pub readonly time: F64 = 0.0,
+  pub readonly arrivals: Map<Seat, Arrival> = Map(),
   pile_places: Map<SiteId, Vec2> = Map(),
   news: List<News> = [],
   until_wild_hawk: F32 = 64,
@@ -95,12 +96,14 @@ fn World.act_out(edit self, event: Event) {
     :retired(seat) => @send(seat, :sit(ground.perch(seat)))
     :fled(seat) => @flee(seat)
     :starved(seat) => @send(seat, :die)
-    :arrived(seat) => {
+    :arrived(seat, arrival) => {
+      @arrivals[seat] = arrival
       beyond_the_edge = Spot { place: vec2(-8, between(10, 60, edit @rng)), lift: vec2(0, 20) }
       @figures[seat] = Figure(beyond_the_edge, @winter.birds[seat].fat())
     }
     :dawned(report) => {
       @tracks.clear()
+      @arrivals.clear()
       @news.push(:dawned(report))
     }
     :ate(seat, meal) => @burst(:crumb, @figures[seat].spot().raised(2), meal / 3)

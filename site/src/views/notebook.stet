@@ -31,6 +31,7 @@ pub view Notebook() {
 
   <section class="notebook stack">
     <h2>"{@member.name} · {words.grams(@member.fat())} of fat"</h2>
+    if play.arrival is some(arrival) { <p class="arrival">"{words.introduce(arrival)}"</p> }
     <p class="doing">
       match play.world.winter.loss_of(play.followed) {
         some((day, loss)) => "{words.mourn(day, loss)}"

@@ -4,6 +4,7 @@ import ../rules/fat { Fat }
 import ../rules/field { Refusal, handful, largest_pile, max_piles }
 import ../rules/journal { Loss }
 import ../rules/spell { full_sack }
+import ../rules/winter { Arrival }
 import ../scene/world { News }
 
 pub fn grams(amount: Fat) -> Text { "{amount / 100}.{(amount % 100).zero_pad(2)} g" }
@@ -36,6 +37,15 @@ pub fn mourn(day: Int, loss: Loss) -> Text {
 
   date = if loss.tick < clock.day_ticks { "on Day {day}" } else { "in the night after Day {day}" }
   "{how} {date}, at {clock.label(loss.tick)}."
+}
+
+pub fn introduce(arrival: Arrival) -> Text {
+  fate = match arrival.cause {
+    :caught => "was taken by the hawk"
+    :starved => "ran out of fat"
+  }
+
+  "{arrival.name} came in place of {arrival.in_place_of}, who {fate}."
 }
 
 pub fn explain(refusal: Refusal) -> Text {
