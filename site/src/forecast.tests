@@ -1,5 +1,5 @@
 // What a screen reader is given for the forecast's slider.
-import test_tabs { BrowserTab }
+import test_tabs { BrowserTab, css }
 import ./tabs { open_page, wait_for }
 
 with test_tabs
@@ -23,4 +23,13 @@ test "a screen reader is given the slider's temperature, in either kind of winte
   expect spoken(tab) == "−12 °C"
   wait_for(tab, "Day 2")
   expect spoken(tab) == "−20 °C"
+}
+
+test "wherever the slider is, a screen reader is given the temperature that's shown" {
+  tab = open_page()
+  tab.click("Pause")
+  for position in 0..=30 {
+    tab.type(slider, "{position}")
+    expect tab.has_text(css(".forecast span"), "Forecast {spoken(tab)} · target")
+  }
 }
