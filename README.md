@@ -7,7 +7,7 @@ Twenty-four small birds have one short winter day to put on the fat that the nig
 - **Seed never lies in the spruce.** A handful that would lie on the boughs falls to the snow at the foot of the trunk. It's as exposed as any seed there, and the usual limits apply at that spot. No pile, and no bird that stands at one, is drawn on the boughs in any window, so a hawk never takes a bird that's shown standing in the tree.
 - **Take it back** undoes the last handful that landed, once, by day, by night or while paused. Its 20 meals leave its pile, which goes if that leaves none, and the journal doesn't count it. No other pile changes, and no bird's fat. A bird that had chosen a pile which goes finds nothing there, and pays for its turn. It's too late once the birds have left fewer than 20 meals in that pile, or a dawn has written the handful in the journal. The button is disabled when there's none to take back, and pressing it moves the focus to "Scatter seed".
 - **Send a hawk.** One also comes unasked now and then.
-- **Change the forecast,** and every bird plans for it at its next turn.
+- **Change the forecast,** and every bird plans for it at its next turn. A screen reader is given the slider's value as the temperature that's shown, such as "−12 °C".
 - **Pick a bird's name** to follow it, and see a map of its plan. The bar under a name turns gold once the bird has its target, or at night, enough for the worst that the rest of the night could cost. A lost bird's bar is empty, though following it still gives the fat that it died with. At night, the map's dot stays at the fat that the bird roosted with, until its next turn. When a newcomer takes the place of the followed bird, the notebook follows the newcomer, and says whose place it took and how that bird died. The line stays until a name is picked, the next dawn comes, or another spell or winter begins.
 - **Read the journal.** Each dawn adds a line: the day, the forecast at nightfall and the real chill, the handfuls that landed and weren't taken back, the meals of seed eaten, the hawks that came, the names of the birds caught and starved, and how many saw the dawn. A line never changes, and the endless winter keeps its last ten.
 - **Start a cold spell,** and see one flock through it. The page opens on an endless winter, and asks before it abandons a spell for a fresh one.

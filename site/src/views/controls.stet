@@ -25,6 +25,7 @@ pub view Controls() {
       <input
         type="range"
         aria-label="Forecast chill"
+        aria-valuetext={words.temperature(@forecast)}
         min="0"
         max={night.coldest_forecast}
         value={@forecast}
