@@ -14,13 +14,6 @@ Twenty-four small birds have one short winter day to put on the fat that the nig
 
 Dawns, hawks and refused handfuls each get a message, which goes after five seconds or when it's dismissed. Every message is about the spell or winter on the page, so they all go when another begins. Asking to leave and then keeping going withdraws none. On a phone with the page at its top, no message covers the clock, the forecasts, the sack or the controls, and in no window does one cover the ending's figures or buttons. In any window, older messages give way before they cover a control.
 
-## Open questions
-
-Taking back a handful meets two older rules, and in both places the older rule is kept and the button is disabled.
-
-- **What if birds have eaten some of it?** With fewer than 20 meals in its pile, 20 can't leave the snow, and a whole handful in the sack would make more than 400. Birds eat a pile's older seed first, so a top-up can be taken back for as long as the pile has 20. The endless winter does the same.
-- **What if a dawn has passed?** The handful is then in a line of the journal, which never changes, so the journal couldn't stop counting it.
-
 ## A cold spell
 
 - It's five days and nights, from 08:00 on Day 1, with 24 new birds, untouched snow and an empty journal. No newcomers arrive. Following a lost bird tells when and how it died.
@@ -100,12 +93,14 @@ Some things are checked as the page runs instead, and would stop it if they fail
 - Taking back a handful on the page: when the button is disabled, the focus, the bare snow, and the controls on a 320 by 568 phone.
 - That every message goes when a spell or a winter begins. The compiler only checks that each is shown in a way that can be withdrawn.
 - That the newest message can be read whole, and that none covers the clock, the controls, the buttons of the question about leaving or the ending, in windows from a small phone's, upright or sideways, to a wide screen's.
+- That the notebook says whose place a newcomer took, and for how long, through a week of bitter days. That the slider gives its temperature at every position. No real screen reader has been tried.
 - That the map's dot stays put all night.
 - That birds learn and forget, that caution gives way to gambles, and that the cold sends more of them into the open.
 - That the scene runs eight ticks a second and does nothing more to the rules, and sends each bird where they have it, through two days of a viewer's meddling.
 - The picture. Page tests look for the sky, snow, plants, shadows, birds, tracks, seed, hawk, falling snow, flying grain, stars, aurora and the followed bird's marker, and lose the GPU and get it back. They read the page's text, each fat bar by day and at each watch of the night, and every cell of one bird's map. The specks from meals and strikes are tested in the scene, and not in the picture.
 - That the birds which have landed at a pile hide neither each other nor the seed, for any cluster of piles and any shape of window.
 - That no seed, and no standing bird that a hawk could take, is drawn on the boughs, for handfuls thrown all over and round the tree and seen in seven shapes of window. That a handful falls to the trunk's foot if it's on the boughs, and stays if it's a bird's length clear of them.
+- That a handful aimed at any grain that's drawn goes to that pile or a nearer one, the reach at each size of pile, and ties.
 - That the controls are clear of the field in windows from a small phone's to a wide screen's, and that the whole roost is in a picture of any shape.
 - That the map's hours and grams are in their places, and large enough to read on a small phone.
 - That a click, a tap or the keyboard puts seed where it's aimed, that a right click or a drag puts none, and that a finger can still scroll the page.
@@ -125,6 +120,10 @@ Some things are checked as the page runs instead, and would stop it if they fail
 - Flying between places costs nothing extra. In the endless winter, up to four newcomers replace the lost at each dawn.
 - Time stands still while the page asks about abandoning a spell. A spell that's over is left with no question. The pace carries over to each new spell or winter, and a fresh endless winter is the one that the page opens on.
 - Each message has an OK button as well as its ×, since only such a toast can be withdrawn. A phone shows just the newest, under the clock and with no ×, and an older one that it hid comes back if it has time left. Elsewhere, three pieces of news and a refusal can show at once, and the oldest give way in the same manner where the longest messages wouldn't all fit over the field. At the ending, a message lies over the top of the journal on a narrow screen. On a wider one it lies over the page's title, as it always does if that window is low.
+- A handful can't be taken back once its pile has fewer than 20 meals, since 20 couldn't leave the snow, and a whole handful in the sack would make more than 400. Birds eat a pile's older seed first, so a top-up can be taken back for as long as the pile has 20. The endless winter does the same.
+- Nor can it be taken back after a dawn. It's then in a line of the journal, which never changes.
+- A touch on the sky lands on the nearest snow, and falls to the trunk's foot if that's behind the spruce.
+- A double click or a held Enter throws more than once.
 - Taking back a handful puts away a refusal's message, which may no longer be true, and that handful's grain if it's still in the air. If a top-up is all that's left of a pile, the pile goes with it. When a bird or a dawn disables the button, the focus isn't moved, since an Enter that came just too late would then scatter seed.
 - After spell 1, the fifth forecast is from −15 to −24 °C, and the five come in any order.
 - Only a spell tells when a lost bird died, as the clock read then. From nightfall to dawn it says "in the night after Day 1", though the clock still reads Day 1. The journal names the lost in the order that they died.
