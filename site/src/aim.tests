@@ -217,3 +217,17 @@ test "a finger scrolls the page from the field, and throws nothing" {
   tab.fire_event(snow, "click")
   expect sack(tab) == 19
 }
+
+test "a double click throws twice, a held Enter keeps throwing, and a touch on the sky lands" {
+  set_time_limit(240s)
+  tab = open_screen()
+  tab.point_at(snow, 500.0, 600.0)
+  tab.double_click(snow)
+  expect sack(tab) == 18
+  tab.key_down("enter")
+  tab.key_repeat("enter")
+  tab.key_up("enter")
+  expect sack(tab) == 16
+  touch(tab, 600.0, 60.0)
+  expect sack(tab) == 15 and is_quiet(tab)
+}

@@ -244,6 +244,7 @@ test "whatever the viewer does for two days, each bird is shown where the rules 
     meddle(edit world, edit rng)
     run(edit world, 0.1)
     for seat in clock.seats { check_figure(world, seat) }
+    check_quarry(world)
     expect world.piles().size <= 8
   }
 }
@@ -620,6 +621,14 @@ fn is_clear_of_the_spruce(bird: Figure) -> Bool {
   picture.windows.all(lens => picture.is_clear_of_the_boughs(strokes, lens))
 }
 
+// No bird that a hawk could take is standing on the boughs.
+fn check_quarry(world: World) {
+  for seat, bird in world.winter.birds {
+    shown = world.figures[seat]
+    if bird.is_in_view() { expect is_in_the_air(shown) or is_clear_of_the_spruce(shown) }
+  }
+}
+
 type Aims = List<(u8, u8)> where 1 <= it.size <= 4
 
 test "wherever seed is thrown, no window has it on the boughs, or a bird that a hawk could take" (
@@ -637,10 +646,7 @@ test "wherever seed is thrown, no window has it on the boughs, or a bird that a 
 
   for _ in 0..60 {
     run(edit world, 0.1)
-    for seat, bird in world.winter.birds {
-      shown = world.figures[seat]
-      if bird.is_in_view() { expect is_in_the_air(shown) or is_clear_of_the_spruce(shown) }
-    }
+    check_quarry(world)
   }
 }
 
