@@ -45,8 +45,11 @@ var contact: Contact? = none
 pub live end = ending.of(@world.winter)
 
 // The newcomer that took the followed bird's place at dawn, unless a name has been picked since.
-pub live arrival: Arrival? =
-  if @picked_on_day < @world.winter.today.day { @world.arrivals.get(@followed) } else { none }
+pub live arrival: Arrival? = if @picked_on_day < @world.winter.today.day {
+  @world.arrivals.get(@followed)
+} else {
+  none
+}
 
 task keep_time {
   var last_frame = await Window.next_frame()
