@@ -1,13 +1,14 @@
-import test_tabs { BrowserTab, TestColor, css, open_tab, wait }
+import test_tabs { BrowserTab, TestColor, css, wait }
 import ./rules/plan { Plan }
 import ./rules/winter { Winter }
-import ./tabs { brightness, color, look_after, open_field, read_journal, shows }
+import ./pixels { Area, brightness, color, is_bare, is_brown, look_after, shows, shows_seed }
+import ./tabs { canvas, open_page, read_journal, tap, touch, wait_for }
 
 with test_tabs
 
 test "the snow is blue under a blue sky by day, the west is red at sunset, and night is dark" {
   set_time_limit(1920s)
-  tab = open_field()
+  tab = open_page(has_gpu: true)
   look_after(tab, 25s)
   expect tab.texts(css(".clock")) == ["Day 1 · 10:00"]
   (sky, snow) = (color(tab, 900.0, 10.0), color(tab, 480.0, 620.0))
@@ -23,17 +24,16 @@ test "the snow is blue under a blue sky by day, the west is red at sunset, and n
 }
 
 test "a browser with no GPU is told so" {
-  tab = open_tab("/")
+  tab = open_page()
   wait(100ms)
   expect tab.is_visible("This page needs WebGPU to draw the field.")
 }
 
 fn is_evergreen(seen: TestColor) -> Bool { seen.g > seen.r + 15 and brightness(seen) < 80 }
-fn is_brown(seen: TestColor) -> Bool { seen.r > seen.b and seen.r < 215 }
 
 test "each landmark stands in its place, and the morning sun casts its shadow to the right" {
   set_time_limit(1920s)
-  tab = open_field()
+  tab = open_page(has_gpu: true)
   look_after(tab, 12s)
   expect shows(tab, (130, 150, 160, 170), is_evergreen)
   expect shows(tab, (100, 525, 160, 540), is_evergreen)
@@ -56,7 +56,7 @@ const stubble = (400, 480, 660, 620)
 
 test "birds and their tracks go from the hedges to the open, and the night clears the snow" {
   set_time_limit(1920s)
-  tab = open_field()
+  tab = open_page(has_gpu: true)
   look_after(tab, 8s)
   expect shows(tab, under_the_holly, is_bird)
   expect shows(tab, under_the_holly, is_early_track, spacing: 3)
@@ -72,43 +72,38 @@ test "birds and their tracks go from the hedges to the open, and the night clear
 
 test "seed lands where the snow is touched" {
   set_time_limit(1920s)
-  tab = open_field()
+  tab = open_page(has_gpu: true)
   look_after(tab, 1s)
-  expect not shows(tab, (790, 595, 810, 605), is_brown, spacing: 2)
-  tab.point_at(css(".field canvas"), 800.0, 600.0)
-  tab.pointer_down()
-  tab.pointer_up()
+  expect is_bare(tab, (790, 595, 810, 605))
+  touch(tab, 800.0, 600.0)
   look_after(tab, 1s)
-  expect shows(tab, (790, 595, 810, 605), is_brown, spacing: 2)
+  expect shows_seed(tab, (790, 595, 810, 605))
 }
 
-fn has_seed(tab: BrowserTab, x: Int, y: Int) -> Bool {
-  shows(tab, (x - 10, y - 4, x + 10, y + 4), is_brown, spacing: 2)
-}
+fn around(x: Int, y: Int) -> Area { (x - 10, y - 4, x + 10, y + 4) }
 
 test "a tap scatters seed, but a right click doesn't, nor does a drag that ends on the snow" {
   set_time_limit(1920s)
-  (tab, field) = (open_field(), css(".field canvas"))
-  tab.click("Pause")
-  tab.finger_down(field, 400.0, 660.0)
-  tab.finger_up()
+  tab = open_page(start: :paused, has_gpu: true)
+  tap(tab, 400.0, 660.0)
 
-  tab.point_at(field, 500.0, 660.0)
-  tab.right_click(field)
+  tab.point_at(canvas, 500.0, 660.0)
+  tab.right_click(canvas)
   for (start, x) in [("Send a hawk", 600.0), (css("h1"), 700.0)] {
     tab.hover(start)
     tab.pointer_down()
-    tab.point_at(field, x, 660.0)
+    tab.point_at(canvas, x, 660.0)
     tab.pointer_up()
   }
 
   look_after(tab, 0s)
-  expect [400, 500, 600, 700].filter(x => has_seed(tab, x, 660)) == [400]
+  expect shows_seed(tab, around(400, 660))
+  for x in [500, 600, 700] { expect is_bare(tab, around(x, 660)) }
 }
 
 test "the keyboard alone can put seed in a chosen place, which a ring marks" {
   set_time_limit(1920s)
-  tab = open_field()
+  tab = open_page(has_gpu: true)
   expect not tab.is_visible(css(".aim"))
   tab.press("tab")
 
@@ -119,7 +114,7 @@ test "the keyboard alone can put seed in a chosen place, which a ring marks" {
 
   tab.press("enter")
   look_after(tab, 0s)
-  expect has_seed(tab, 768, 648)
+  expect shows_seed(tab, around(768, 648))
   ring = tab.bounding_box(css(".aim"))
   expect (ring.x + ring.width / 2.0, ring.y + ring.height / 2.0) == (768.0, 648.0)
 
@@ -129,7 +124,7 @@ test "the keyboard alone can put seed in a chosen place, which a ring marks" {
 
 test "a hawk crosses the sky, and the page says how its stoop ended" {
   set_time_limit(1920s)
-  tab = open_field()
+  tab = open_page(has_gpu: true)
   look_after(tab, 24s)
   left = (200, 60, 330, 170)
   right = (630, 60, 760, 170)
@@ -145,8 +140,7 @@ test "a hawk crosses the sky, and the page says how its stoop ended" {
 fn is_hawk(seen: TestColor) -> Bool { is_brown(seen) and brightness(seen) < 100 }
 
 test "the controls raise the target with the chill, and stop or hurry the clock" {
-  tab = open_tab("/")
-  tab.set_frame_rate(4)
+  tab = open_page()
   expect tab.is_visible("Forecast −12 °C · target 1.37 g")
   tab.type("Forecast chill", "25")
   expect tab.is_visible("Forecast −25 °C · target 1.89 g")
@@ -160,8 +154,7 @@ test "the controls raise the target with the chill, and stop or hurry the clock"
 
 test "the notebook follows the bird that's picked, and maps its plan" {
   set_time_limit(120s)
-  tab = open_tab("/")
-  tab.set_frame_rate(4)
+  tab = open_page()
   tab.click("Tuft")
   wait(2s)
   expect tab.has_text(css(".notebook h2"), "Tuft · 0.")
@@ -172,8 +165,7 @@ test "the notebook follows the bird that's picked, and maps its plan" {
 
 test "the notebook says that a bird which stays under a hawk is risking it, and at what odds" {
   set_time_limit(240s)
-  tab = open_tab("/")
-  tab.set_frame_rate(4)
+  tab = open_page()
   tab.click("Fitch")
   wait(93250ms)
   expect tab.texts(css(".clock")) == ["Day 1 · 15:45"]
@@ -192,8 +184,7 @@ test "the notebook says that a bird which stays under a hawk is risking it, and 
 
 // Opens the page and pauses it partway through a tick, and runs the rules alone up to that tick.
 fn open_beside_the_rules(forecast: Int, seconds: Int) -> (BrowserTab, Winter) {
-  tab = open_tab("/")
-  tab.set_frame_rate(5)
+  tab = open_page(frames_a_second: 5)
   tab.type("Forecast chill", "{forecast}")
   wait(Duration.from_ms(seconds * 1000 + 500))
   tab.click("Pause")
@@ -258,8 +249,7 @@ fn dot(tab: BrowserTab) -> (Int, Int) {
 
 test "all night, the map's dot stays at the fat that the bird roosted with" {
   set_time_limit(240s)
-  tab = open_tab("/")
-  tab.set_frame_rate(4)
+  tab = open_page()
   wait(99500ms)
   tab.click(tab.texts(css(".flock button:has(.enough)"))[0])
   at_dusk = fat_in_words(tab)
@@ -276,11 +266,9 @@ test "all night, the map's dot stays at the fat that the bird roosted with" {
 
 test "the map doesn't show seed in the hours before it was scattered" {
   set_time_limit(240s)
-  tab = open_tab("/")
-  tab.set_frame_rate(4)
+  tab = open_page()
   wait(40s)
-  tab.point_at(css(".field canvas"), 330.0, 550.0)
-  tab.click(css(".field canvas"))
+  touch(tab, 330.0, 550.0)
   wait(6s)
   tab.click("Pause")
   expect tab.texts(css(".clock")) == ["Day 1 · 11:45"]
@@ -290,8 +278,7 @@ test "the map doesn't show seed in the hours before it was scattered" {
 
 test "the map doesn't show a hawk's alarm in the hours before the hawk came" {
   set_time_limit(240s)
-  tab = open_tab("/")
-  tab.set_frame_rate(4)
+  tab = open_page()
   wait(68s)
   tab.click("Pause")
   expect tab.texts(css(".clock")) == ["Day 1 · 13:30"] and tab.has_text(css(".toast"), "The hawk")
@@ -334,8 +321,7 @@ fn check_bars(tab: BrowserTab, need: Int) {
 
 test "at night the bars measure against the rest of the night, wherever the slider is moved" {
   set_time_limit(480s)
-  tab = open_tab("/")
-  tab.set_frame_rate(4)
+  tab = open_page()
   wait(83s)
   tab.click("Send a hawk")
   wait(3s)
@@ -347,15 +333,14 @@ test "at night the bars measure against the rest of the night, wherever the slid
   for (clock, need) in [
     ("16:30", 137), ("20:00", 103), ("23:30", 69), ("03:00", 35), ("06:30", 1),
   ] {
-    while not tab.has_text(css(".clock"), clock) { wait(250ms) }
+    wait_for(tab, clock)
     check_bars(tab, need)
   }
 }
 
 test "on a fresh page at 23:30, most bars are gold" {
   set_time_limit(240s)
-  tab = open_tab("/")
-  tab.set_frame_rate(4)
+  tab = open_page()
   wait(107500ms)
   expect tab.texts(css(".clock")) == ["Day 1 · 23:30"]
   expect tab.count(css(".flock .enough")) > 12
@@ -363,8 +348,7 @@ test "on a fresh page at 23:30, most bars are gold" {
 
 test "the birds that a bitter night takes are struck out, and the dawn's news counts the rest" {
   set_time_limit(240s)
-  tab = open_tab("/")
-  tab.set_frame_rate(4)
+  tab = open_page()
   tab.type("Forecast chill", "30")
   tab.click("Fast")
   expect tab.count(css(".flock .lost")) == 0
@@ -380,8 +364,7 @@ test "the birds that a bitter night takes are struck out, and the dawn's news co
 
 test "a dawn adds a line to the journal, which tells of that day and stays as it is" {
   set_time_limit(480s)
-  tab = open_tab("/")
-  tab.set_frame_rate(4)
+  tab = open_page()
   expect tab.is_visible("Each dawn adds a line.") and read_journal(tab).is_empty()
   wait(83s)
   tab.click("Send a hawk")
@@ -426,8 +409,7 @@ fn is_marker(seen: TestColor) -> Bool { min(seen.r, min(seen.g, seen.b)) > 252 }
 
 test "the marker is over the followed bird alone, and goes where it goes" {
   set_time_limit(1920s)
-  tab = open_field()
-  tab.click("Pause")
+  tab = open_page(start: :paused, has_gpu: true)
   look_after(tab, 0s)
   expect shows(tab, over_pip, is_marker, spacing: 4)
   expect not shows(tab, over_lichen, is_marker, spacing: 4)
@@ -449,8 +431,7 @@ test "the marker is over the followed bird alone, and goes where it goes" {
 
 test "in a wide window, the bird at the top of the spruce is still in the picture" {
   set_time_limit(1920s)
-  tab = open_field()
-  tab.click("Pause")
+  tab = open_page(start: :paused, has_gpu: true)
   tab.resize(1600, 560)
   look_after(tab, 0s)
   expect shows(tab, (192, 0, 192, 60), is_marker, spacing: 2)
@@ -459,21 +440,19 @@ test "in a wide window, the bird at the top of the spruce is still in the pictur
 test "the winter goes on while the GPU is away, and is drawn again when it's back" {
   set_time_limit(1920s)
   notice = "This page needs WebGPU to draw the field."
-  tab = open_field()
+  tab = open_page(has_gpu: true)
   look_after(tab, 1s)
   expect not tab.is_visible(notice)
-  expect not shows(tab, (790, 595, 810, 605), is_brown, spacing: 2)
+  expect is_bare(tab, (790, 595, 810, 605))
 
   tab.lose_gpu(missing_for: 5s)
   wait(3s)
   expect tab.is_visible(notice)
-  tab.point_at(css(".field canvas"), 800.0, 600.0)
-  tab.pointer_down()
-  tab.pointer_up()
+  touch(tab, 800.0, 600.0)
 
   look_after(tab, 5s)
   expect not tab.is_visible(notice)
   expect tab.texts(css(".clock")) == ["Day 1 · 08:45"]
   expect shows(tab, (130, 150, 160, 170), is_evergreen)
-  expect shows(tab, (790, 595, 810, 605), is_brown, spacing: 2)
+  expect shows_seed(tab, (790, 595, 810, 605))
 }

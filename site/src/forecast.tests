@@ -26,8 +26,7 @@ test "a screen reader is given the slider's temperature, in either kind of winte
 }
 
 test "wherever the slider is, a screen reader is given the temperature that's shown" {
-  tab = open_page()
-  tab.click("Pause")
+  tab = open_page(start: :paused)
   for position in 0..=30 {
     tab.type(slider, "{position}")
     expect tab.has_text(css(".forecast span"), "Forecast {spoken(tab)} · target")

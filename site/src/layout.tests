@@ -1,13 +1,12 @@
 // Whether the whole field can be seen, and the map read, in windows of other shapes.
-import test_tabs { BoundingBox, css, open_tab }
+import test_tabs { BoundingBox, css }
+import ./tabs { canvas, open_page }
 
 with test_tabs
 
 test "on a phone, the controls don't hide the holly hedge and the stubble" {
-  tab = open_tab("/")
-  tab.set_frame_rate(4)
-  tab.resize(390, 800)
-  field = tab.bounding_box(css(".field canvas"))
+  tab = open_page(window: (390, 800))
+  field = tab.bounding_box(canvas)
 
   // Birds feed as far down as nine tenths of the picture.
   expect tab.bounding_box(css(".controls")).y > field.y + field.height * 0.9
@@ -15,13 +14,11 @@ test "on a phone, the controls don't hide the holly hedge and the stubble" {
 
 test "in a window of any size, the field is in view and the controls and words are clear of it" {
   set_time_limit(240s)
-  tab = open_tab("/")
-  tab.set_frame_rate(4)
+  tab = open_page()
   for width in [320, 390, 667, 760, 761, 844, 1024, 1280, 2560] {
     for height in [360, 568, 800, 1300] {
       tab.resize(width, height)
-      (field, controls) =
-        (tab.bounding_box(css(".field canvas")), tab.bounding_box(css(".controls")))
+      (field, controls) = (tab.bounding_box(canvas), tab.bounding_box(css(".controls")))
       expect not field.overlaps(controls) and not field.overlaps(tab.bounding_box(css("aside")))
       expect field.y == 0.0 and field.height >= F64(height) * 0.45
       expect controls.y + controls.height <= F64(height)
@@ -34,9 +31,7 @@ fn middle(box: BoundingBox) -> (F64, F64) { (box.x + box.width / 2.0, box.y + bo
 
 test "the map has hours along it and grams up it, in their places and readable on a phone" {
   set_time_limit(240s)
-  tab = open_tab("/")
-  tab.set_frame_rate(4)
-  tab.click("Pause")
+  tab = open_page(start: :paused)
   expect tab.texts(css(".hours text")) == ["08:00", "10:00", "12:00", "14:00", "16:00"]
   expect tab.texts(css(".grams text")) == ["0.0 g", "0.5 g", "1.0 g", "1.5 g", "2.0 g"]
   for width in [320, 390, 1280] {
@@ -68,14 +63,12 @@ test "the map has hours along it and grams up it, in their places and readable o
 
 test "in a window of any size, a spell's forecasts and sack are in sight, and clear of the field" {
   set_time_limit(240s)
-  tab = open_tab("/")
-  tab.set_frame_rate(4)
+  tab = open_page()
   tab.click("Start a cold spell")
   for width in [320, 390, 667, 760, 761, 844, 1024, 1280, 2560] {
     for height in [360, 568, 800, 1300] {
       tab.resize(width, height)
-      (field, controls) =
-        (tab.bounding_box(css(".field canvas")), tab.bounding_box(css(".controls")))
+      (field, controls) = (tab.bounding_box(canvas), tab.bounding_box(css(".controls")))
       labels = tab.bounding_boxes(css(".almanac :is(h2, small:first-child, b, p)"))
       expect labels.size == 13
       for i, label in labels {

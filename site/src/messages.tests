@@ -2,7 +2,7 @@
 import random
 import sim { always }
 import test_tabs { BrowserTab, becomes_true, css, wait }
-import ./tabs { open_page, open_phone, touch, wait_for }
+import ./tabs { canvas, is_quiet, open_page, sack, small_phone, touch, wait_for }
 
 with test_tabs
 
@@ -17,13 +17,13 @@ fn tells_only(tab: BrowserTab, opening: Str) -> Bool {
 
 // A pile takes three handfuls at most, so the last of these is refused.
 fn overfeed(tab: BrowserTab) {
-  for _ in 0..4 { tab.press_in(css(".field canvas"), "enter") }
+  for _ in 0..4 { tab.press_in(canvas, "enter") }
 }
 
 // No new winter has news of its own this soon, even on Fast.
 fn expect_silence(tab: BrowserTab) {
   expect tab.texts(css(".clock")) == ["Day 1 · 08:00"]
-  always(() => tab.count(css(".toast")) == 0, () => wait(6s))
+  always(() => is_quiet(tab), () => wait(6s))
 }
 
 test "a spell's last dawn isn't news in whatever is played next, which has its own" {
@@ -112,12 +112,12 @@ test "a message goes after five seconds, or when it's dismissed" {
   wait(4750ms)
   expect tells_only(tab, "The hawk")
   wait(500ms)
-  expect tab.count(css(".toast")) == 0
+  expect is_quiet(tab)
 
   tab.click("Send a hawk")
   expect becomes_true(5s, () => tells_only(tab, "The hawk"))
   tab.click("Dismiss")
-  expect tab.count(css(".toast")) == 0
+  expect is_quiet(tab)
 }
 
 test "news that's held by the pointer stacks up no higher than three" {
@@ -158,12 +158,12 @@ fn can_be_read(tab: BrowserTab, width: Int, height: Int) -> Bool {
     and not tab.overflows_horizontally(css(".toast:first-child"))
 }
 
-fn is_at_the_top(tab: BrowserTab) -> Bool { tab.bounding_box(css(".field canvas")).y == 0.0 }
+fn is_at_the_top(tab: BrowserTab) -> Bool { tab.bounding_box(canvas).y == 0.0 }
 
 test "on a phone, a dawn, a hawk and a refusal can each be read, and leave Pause to be tapped" {
   set_time_limit(480s)
   (width, height) = each((320, 568), (360, 640))
-  tab = open_phone(width, height)
+  tab = open_page(window: (width, height), has_touch: true)
   if each(true, false) { tab.tap("Start a cold spell") }
   tab.tap("Fast")
   wait_for(tab, "Day 2")
@@ -184,13 +184,13 @@ test "on a phone, a dawn, a hawk and a refusal can each be read, and leave Pause
   tab.tap(css(".toast:first-child button", text: "OK"))
   expect tells_only(tab, "The hawk")
   wait(5s)
-  expect tab.count(css(".toast")) == 0
+  expect is_quiet(tab)
 }
 
 test "on a phone, upright or sideways, the last dawn's message leaves the ending clear" {
   set_time_limit(960s)
   (width, height) = each((320, 568), (360, 640), (844, 390))
-  tab = open_phone(width, height)
+  tab = open_page(window: (width, height), has_touch: true)
   tab.tap("Start a cold spell")
   tab.tap("Fast")
   while tab.count(css(".epilogue")) == 0 { wait(2s) }
@@ -220,7 +220,7 @@ fn bring_four_messages(tab: BrowserTab) {
 
 test "in any window, with the most messages that can be up, the clock and controls are clear" {
   set_time_limit(480s)
-  tab = open_phone(1280, 784)
+  tab = open_page(has_touch: true)
   if each(true, false) { tab.tap("Start a cold spell") }
   bring_four_messages(tab)
   expect messages(tab).size == 4
@@ -233,8 +233,7 @@ test "in any window, with the most messages that can be up, the clock and contro
 
 test "in a small window, older messages give way to the controls, and to a question's buttons" {
   set_time_limit(480s)
-  tab = open_page()
-  tab.resize(761, 481)
+  tab = open_page(window: (761, 481))
   tab.click("Start a cold spell")
   bring_four_messages(tab)
   expect has_newest(tab, "A pile holds") and can_be_read(tab, 761, 481)
@@ -252,12 +251,12 @@ test "in a small window, older messages give way to the controls, and to a quest
   tab.resize(1366, 625)
   expect messages(tab).size == 4
   touch(tab, 900.0, 450.0)
-  expect tab.texts(css(".sack")) == ["16 handfuls left"]
+  expect sack(tab) == 16
 }
 
 test "in any window, a message at the ending is clear of it, and of the controls above it" {
   set_time_limit(960s)
-  tab = open_phone(320, 568)
+  tab = open_page(window: small_phone, has_touch: true)
   tab.tap("Start a cold spell")
   tab.tap("Fast")
   while tab.count(css(".epilogue")) == 0 { wait(2s) }

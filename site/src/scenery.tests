@@ -1,6 +1,7 @@
 // The parts of the picture that are only for show. Each has a test that needs none of the others.
 import test_tabs { BrowserTab, TestColor, css, wait }
-import ./tabs { brightness, color, look_after, open_field, shows, touch }
+import ./pixels { Area, brightness, color, is_bare, look_after, shows, shows_seed }
+import ./tabs { open_page, touch }
 
 with test_tabs
 
@@ -10,9 +11,9 @@ fn is_dot(tab: BrowserTab, x: Int, y: Int) -> Bool {
   [x - 8, x + 8].all(beside => here > brightness(color(tab, F64(beside), F64(y))) + 25)
 }
 
-// The pixels of the dots in a box, which is given by its left, top, right and bottom.
-fn dots(tab: BrowserTab, box: (Int, Int, Int, Int)) -> List<(Int, Int)> {
-  (left, top, right, bottom) = box
+// The pixels of the dots in an area.
+fn dots(tab: BrowserTab, area: Area) -> List<(Int, Int)> {
+  (left, top, right, bottom) = area
   var found = List<(Int, Int)>()
   for y in top..=bottom by 2 {
     for x in left..=right by 2 {
@@ -25,7 +26,7 @@ fn dots(tab: BrowserTab, box: (Int, Int, Int, Int)) -> List<(Int, Int)> {
 
 test "snow falls in the morning" {
   set_time_limit(1920s)
-  tab = open_field()
+  tab = open_page(has_gpu: true)
   above = (656, 74, 676, 94)
   below = (678, 118, 698, 138)
   look_after(tab, 24s)
@@ -35,23 +36,20 @@ test "snow falls in the morning" {
   expect dots(tab, above).is_empty() and not dots(tab, below).is_empty()
 }
 
-fn is_grain(seen: TestColor) -> Bool { seen.r > seen.b + 80 }
-
 test "grain flies above a handful, and then comes down" {
   set_time_limit(1920s)
-  tab = open_field()
+  tab = open_page(start: :paused, has_gpu: true)
   over_the_pile = (790, 544, 810, 564)
-  tab.click("Pause")
   touch(tab, 800.0, 600.0)
   look_after(tab, 0s)
-  expect shows(tab, over_the_pile, is_grain, spacing: 1)
+  expect shows_seed(tab, over_the_pile, spacing: 1)
   tab.click("Play")
   look_after(tab, 1s)
-  expect not shows(tab, over_the_pile, is_grain, spacing: 1)
+  expect is_bare(tab, over_the_pile, spacing: 1)
 }
 
 fn open_at_night() -> BrowserTab {
-  tab = open_field()
+  tab = open_page(has_gpu: true)
   look_after(tab, 107s)
   expect tab.texts(css(".clock")) == ["Day 1 · 23:30"]
   tab

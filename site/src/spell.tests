@@ -1,6 +1,6 @@
 // A cold spell, as the page shows it.
 import test_tabs { BrowserTab, becomes_true, css, wait }
-import ./tabs { open_page, read_journal, touch, wait_for }
+import ./tabs { canvas, open_page, read_journal, sack, small_phone, touch, wait_for }
 
 with test_tabs
 
@@ -70,7 +70,7 @@ test "the page asks before it abandons a spell, which waits for the answer" {
   tab.click("Fast")
   wait_for(tab, "Day 2 · 09:00")
   before = what_is_at_stake(tab)
-  expect tab.texts(css(".sack")) == ["19 handfuls left"] and read_journal(tab).size == 1
+  expect sack(tab) == 19 and read_journal(tab).size == 1
   tab.click("Leave the spell")
   expect tab.is_visible("Abandon spell 1?")
   wait(60s)
@@ -146,8 +146,7 @@ fn count_names(cell: Str) -> Int {
 
 test "the ending accounts for every bird, stays as it is, and works by keyboard on a small phone" {
   set_time_limit(960s)
-  tab = open_page()
-  tab.resize(320, 568)
+  tab = open_page(window: small_phone)
   tab.click("Start a cold spell")
   for _ in 0..2 { tab.click("Scatter seed") }
   figures = finish(tab)
@@ -180,7 +179,7 @@ test "the ending accounts for every bird, stays as it is, and works by keyboard 
   wait(10s)
   ended = tab.screen()
   wait(60s)
-  tab.press_in(css(".field canvas"), "enter")
+  tab.press_in(canvas, "enter")
   touch(tab, 200.0, 250.0)
   expect ["Scatter seed", "Take it back", "Send a hawk", "Pause", "Play", "Fast"].all(
     label => tab.is_disabled(label)
@@ -195,7 +194,7 @@ test "the ending accounts for every bird, stays as it is, and works by keyboard 
   tab.press("enter")
   expect tab.texts(css(".clock")) == ["Day 1 · 08:00"]
     and tab.count(css(".epilogue, .almanac")) == 0
-  expect tab.is_focused("Start a cold spell") and tab.bounding_box(css(".field canvas")).y == 0.0
+  expect tab.is_focused("Start a cold spell") and tab.bounding_box(canvas).y == 0.0
 }
 
 // Feeds the flock by the holly through the afternoons of the two bitter days.
@@ -219,7 +218,6 @@ fn score(figures: [Text]) -> (Int, Int) {
 test "the best is the most of any finished attempt, and each spell has its own" {
   set_time_limit(1920s)
   tab = open_page()
-  tab.resize(1280, 784)
   tab.click("Start a cold spell")
   (unfed, best) = score(finish(tab))
   expect best == unfed

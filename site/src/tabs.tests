@@ -1,92 +1,68 @@
-// Helpers for the tests that open the page.
-import test_tabs { BrowserTab, TestColor, css, open_blank_tab, open_tab, wait }
+// Helpers for the tests of the page: opening it, acting on it and reading it back.
+import test_tabs { BrowserTab, css, open_blank_tab, wait }
 
-pub fn open_page() -> BrowserTab {
-  tab = open_tab("/")
-  tab.set_frame_rate(4)
-  tab
-}
+pub const canvas = css(".field canvas")
 
-pub fn open_phone(width: Int, height: Int) -> BrowserTab {
+// ## Opening the page
+
+pub type Start = playing | paused | paused_in_a_spell
+
+pub const small_phone = (320, 568)
+
+// The usual window leaves 960 by 720 for the field, or 960 by 660 in a spell. Without a GPU, a
+// notice lies over the field. With one, it's drawn in software, so it only draws when a test looks.
+pub fn open_page(
+  start: Start = :playing,
+  window: (Int, Int) = (1280, 784),
+  has_touch: Bool = false,
+  has_gpu: Bool = false,
+  frames_a_second: Int = 4,
+) -> BrowserTab {
   tab = open_blank_tab()
-  tab.add_touch_screen()
-  tab.resize(width, height)
-  tab.set_frame_rate(4)
+  if has_touch { tab.add_touch_screen() }
+  if has_gpu { tab.add_gpu() }
+  tab.resize(window.0, window.1)
+  tab.set_frame_rate(frames_a_second)
   tab.visit("/")
+  if has_gpu { tab.set_gpu_drawing(false) }
+  if start != :playing { tab.click("Pause") }
+  if start == :paused_in_a_spell { tab.click("Start a cold spell") }
   tab
 }
+
+// ## Acting
 
 pub fn wait_for(tab: BrowserTab, time: Str) {
   while not tab.has_text(css(".clock"), time) { wait(250ms) }
 }
 
-// Beside the notebook and above the controls, this window leaves 960 by 720 for the field. The GPU
-// is drawn in software, so it only draws when a test looks.
-pub fn open_field() -> BrowserTab {
-  tab = open_blank_tab()
-  tab.add_gpu()
-  tab.resize(1280, 784)
-  tab.set_frame_rate(4)
-  tab.visit("/")
-  tab.set_gpu_drawing(false)
-  tab
-}
-
-// A small phone's field, which no notice about the GPU lies over.
-pub fn open_phone_field() -> BrowserTab {
-  tab = open_blank_tab()
-  tab.add_touch_screen()
-  tab.add_gpu()
-  tab.resize(320, 568)
-  tab.set_frame_rate(4)
-  tab.visit("/")
-  tab.set_gpu_drawing(false)
-  tab
-}
-
-pub fn look_after(tab: BrowserTab, time: Duration) {
-  wait(time)
-  tab.set_gpu_drawing(true)
-  wait(500ms)
-  tab.set_gpu_drawing(false)
-}
-
 // Clicks the field, at so many pixels from its left and its top.
 pub fn touch(tab: BrowserTab, x: F64, y: F64) {
-  tab.point_at(css(".field canvas"), x, y)
+  tab.point_at(canvas, x, y)
   tab.pointer_down()
   tab.pointer_up()
 }
 
 // Taps the field with a finger, in the same way.
 pub fn tap(tab: BrowserTab, x: F64, y: F64) {
-  tab.finger_down(css(".field canvas"), x, y)
+  tab.finger_down(canvas, x, y)
   tab.finger_up()
 }
 
-pub fn color(tab: BrowserTab, x: F64, y: F64) -> TestColor {
-  tab.color_at(css(".field canvas"), x, y)
+// ## Reading
+
+// The handfuls that are left, which have to be in the right words too.
+pub fn sack(tab: BrowserTab) -> Int {
+  shown = tab.texts(css(".sack"))
+  left = shown[0].cut(' ').0.to_int() else panic("the sack has no number")
+  expect shown == [if left == 1 { "1 handful left" } else { "{left} handfuls left" }]
+  left
 }
 
-pub fn brightness(seen: TestColor) -> Int { (seen.r + seen.g + seen.b) / 3 }
+pub fn is_quiet(tab: BrowserTab) -> Bool { tab.count(css(".toast")) == 0 }
 
-// Looks at a grid of points in a box, which is given by its left, top, right and bottom.
-pub fn shows(
-  tab: BrowserTab,
-  box: (Int, Int, Int, Int),
-  is_wanted: fn(TestColor) -> Bool,
-  spacing: Int = 5,
-) -> Bool {
-  (left, top, right, bottom) = box
-  for row in 0..=(bottom - top) / spacing {
-    for column in 0..=(right - left) / spacing {
-      if is_wanted(color(tab, F64(left + column * spacing), F64(top + row * spacing))) {
-        return true
-      }
-    }
-  }
-
-  false
+pub fn says_only(tab: BrowserTab, message: Str) -> Bool {
+  tab.count(css(".toast")) == 1 and tab.has_text(css(".toast"), message)
 }
 
 // The cells of each line in the journal.
@@ -95,3 +71,10 @@ pub fn read_journal(tab: BrowserTab) -> List<List<Text>> {
     tab.texts(css(".journal tbody tr:nth-child({row + 1}) td"))
   })
 }
+
+// What the page says when it refuses a handful.
+pub const too_many =
+  "The snow holds 8 piles at most. Add to one, or wait until the birds finish one."
+
+pub const too_full = "A pile holds 60 meals at most, and that one has no room for 20 more."
+pub const empty_sack = "The sack is empty. A spell gives 20 handfuls, and no more."

@@ -1,21 +1,11 @@
 // Taking back a handful, as the page shows it. scene/world.tests counts the meals in each pile.
-import test_tabs { BrowserTab, TestColor, css, wait }
-import ./tabs {
-  look_after, open_field, open_page, open_phone, read_journal, shows, touch, wait_for,
-}
+import test_tabs { BrowserTab, css, wait }
+import ./pixels { is_bare, look_after, shows_seed }
+import ./tabs { canvas, open_page, read_journal, sack, small_phone, touch, wait_for }
 
 with test_tabs
 
 const button = "Take it back"
-
-fn open_paused() -> BrowserTab {
-  tab = open_page()
-  tab.resize(1280, 784)
-  tab.click("Pause")
-  tab
-}
-
-fn sack(tab: BrowserTab) -> Text { tab.texts(css(".sack"))[0] }
 
 fn is_refused(tab: BrowserTab) -> Bool { tab.count(css(".toast[data-kind=warning]")) == 1 }
 
@@ -26,46 +16,41 @@ fn first_line(tab: BrowserTab) -> List<Text> {
   read_journal(tab)[0][3..5]
 }
 
-fn is_seed(seen: TestColor) -> Bool { seen.r > seen.b + 40 }
-
 test "a handful that's taken back leaves bare snow, a full sack and nothing in the journal" {
   set_time_limit(1920s)
-  tab = open_field()
-  tab.click("Pause")
-  tab.click("Start a cold spell")
+  tab = open_page(start: :paused_in_a_spell, has_gpu: true)
   expect tab.is_disabled(button)
 
   // The pile, and the grain that hangs over it while the page is paused.
   places = [(790, 595, 810, 605), (790, 544, 810, 564)]
   touch(tab, 800.0, 600.0)
   look_after(tab, 0s)
-  expect places.all(box => shows(tab, box, is_seed, spacing: 1))
-  expect sack(tab) == "19 handfuls left"
+  expect places.all(area => shows_seed(tab, area, spacing: 1))
+  expect sack(tab) == 19
 
   tab.click(button)
   look_after(tab, 0s)
-  expect not places.any(box => shows(tab, box, is_seed, spacing: 1))
-  expect sack(tab) == "20 handfuls left" and tab.is_disabled(button)
+  expect places.all(area => is_bare(tab, area, spacing: 1))
+  expect sack(tab) == 20 and tab.is_disabled(button)
   expect first_line(tab) == ["0", "0"]
 }
 
 test "a full pile's last handful is taken back after a refusal, which goes, and it lands again" {
   set_time_limit(240s)
-  tab = open_paused()
-  tab.click("Start a cold spell")
+  tab = open_page(start: :paused_in_a_spell)
   for _ in 0..4 { touch(tab, 100.0, 620.0) }
-  expect sack(tab) == "17 handfuls left" and is_refused(tab)
+  expect sack(tab) == 17 and is_refused(tab)
   tab.click(button)
-  expect sack(tab) == "18 handfuls left" and tab.is_disabled(button) and not is_refused(tab)
+  expect sack(tab) == 18 and tab.is_disabled(button) and not is_refused(tab)
   touch(tab, 100.0, 620.0)
-  expect sack(tab) == "17 handfuls left" and tab.is_enabled(button) and not is_refused(tab)
+  expect sack(tab) == 17 and tab.is_enabled(button) and not is_refused(tab)
   touch(tab, 100.0, 620.0)
   expect is_refused(tab)
 }
 
 test "in the endless winter, taking back the eighth pile makes room for the ninth" {
   set_time_limit(240s)
-  tab = open_paused()
+  tab = open_page(start: :paused)
   expect tab.is_disabled(button)
   for pile in 1..=8 { touch(tab, 100.0 * F64(pile), 680.0) }
   touch(tab, 700.0, 400.0)
@@ -77,14 +62,13 @@ test "in the endless winter, taking back the eighth pile makes room for the nint
 
 test "an empty sack gets its last handful back, which can make an eighth pile" {
   set_time_limit(240s)
-  tab = open_paused()
-  tab.click("Start a cold spell")
+  tab = open_page(start: :paused_in_a_spell)
   for handful in 0..21 { touch(tab, 100.0 * F64(1 + handful / 3), 620.0) }
-  expect sack(tab) == "0 handfuls left" and is_refused(tab)
+  expect sack(tab) == 0 and is_refused(tab)
   tab.click(button)
-  expect sack(tab) == "1 handful left" and not is_refused(tab)
+  expect sack(tab) == 1 and not is_refused(tab)
   touch(tab, 800.0, 620.0)
-  expect sack(tab) == "0 handfuls left" and not is_refused(tab)
+  expect sack(tab) == 0 and not is_refused(tab)
 }
 
 test "the keyboard takes back a handful at night, and the focus moves to Scatter seed" {
@@ -92,11 +76,11 @@ test "the keyboard takes back a handful at night, and the focus moves to Scatter
   tab = open_page()
   tab.click("Start a cold spell")
   wait_for(tab, "Day 1 · 17:")
-  tab.press_in(css(".field canvas"), "enter")
+  tab.press_in(canvas, "enter")
   for _ in 0..2 { tab.press("tab") }
-  expect tab.is_focused(button) and sack(tab) == "19 handfuls left"
+  expect tab.is_focused(button) and sack(tab) == 19
   tab.press(each("enter", "space"))
-  expect tab.is_focused("Scatter seed") and sack(tab) == "20 handfuls left"
+  expect tab.is_focused("Scatter seed") and sack(tab) == 20
   expect first_line(tab) == ["0", "0"]
 }
 
@@ -111,7 +95,6 @@ fn read_flock(tab: BrowserTab) -> List<List<Text>> {
 test "taking back a pile that a bird has chosen changes no bird's fat, and none eats from it" {
   set_time_limit(480s)
   tab = open_page()
-  tab.resize(1280, 784)
   tab.click("Start a cold spell")
   wait_for(tab, "Day 1 · 11:00")
   touch(tab, 150.0, 540.0)
@@ -131,13 +114,12 @@ test "taking back a pile that a bird has chosen changes no bird's fat, and none 
 test "the button is disabled once the birds have eaten from a pile of one handful" {
   set_time_limit(240s)
   tab = open_page()
-  tab.resize(1280, 784)
   tab.click("Start a cold spell")
   wait_for(tab, "Day 1 · 11:00")
   touch(tab, 150.0, 540.0)
   expect tab.is_enabled(button)
   wait(4s)
-  expect tab.is_disabled(button) and sack(tab) == "19 handfuls left"
+  expect tab.is_disabled(button) and sack(tab) == 19
   expect first_line(tab) == ["1", "20"]
 }
 
@@ -147,7 +129,7 @@ test "there's no handful to take back when a spell or a winter begins, or at the
   tab.click("Scatter seed")
   expect tab.is_enabled(button)
   tab.click("Start a cold spell")
-  expect tab.is_disabled(button) and sack(tab) == "20 handfuls left"
+  expect tab.is_disabled(button) and sack(tab) == 20
 
   tab.click("Fast")
   wait_for(tab, "Day 5 · 22:")
@@ -155,7 +137,7 @@ test "there's no handful to take back when a spell or a winter begins, or at the
   expect tab.is_enabled(button)
   wait_for(tab, "Day 6")
   expect tab.is_visible("Spell 1 is over") and tab.is_disabled(button)
-  expect sack(tab) == "19 handfuls left" and tab.texts(css(".epilogue dd"))[3] == "19"
+  expect sack(tab) == 19 and tab.texts(css(".epilogue dd"))[3] == "19"
 
   tab.click("Try spell 1 again")
   tab.click("Scatter seed")
@@ -165,13 +147,13 @@ test "there's no handful to take back when a spell or a winter begins, or at the
 
 test "on a small phone, every control is in sight under the field, and a tap takes a handful back" {
   set_time_limit(240s)
-  tab = open_phone(320, 568)
+  tab = open_page(window: small_phone, has_touch: true)
   if each(true, false) { tab.tap("Start a cold spell") }
-  tab.tap(css(".field canvas"))
+  tab.tap(canvas)
   tab.tap(button)
   expect tab.is_disabled(button) and tab.is_focused("Scatter seed")
 
-  field = tab.bounding_box(css(".field canvas"))
+  field = tab.bounding_box(canvas)
   expect field.y == 0.0 and field.height >= 568.0 * 0.45
   controls = tab.bounding_boxes(css(".controls :is(button, input)"))
   expect controls.size == 8 and controls[0].y == controls[1].y
