@@ -1,10 +1,23 @@
-// What a screen reader is given for the forecast's slider.
-import test_tabs { BrowserTab, css }
+// The forecast's slider, the pace and "Send a hawk".
+import test_tabs { BrowserTab, css, wait }
 import ./tabs { open_page, wait_for }
 
 with test_tabs
 
 const slider = "Forecast chill"
+
+test "the controls raise the target with the chill, and stop or hurry the clock" {
+  tab = open_page()
+  expect tab.is_visible("Forecast −12 °C · target 1.37 g")
+  tab.type(slider, "25")
+  expect tab.is_visible("Forecast −25 °C · target 1.89 g")
+  tab.click("Pause")
+  wait(5s)
+  expect tab.texts(css(".clock")) == ["Day 1 · 08:00"]
+  tab.click("Fast")
+  wait(2500ms)
+  expect tab.texts(css(".clock")) == ["Day 1 · 08:30"]
+}
 
 fn spoken(tab: BrowserTab) -> Text {
   tab.attribute(slider, "aria-valuetext") else tab.value(slider)
