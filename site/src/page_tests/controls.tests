@@ -1,6 +1,6 @@
 // The forecast's slider, the pace and "Send a hawk".
 import test_tabs { BrowserTab, css, wait }
-import ./tabs { open_page, wait_for }
+import ./tabs { is_quiet, open_page, says_only, wait_for }
 
 with test_tabs
 
@@ -17,6 +17,18 @@ test "the controls raise the target with the chill, and stop or hurry the clock"
   tab.click("Fast")
   wait(2500ms)
   expect tab.texts(css(".clock")) == ["Day 1 · 08:30"]
+}
+
+test "a hawk that's sent while the page is paused waits for Play" {
+  set_time_limit(240s)
+  tab = open_page(start: :paused_in_a_spell)
+  tab.click("Send a hawk")
+  wait(30s)
+  expect tab.texts(css(".clock")) == ["Day 1 · 08:00"]
+  expect tab.is_disabled("Send a hawk") and is_quiet(tab)
+  tab.click("Play")
+  wait(4s)
+  expect says_only(tab, "The hawk stooped at Sorrel, who got away.")
 }
 
 fn spoken(tab: BrowserTab) -> Text {

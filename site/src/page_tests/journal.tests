@@ -1,8 +1,17 @@
 // The journal of the endless winter. spell.tests reads a spell's.
 import test_tabs { css, wait }
-import ./tabs { open_page, read_journal }
+import ./tabs { open_page, read_journal, says_only, wait_for }
 
 with test_tabs
+
+test "left alone, the first day has one hawk, and its night starves two birds" {
+  set_time_limit(480s)
+  tab = open_page()
+  wait_for(tab, "Day 2")
+  expect says_only(tab, "The night fell to −9 °C. 2 birds ran out of fat, and 22 saw the dawn.")
+  expect read_journal(tab)
+    == [["Day 1", "−12 °C", "−9 °C", "0", "0", "1", "None", "Fitch, Lichen", "22"]]
+}
 
 test "a dawn adds a line to the journal, which tells of that day and stays as it is" {
   set_time_limit(480s)

@@ -2,7 +2,7 @@
 import test_tabs { BrowserTab, css, wait }
 import ../rules/plan { Plan }
 import ../rules/winter { Winter }
-import ./tabs { open_page, touch, wait_for }
+import ./tabs { open_page, says_only, touch, wait_for }
 
 with test_tabs
 
@@ -259,6 +259,20 @@ test "the notebook says nothing of a newcomer in another bird's place" {
   expect remarks(tab).is_empty()
 }
 
+test "a bitter forecast at 16:00 starves the whole flock, and four newcomers carry on" {
+  set_time_limit(480s)
+  tab = open_page()
+  flock = tab.texts(css(".flock button"))
+  wait_for(tab, "16:00")
+  tab.type("Forecast chill", "30")
+  wait_for(tab, "Day 2")
+  expect says_only(tab, "The night fell to −27 °C. 24 birds ran out of fat, and 0 saw the dawn.")
+  expect remarks(tab) == ["Moss came in place of Pip, who ran out of fat."]
+  wait_for(tab, "Day 2 · 08:15")
+  expect tab.texts(css(".flock button:not(.lost)")) == ["Moss", "Nib", "Oat", "Pebble"]
+  expect tab.texts(css(".flock .lost")) == flock[4..] and flock.size == 24
+}
+
 // Only four newcomers come at a dawn, so in this cold a lost bird may wait days for one.
 test "through bitter days, the followed bird never changes unless the notebook says why, for a day" {
   set_time_limit(960s)
@@ -314,4 +328,14 @@ test "the line goes when a spell begins, and is back only when the next winter h
   expect followed(tab) == "Lichen" and remarks(tab).is_empty()
   wait_for(tab, "Day 2")
   expect remarks(tab) == [nib_for_lichen]
+}
+
+test "a spell that's started while paused stays paused, and follows the bird in a newcomer's seat" {
+  set_time_limit(480s)
+  tab = open_page()
+  wait_for(tab, "Day 2")
+  for label in ["Nib", "Pause", "Start a cold spell"] { tab.click(label) }
+  expect tab.texts(css(".notebook h2")) == ["Lichen · 0.14 g of fat"] and remarks(tab).is_empty()
+  wait(3s)
+  expect tab.texts(css(".clock, .controls [aria-pressed=true]")) == ["Day 1 · 08:00", "Pause"]
 }

@@ -119,6 +119,15 @@ fn finish(tab: BrowserTab) -> List<Text> {
   tab.texts(css(".epilogue dd"))
 }
 
+test "left alone, spell 1 brings 15 birds through its five nights" {
+  set_time_limit(960s)
+  tab = open_page(start: :paused_in_a_spell)
+  expect finish(tab) == ["15 of 24", "0", "9", "20", "15"]
+  lines = read_journal(tab)
+  expect lines.map(line => line[2]) == ["−12 °C", "−20 °C", "−28 °C", "−9 °C", "−27 °C"]
+  expect lines.map(line => line[8]) == ["24", "23", "17", "17", "15"]
+}
+
 test "the bar of a bird that the hawk took is empty at once, and stays so to the ending" {
   set_time_limit(960s)
   tab = open_page()

@@ -84,6 +84,16 @@ test "the keyboard takes back a handful at night, and the focus moves to Scatter
   expect first_line(tab) == ["0", "0"]
 }
 
+test "a second Enter after taking a handful back scatters another" {
+  set_time_limit(240s)
+  tab = open_page(start: :paused_in_a_spell)
+  touch(tab, 800.0, 600.0)
+  tab.press_in(button, "enter")
+  expect sack(tab) == 20
+  tab.press("enter")
+  expect sack(tab) == 19 and tab.is_enabled(button)
+}
+
 // Follows each bird in turn, and returns what the notebook says of its fat and its place.
 fn read_flock(tab: BrowserTab) -> List<List<Text>> {
   tab.texts(css(".flock button")).map(name => {

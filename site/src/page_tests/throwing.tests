@@ -68,6 +68,33 @@ test "the keyboard alone can put seed in a chosen place, which a ring marks" {
   expect tab.is_focused("Scatter seed") and not tab.is_visible(css(".aim"))
 }
 
+// The middle of the keyboard's ring, in percent of the field's width and height.
+fn ring_place(tab: BrowserTab) -> (F64, F64) {
+  (ring, field) = (tab.bounding_box(css(".aim")), tab.bounding_box(canvas))
+  (across, down) = (ring.x + ring.width / 2.0, ring.y + ring.height / 2.0)
+  ((100.0 * across / field.width).round(), (100.0 * down / field.height).round())
+}
+
+test "the ring stays over the snow, the space bar throws, and a key with Ctrl or Alt does nothing" {
+  set_time_limit(240s)
+  tab = open_page(start: :paused_in_a_spell)
+  tab.focus(canvas)
+  for key in ["left", "down"] {
+    for _ in 0..20 { tab.press(key) }
+  }
+
+  expect ring_place(tab) == (5.0, 95.0)
+  for key in ["ctrl+enter", "alt+enter"] { tab.press(key) }
+  expect sack(tab) == 20
+  tab.press("space")
+  expect sack(tab) == 19
+
+  for _ in 0..20 { tab.press("up") }
+  expect ring_place(tab) == (5.0, 30.0)
+  tab.press("ctrl+right")
+  expect ring_place(tab) == (5.0, 30.0)
+}
+
 test "a double click throws twice, a held Enter keeps throwing, and a touch on the sky lands" {
   set_time_limit(240s)
   tab = open_page(start: :paused_in_a_spell)
@@ -289,6 +316,20 @@ test "a ninth pile is refused with one message, by a touch, the keyboard or the 
   // A handful that's taken puts the message away.
   touch(tab, 100.0, 680.0)
   expect is_quiet(tab)
+}
+
+test "the button makes eight piles, and is then refused until a handful lands on one of them" {
+  set_time_limit(240s)
+  tab = open_page(start: :paused_in_a_spell)
+  for _ in 0..8 { tab.click("Scatter seed") }
+  expect sack(tab) == 12 and is_quiet(tab)
+  for _ in 0..3 {
+    tab.click("Scatter seed")
+    expect sack(tab) == 12 and says_only(tab, too_many)
+  }
+
+  tab.click("Scatter seed")
+  expect sack(tab) == 11 and is_quiet(tab)
 }
 
 test "a spell's empty sack refuses with one message of its own, ahead of the other two limits" {
