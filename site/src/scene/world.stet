@@ -3,7 +3,7 @@ import random { Rng }
 import shading { Vec2, smoothstep, vec2 }
 import ../rules/clock { Seat, day_ticks, flock_size, night_ticks }
 import ../rules/fat { Fat }
-import ../rules/field { Refusal, SiteId, handful }
+import ../rules/field { Refusal, handful }
 import ../rules/journal { Report }
 import ../rules/night { Forecast }
 import ../rules/spell { SpellNumber }
@@ -11,16 +11,13 @@ import ../rules/winter { Arrival, Event, Winter }
 import ./figure { Errand, Figure }
 import ./ground { Plot, Spot, between }
 import ./hawk { Hawk }
-import ./heap
 import ./lens { Lens }
+import ./piles { Destination, PilePlaces }
 import ./rings
 import ./specks { Speck }
 
 const tick_seconds: F32 = 0.125
 const grains_thrown = 30
-
-// Two distances in the picture are the same if they differ by less than this, as rounding may.
-const tie = 0.001
 
 // One hop through the snow. Its `heat` is 0.0 near cover, and rises to 1.0 in the open at dusk.
 pub data Track { from: Vec2, to: Vec2, heat: F32 }
@@ -37,7 +34,7 @@ pub type World {
   pub readonly hawk: Hawk? = none,
   pub readonly time: F64 = 0.0,
   pub readonly arrivals: Map<Seat, Arrival> = Map(),
-  pile_places: Map<SiteId, Vec2> = Map(),
+  pile_places: PilePlaces = PilePlaces(),
   news: List<News> = [],
   until_wild_hawk: F32 = 64,
   into_tick: F32 = 0.0,
@@ -121,7 +118,7 @@ fn World.errand_of(self, seat: Seat) -> Errand {
     :landmark(mark) if mark.habitat == :hedge => :glean(ground.plot(mark))
     :landmark(mark) if mark.habitat == :clearing => :forage(ground.plot(mark))
     :landmark(_) => :sit(ground.perch(seat))
-    :pile(number) => @errand_at(@place_of_pile(:pile(number)), seat)
+    :pile(number) => @errand_at(@pile_places.of(:pile(number)), seat)
   }
 }
 
@@ -160,18 +157,19 @@ pub fn World.scatter(edit self, aim: Vec2, lens: Lens) {
   claim if fails { identical(self, old self) }
 
   // A handful that's aimed within a pile's reach never makes a new one.
-  claim if any id, _ in old @winter.field.sites { (old self).reaches(id, aim, lens) } {
-    every id, _ in @winter.field.sites { (old @winter.field.sites).has(id) }
+  spec land = old @winter.field
+  claim if any id, _ in land.sites { (old @pile_places).reaches(id, aim, lens, land) } {
+    every id, _ in @winter.field.sites { land.sites.has(id) }
   }
 
-  place = if @pile_near(aim, lens) is none { heap.landing(aim, lens) } else { aim }
-  if @pile_near(place, lens) is some(id) {
+  Destination { place, pile } = @pile_places.destination(aim, lens, @winter.field)
+  if pile is some(id) {
     @winter.top_up(id)
   } else {
-    @pile_places[@winter.add_pile(ground.exposure_at(place))] = place
+    id = @winter.add_pile(ground.exposure_at(place))
+    @pile_places.add(id, place, @winter.field)
   }
 
-  @pile_places.retain((id, _) => @winter.field.sites.has(id))
   @burst(:grain, Spot { place }.raised(6), grains_thrown)
 }
 
@@ -194,26 +192,6 @@ pub fn World.take_back(edit self) {
   specks.recall(edit @specks, :grain, grains_thrown)
 }
 
-fn World.reaches(self, id: SiteId, aim: Vec2, lens: Lens) -> Bool {
-  id is :pile(_) and heap.reaches(@place_of_pile(id), @winter.field.sites[id].stock, aim, lens)
-}
-
-// Of the piles that reach this place, the one whose middle is nearest in the picture. They come in
-// order of age, so a tie goes to the older.
-fn World.pile_near(self, place: Vec2, lens: Lens) -> SiteId? {
-  claim (result is none) == every id, _ in @winter.field.sites { not @reaches(id, place, lens) }
-  claim if result is some(id) { @winter.field.sites.has(id) and @reaches(id, place, lens) }
-
-  var nearest: SiteId? = none, least: F32 = 0
-  for id, _ in @winter.field.sites {
-    if not @reaches(id, place, lens) { continue }
-    distance = (lens.project(@place_of_pile(id)) - lens.project(place)).length()
-    if nearest is none or distance < least - tie { (nearest, least) = (id, distance) }
-  }
-
-  nearest
-}
-
 // A place for a handful that isn't aimed.
 pub fn World.anywhere(edit self) -> Vec2 {
   Plot { center: ground.size / 2, reach: ground.size / 3 }.somewhere_inside(edit @rng)
@@ -223,11 +201,7 @@ pub fn World.anywhere(edit self) -> Vec2 {
 pub fn World.piles(self) -> List<(Vec2, Int)> {
   @winter.field.sites
     .filter((id, _) => id is :pile(_))
-    .map((id, site) => (@place_of_pile(id), Int(site.stock)))
-}
-
-fn World.place_of_pile(self, id: SiteId) -> Vec2 {
-  @pile_places.get(id) else panic("every pile is put somewhere when it's scattered")
+    .map((id, site) => (@pile_places.of(id), Int(site.stock)))
 }
 
 // ## The hawk
