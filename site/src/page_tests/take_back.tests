@@ -1,4 +1,5 @@
-// Taking back a handful, as the page shows it. scene/world.tests counts the meals in each pile.
+// Taking back a handful, as the page shows it. The meals in each pile are counted in
+// scene/world/seed.tests.
 import test_tabs { BrowserTab, css, wait }
 import ./pixels { is_bare, look_after, shows_seed }
 import ./tabs { canvas, open_page, read_journal, sack, small_phone, touch, wait_for }
