@@ -12,6 +12,7 @@ const slate = srgb(0x44608c)
 const ink = srgb(0x121828)
 const cheek = srgb(0xffffff)
 
+// A bird on its feet has to fit in `figure.bulk`, by which the scene keeps it off the boughs.
 pub fn paint(edit pen: Brush, bird: Figure, light: Light) {
   spot = bird.spot()
   girth = mix(0.72, 1.9, bird.plumpness)

@@ -1,9 +1,9 @@
 // Seed on the snow, and specks in the air.
 import shading { Vec2, direction, mix, random, sin, smoothstep, sqrt, srgb, vec2, white }
-import ../scene/boughs
 import ../scene/heap
 import ../scene/lens { Lens }
 import ../scene/specks { Speck }
+import ../scene/spruce
 import ./brush { Brush, Pose }
 
 const millet = srgb(0xe08a1c)
@@ -16,12 +16,12 @@ const grain_bulk: Vec2 = vec2(0.35, 0.35)
 
 // The grains lie in a spiral, so a pile shrinks from its edge as it's eaten.
 pub fn pile(edit pen: Brush, place: Vec2, meals: Int, lens: Lens) {
-  // A pile may come to reach behind the spruce, as it grows or the window changes.
-  is_by_the_spruce = boughs.overlap(lens, place, spread: heap.outline(meals))
+  // Asking about the whole pile first saves asking about each grain of most piles.
+  is_by_the_spruce = spruce.may_hide_grains(place, heap.outline(meals), lens)
   for grain in 0..meals * heap.grains_per_meal {
     distance = sqrt(F32(grain)) * mix(0.22, heap.loosest, random(grain))
     root = place + direction(F32(grain) * golden_angle + place.x) * heap.shape * distance
-    if is_by_the_spruce and boughs.overlap(lens, root, bulk: grain_bulk) { continue }
+    if is_by_the_spruce and spruce.hides_grain(root, grain_bulk, lens) { continue }
     pen.pose = Pose { root }
     color = if grain % 3 == 0 { sunflower } else { millet }
     pen.line(Vec2.zero(), direction(F32(grain)) * 0.25, 0.17, 0.08, color)

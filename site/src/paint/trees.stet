@@ -78,6 +78,7 @@ fn along_bough(base: Vec2, span: Vec2, t: F32) -> Vec2 {
   base + span * vec2(t, t * (1.7 - 0.7 * t))
 }
 
+// scene/spruce.stet has the room that these bushes take, and keeps a crowd of birds off them.
 pub fn holly(edit brush: Brush, edit rng: Rng) {
   brush.line(vec2(-1.4, 2.2), vec2(1.4, 2.2), 2.2, 2.2, deep_green)
   brush.dot(vec2(0, 4), 2.6, deep_green)

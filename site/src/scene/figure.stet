@@ -8,6 +8,17 @@ import ./ground { Plot, Spot, between }
 // A flight has to leave some of the turn for feeding.
 const longest_flight = 1.9
 
+// A bird lands this far short of where it will feed at a pile, and then keeps to an oval with these
+// radii.
+const run_in = 1.5
+const feeding_patch: Vec2 = vec2(0.7, 0.2)
+
+// spruce.stet keeps a feeding bird off the boughs by these two. The first is how far it gets from
+// its place at a pile. The second is how far paint/birds.stet draws the fattest to each side of its
+// feet, and above them.
+pub const straying: Vec2 = feeding_patch + vec2(run_in, run_in)
+pub const bulk: Vec2 = vec2(3.8, 5.8)
+
 pub type Errand =
   | glean(hedge: Plot)
   | forage(patch: Plot)
@@ -72,7 +83,7 @@ fn Figure.set_off(edit self, edit rng: Rng) {
 
     // It lands short and runs in, so its tracks show which way it came.
     :forage(patch) => @fly(Spot { place: toward(@aim, here, patch.reach.y) })
-    :feed(_, _) => @fly(Spot { place: toward(@aim, here, 1.5) })
+    :feed(_, _) => @fly(Spot { place: toward(@aim, here, run_in) })
     :sit(perch) => @fly(perch)
     :die => @begin(:falling, Spot { place: here + vec2(0, 2), lift: vec2(@spot().lift.x, 0) }, 1.2)
   }
@@ -140,7 +151,7 @@ fn Figure.next_aim(self, edit rng: Rng) -> Vec2 {
       hedge.along(t) + vec2(0, between(2, 4 + t * (1 - t) * 28, edit rng))
     }
     :forage(patch) => patch.somewhere_inside(edit rng)
-    :feed(_, stand) => Plot { center: stand, reach: vec2(0.7, 0.2) }.somewhere_inside(edit rng)
+    :feed(_, stand) => Plot { center: stand, reach: feeding_patch }.somewhere_inside(edit rng)
     :sit(_) | :die => @aim
   }
 }

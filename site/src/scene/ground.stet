@@ -37,9 +37,6 @@ pub fn Plot.along(self, t: F32) -> Vec2 { @center + @reach * (2 * t - 1) }
 
 pub const spruce_height = 50
 
-// The snow in front of the trunk, with room for a full pile.
-pub const spruce_foot: Vec2 = plot(:spruce).center + vec2(0, 4.5)
-
 // How far the spruce's boughs reach to each side at this height.
 pub fn spruce_reach(height: F32) -> F32 { (spruce_height - height) * 0.36 }
 
@@ -62,20 +59,25 @@ pub fn perch(seat: Seat) -> Spot {
   Spot { place: plot(:spruce).center, lift: vec2(side * spruce_reach(height) * 0.88, height) }
 }
 
-// The nearest place that's under a hedge or the spruce.
-pub fn cover_near(place: Vec2) -> Vec2 {
-  var nearest = plot(:spruce).center
+// A place that's under a hedge or the spruce.
+pub data Cover { mark: Landmark, place: Vec2 }
+
+pub fn cover_near(place: Vec2) -> Cover {
+  var nearest = Cover { mark: :spruce, place: plot(:spruce).center }
   for mark in Landmark.all {
     if mark.habitat != :hedge { continue }
     hedge = plot(mark)
     t = (place - hedge.center).dot(hedge.reach) / hedge.reach.length_squared()
     candidate = hedge.center + hedge.reach * t.clamp(-1, 1)
-    if (candidate - place).length() < (nearest - place).length() { nearest = candidate }
+    if (candidate - place).length() < (nearest.place - place).length() {
+      nearest = Cover { mark, place: candidate }
+    }
   }
 
   nearest
 }
 
 pub fn exposure_at(place: Vec2) -> Exposure {
-  mix(4, 100, smoothstep(6, 32, (cover_near(place) - place).length())).to_int_clamped(0, 100)
+  distance = (cover_near(place).place - place).length()
+  mix(4, 100, smoothstep(6, 32, distance)).to_int_clamped(0, 100)
 }

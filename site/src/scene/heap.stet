@@ -1,8 +1,8 @@
 // How much snow a pile's seed covers, and where a handful comes down.
 import shading { Vec2, sqrt, vec2 }
-import ./boughs
 import ./ground
 import ./lens { Lens }
+import ./spruce
 
 pub const grains_per_meal = 5
 
@@ -25,14 +25,12 @@ const handful_spread: Vec2 = vec2(3, 1.5)
 pub fn outline(meals: Int) -> Vec2 { shape * (loosest * sqrt(F32(meals) * grains_per_meal) + 1) }
 
 pub fn reaches(pile: Vec2, meals: Int, aim: Vec2, lens: Lens) -> Bool {
-  // What's aimed at the spruce isn't meant for a pile that it hides.
-  if boughs.overlap(lens, aim) and boughs.overlap(lens, pile) { return false }
+  if spruce.blocks_aim(aim, pile, lens) { return false }
   ((aim - pile) / outline(meals)).length() < 1 or (aim - pile).length() < least_reach
 }
 
-// Seed that's thrown at the sky or past an edge lands as near as it can, and any that would lie on
-// the spruce falls to its foot.
+// Seed that's thrown at the sky or past an edge lands as near as it can, unless the spruce is
+// there.
 pub fn landing(aim: Vec2, lens: Lens) -> Vec2 {
-  place = aim.max(edge).min(ground.size - edge)
-  if boughs.overlap(lens, place, spread: handful_spread) { ground.spruce_foot } else { place }
+  spruce.let_fall(aim.max(edge).min(ground.size - edge), handful_spread, lens)
 }

@@ -2,9 +2,8 @@
 // only for show, and they all share the pile's exposure.
 import math { tau }
 import shading { Vec2, direction, vec2 }
-import ./boughs
 import ./ground
-import ./lens
+import ./spruce
 
 // How far apart birds stand, across the field and toward the viewer. Other lengths here are
 // multiples of this.
@@ -14,18 +13,13 @@ const inner_radius: F32 = 1.5
 // A bird hides the snow behind it, so the rings are centered a little in front of their pile.
 const forward: Vec2 = vec2(0, 1.8)
 
-// How far a bird strays from its place as it lands and feeds, and the size of the fattest.
-const straying: Vec2 = vec2(2.2, 1.7)
-const bird_bulk: Vec2 = vec2(3.8, 5.8)
-
 // A bird at this pile takes a free place in the innermost ring that has one, on the side that it
 // comes from. `piles` are all that lie on the snow, and `taken` is where other birds stand.
 pub fn free_place(pile: Vec2, from: Vec2, piles: [Vec2], taken: [Vec2]) -> Vec2 {
   for ring in 0..24 {
     free = places(pile, ring).filter(place => {
       is_in_sight(place)
-        and is_clear_of_the_spruce(place)
-        and not (pile == ground.spruce_foot and is_on_the_holly(place))
+        and spruce.leaves_room(place, pile)
         and piles.all(other => are_apart(place, other + forward, inner_radius))
         and taken.all(other => are_apart(place, other, 1))
     })
@@ -49,17 +43,6 @@ fn places(pile: Vec2, ring: Size) -> List<Vec2> {
 // The slack is for rounding, since neighboring rings are exactly one apart.
 fn are_apart(a: Vec2, b: Vec2, distance: F32) -> Bool {
   ((a - b) / elbow_room).length() > distance - 0.01
-}
-
-// The window may change while a bird stands there, and the tree hides the most in the tightest.
-fn is_clear_of_the_spruce(place: Vec2) -> Bool {
-  not boughs.overlap(lens.tightest, place, spread: straying, bulk: bird_bulk)
-}
-
-// The spruce takes half of each ring at its foot, so a crowd there would spill onto the holly.
-fn is_on_the_holly(place: Vec2) -> Bool {
-  holly = ground.plot(:holly)
-  place.x < holly.along(1).x + 5 and place.y > holly.center.y - 12
 }
 
 fn is_in_sight(place: Vec2) -> Bool {

@@ -9,12 +9,13 @@ import ../rules/night { Forecast }
 import ../rules/spell { SpellNumber }
 import ../rules/winter { Arrival, Event, Winter }
 import ./figure { Errand, Figure }
-import ./ground { Plot, Spot, between }
+import ./ground { Cover, Plot, Spot, between }
 import ./hawk { Hawk }
 import ./lens { Lens }
 import ./piles { Destination, PilePlaces }
 import ./rings
 import ./specks { Speck }
+import ./spruce
 
 part world/acting, world/seed, world/hunt
 

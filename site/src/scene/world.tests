@@ -1,7 +1,7 @@
 // Time, and whole days and spells. Each part in world/ has its own tests.
 import ../rules/field { Landmark }
 import ../rules/winter { SpellIsOver }
-import ./boughs { check_quarry }
+import ./spruce { check_quarry }
 import ./helpers { far_apart, meals_shown, run, screen, throw }
 
 test "at any frame rate, the scene runs eight ticks of the rules a second, and does no more to them" {

@@ -5,7 +5,7 @@ fn World.act_out(edit self, event: Event) {
   match event {
     :chose(seat) => @send(seat, @errand_of(seat))
     :retired(seat) => @send(seat, :sit(ground.perch(seat)))
-    :fled(seat) => @flee(seat)
+    :fled(seat) => @flee(seat, @cover_for(seat))
     :starved(seat) => @send(seat, :die)
     :arrived(seat, arrival) => {
       @arrivals[seat] = arrival
@@ -31,11 +31,12 @@ fn World.move_bird(edit self, seat: Seat, seconds: F32) {
 
 fn World.send(edit self, seat: Seat, errand: Errand) { @figures[seat].send(errand, edit @rng) }
 
-fn World.flee(edit self, seat: Seat) {
-  cover = ground.cover_near(@figures[seat].spot().place)
+fn World.cover_for(self, seat: Seat) -> Cover { ground.cover_near(@figures[seat].spot().place) }
+
+fn World.flee(edit self, seat: Seat, cover: Cover) {
   sideways = between(-4, 4, edit @rng)
   height = between(0.5, 4, edit @rng)
-  @send(seat, :sit(Spot { place: cover, lift: vec2(sideways, height) }))
+  @send(seat, :sit(Spot { place: cover.place, lift: vec2(sideways, height) }))
 }
 
 fn World.errand_of(self, seat: Seat) -> Errand {

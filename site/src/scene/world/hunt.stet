@@ -70,10 +70,8 @@ fn World.strike(edit self, seat: Seat) -> hawk.Stage {
   }
 
   @news.push(:caught(quarry.name, quarry.fat()))
-
-  // It makes a last dash for a hedge, but not for the spruce, where no bird is ever taken.
-  cover = ground.cover_near(@figures[seat].spot().place)
-  if cover != ground.plot(:spruce).center { @flee(seat) }
+  cover = @cover_for(seat)
+  if spruce.allows_last_dash(cover) { @flee(seat, cover) }
   :seizing(seat)
 }
 

@@ -1,4 +1,4 @@
-// What's on the boughs, going by the painter's own strokes.
+// The spruce's rule, going by the painter's own strokes.
 import ../paint/picture
 import ../rules/field { Refusal }
 import ./figure { Figure }
