@@ -37,19 +37,14 @@ const endless_seed = 2
 pub var world = World(endless_seed)
 pub var bests = Bests()
 pub var followed: Seat = 0
-var picked_on_day = 1
 pub var pace = Pace.normal
 pub var aim = Aim { left: 50, top: 60 }
 var contact: Contact? = none
 
 pub live end = ending.of(@world.winter)
 
-// The newcomer that took the followed bird's place at dawn, unless a name has been picked since.
-pub live arrival: Arrival? = if @picked_on_day < @world.winter.today.day {
-  @world.arrivals.get(@followed)
-} else {
-  none
-}
+// The newcomer that took the followed bird's place at the last dawn, until a name is picked.
+pub var arrival: Arrival? = none
 
 task keep_time {
   var last_frame = await Window.next_frame()
@@ -66,7 +61,10 @@ task keep_time {
       unspent -= longest_step
     }
 
-    for news in @world.take_news() { tell(news) }
+    for news in @world.take_news() {
+      if news is :dawned(_) { @arrival = @world.arrivals.get(@followed) }
+      tell(news)
+    }
   }
 }
 
@@ -154,7 +152,7 @@ pub fn set_pace(chosen: Pace) { @pace = chosen }
 
 pub fn follow(seat: Seat) {
   @followed = seat
-  @picked_on_day = @world.winter.today.day
+  @arrival = none
 }
 
 pub fn start_spell(number: SpellNumber) { begin(World.of_spell(number)) }
@@ -178,7 +176,7 @@ fn begin(take fresh: World) {
   tell.stop()
   explain.stop()
   @world = fresh
-  @picked_on_day = 1
+  @arrival = none
 
   // The ending's buttons go with it, and on a phone the field may be out of sight above them.
   Window.focus("spell-button")

@@ -4,6 +4,7 @@ import ./experience { Experience, alarm_turns, has_learned }
 import ./fat { Fat, Reserve, dash_cost }
 import ./field { Field }
 import ./habitat { Turn }
+import ./journal { Cause }
 import ./night { Chill, Forecast }
 import ./outlook { Outlook, Prospect }
 import ./plan { Plan }
@@ -70,6 +71,12 @@ pub fn Bird.fat_on_the_map(self) -> Fat {
 }
 
 pub fn Bird.is_alive(self) -> Bool { @activity != :caught and @reserve.fat > 0 }
+
+pub fn Bird.cause_of_death(self) -> Cause? {
+  claim (result is none) == @is_alive()
+
+  if @activity == :caught { :caught } else if @reserve.fat == 0 { :starved } else { none }
+}
 
 // The place that the bird last chose.
 pub fn Bird.place(self) -> Prospect { @plan.outlook.prospects[@choice] }

@@ -10,8 +10,8 @@ const names: List<Text> = """
   .map(name => "{name}")
 
 // Names come round again, but never while a bird in the flock still has one.
-pub fn next(arrivals: Size, taken: [Text]) -> Text {
-  var index = arrivals
+pub fn next(names_given: Size, taken: [Text]) -> Text {
+  var index = names_given
   while taken.has(names[index % names.size]) { index += 1 }
   names[index % names.size]
 }

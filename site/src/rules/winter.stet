@@ -36,7 +36,8 @@ pub data Bar { fat: Fat, need: Fat }
 pub fn Bar.is_gold(self) -> Bool { @fat >= @need }
 
 // With no `spell`, the winter is endless, and has no sack. `last_handful` is the pile that today's
-// last one landed on, unless it has been taken back.
+// last one landed on, unless it has been taken back. `names_given` counts every bird so far, to
+// choose the next one's name.
 pub type Winter {
   pub readonly spell: Spell? = none,
   pub readonly sack: Handfuls? = none,
@@ -47,7 +48,7 @@ pub type Winter {
   pub readonly today: Report = Report { day: 1, flock: flock_size },
   pub readonly journal: Journal = Journal(),
   pub readonly last_handful: SiteId? = none,
-  arrivals: Size = 0,
+  names_given: Size = 0,
   rng: Rng,
 }
   claim @birds.size == flock_size
@@ -134,7 +135,7 @@ pub fn Winter.new(seed: Int) -> Winter {
   var rng = random.new(seed)
   land = Field(Clearings(edit rng))
   birds = new_flock(usual_forecast, edit rng)
-  Winter { birds, field: land, arrivals: flock_size, rng }
+  Winter { birds, field: land, names_given: flock_size, rng }
 }
 
 pub fn Winter.of_spell(number: SpellNumber) -> Winter {
@@ -158,12 +159,12 @@ pub fn Winter.of_spell(number: SpellNumber) -> Winter {
 
 fn new_flock(forecast: Forecast, edit rng: Rng) -> List<Bird> {
   var birds = List<Bird>()
-  for arrivals in 0..flock_size { birds.push(newcomer(birds, arrivals, forecast, edit rng)) }
+  for seat in 0..flock_size { birds.push(newcomer(birds, seat, forecast, edit rng)) }
   birds
 }
 
-fn newcomer(flock: [Bird], arrivals: Size, forecast: Forecast, edit rng: Rng) -> Bird {
-  name = names.next(arrivals, flock.map(other => other.name))
+fn newcomer(flock: [Bird], names_given: Size, forecast: Forecast, edit rng: Rng) -> Bird {
+  name = names.next(names_given, flock.map(other => other.name))
   Bird(name, rng.between(14, 40), forecast, edit rng)
 }
 
@@ -431,14 +432,16 @@ fn Winter.break_day(edit self, edit events: List<Event>) {
 
   var room = if @spell is none { newcomers_per_dawn } else { 0 }
   for seat in 0..flock_size {
-    if @birds[seat].is_alive() {
+    cause = @birds[seat].cause_of_death() else {
       @birds[seat].greet_dawn(edit @rng)
-    } else if room > 0 {
+      continue
+    }
+
+    if room > 0 {
       room -= 1
-      successor = newcomer(@birds, @arrivals, @forecast, edit @rng)
+      successor = newcomer(@birds, @names_given, @forecast, edit @rng)
       lost = replace(edit @birds[seat], successor)
-      @arrivals += 1
-      cause: Cause = if lost.activity == :caught { :caught } else { :starved }
+      @names_given += 1
       events.push(:arrived(seat, Arrival {
         name: @birds[seat].name,
         in_place_of: lost.name,

@@ -27,7 +27,7 @@ pub data Track { from: Vec2, to: Vec2, heat: F32 }
 pub type News = caught(name: Text, load: Fat) | escaped(name: Text) | dawned(Report)
 
 // There's a figure for each seat in the flock. `into_tick` runs from 0.0 to 1.0 between one tick of
-// the rules and the next. `arrivals` has the newcomers that came at the last dawn.
+// the rules and the next. `arrivals` has the newcomers that came at the last dawn, by seat.
 pub type World {
   pub readonly winter: Winter,
   pub readonly figures: List<Figure>,

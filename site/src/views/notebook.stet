@@ -7,22 +7,18 @@ import ./chart { Chart }
 import ./words
 
 fn doing(member: Bird) -> Text {
-  if member.fat() == 0 { return "Ran out of fat." }
-  match member.activity {
-    :caught => "Taken by the hawk."
-    :hiding => "Hiding from the hawk."
-    :idle => "Roosting."
-    :busy => {
-      place = if member.place().site is :landmark(mark) { mark.title } else { "Your seed" }
-      (risk, odds) = if member.is_risking_the_hawk() {
-        (", risking the hawk", member.plan.rating_of_staying(member.choice, member.fat()))
-      } else {
-        ("", member.plan.odds(member.plan.from, member.fat()))
-      }
+  if member.cause_of_death() is some(cause) { return words.mourn_undated(cause) }
+  if member.activity == :hiding { return "Hiding from the hawk." }
+  if member.activity == :idle { return "Roosting." }
 
-      "{place}{risk}. Rates its odds of dawn at {odds * 100 / night.certain}%."
-    }
+  place = if member.place().site is :landmark(mark) { mark.title } else { "Your seed" }
+  (risk, odds) = if member.is_risking_the_hawk() {
+    (", risking the hawk", member.plan.rating_of_staying(member.choice, member.fat()))
+  } else {
+    ("", member.plan.odds(member.plan.from, member.fat()))
   }
+
+  "{place}{risk}. Rates its odds of dawn at {odds * 100 / night.certain}%."
 }
 
 pub view Notebook() {

@@ -2,7 +2,7 @@
 import ../rules/clock
 import ../rules/fat { Fat }
 import ../rules/field { Refusal, handful, largest_pile, max_piles }
-import ../rules/journal { Loss }
+import ../rules/journal { Cause, Loss }
 import ../rules/spell { full_sack }
 import ../rules/winter { Arrival }
 import ../scene/world { News }
@@ -29,23 +29,23 @@ pub fn tell(news: News) -> Text {
   }
 }
 
-pub fn mourn(day: Int, loss: Loss) -> Text {
-  how = match loss.cause {
-    :caught => "Taken by the hawk"
-    :starved => "Ran out of fat"
-  }
+// How a bird died, in words that open a sentence, and in words that follow "who".
+data Fate { opening: Str, after_who: Str }
 
+table fate(cause: Cause) -> Fate {
+  :caught  => Fate { opening: "Taken by the hawk", after_who: "was taken by the hawk" }
+  :starved => Fate { opening: "Ran out of fat", after_who: "ran out of fat" }
+}
+
+pub fn mourn_undated(cause: Cause) -> Text { "{fate(cause).opening}." }
+
+pub fn mourn(day: Int, loss: Loss) -> Text {
   date = if loss.tick < clock.day_ticks { "on Day {day}" } else { "in the night after Day {day}" }
-  "{how} {date}, at {clock.label(loss.tick)}."
+  "{fate(loss.cause).opening} {date}, at {clock.label(loss.tick)}."
 }
 
 pub fn introduce(arrival: Arrival) -> Text {
-  fate = match arrival.cause {
-    :caught => "was taken by the hawk"
-    :starved => "ran out of fat"
-  }
-
-  "{arrival.name} came in place of {arrival.in_place_of}, who {fate}."
+  "{arrival.name} came in place of {arrival.in_place_of}, who {fate(arrival.cause).after_who}."
 }
 
 pub fn explain(refusal: Refusal) -> Text {
