@@ -23,7 +23,6 @@ pub type Bird {
   pub readonly plan: Plan,
   pub readonly choice: Size = 0,
   pub readonly activity: Activity = :idle,
-  pub readonly nights: Int = 0,
   has_seen_hawk_this_turn: Bool = false,
   roosted_with: Fat,
 }
@@ -225,6 +224,5 @@ pub fn Bird.shiver(edit self, chill: Chill) {
 pub fn Bird.greet_dawn(edit self, edit rng: Rng) {
   claim @reserve == old @reserve and @fat_on_the_map() == old @fat_on_the_map()
 
-  @nights += 1
   @experience.sleep(edit rng)
 }

@@ -11,7 +11,7 @@ test "each spell's best is the most birds that any finished attempt brought thro
 test "a spell has an ending only after its fifth night, and that accounts for every bird" {
   set_time_limit(120s)
   var season = Winter.of_spell(3), caught = 0
-  _ = season.add_pile(100)
+  _ = season.scatter(:new_pile(100))
   for _ in 0..5 * (clock.day_ticks + clock.night_ticks) {
     expect of(season) is none
     if caught < 2 and season.stoop_at(season.tick % 24) { caught += 1 }

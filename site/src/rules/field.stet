@@ -186,6 +186,9 @@ pub fn Field.take_back(edit self, id: SiteId) {
   claim every other: SiteId { other == id or @sites.get(other) == (old @sites).get(other) }
 
   @sites[id].stock -= handful
+
+  // This gives the prover the new total before an empty pile is removed. Without it, the claim on
+  // `meals` is only proved by the long search.
   prove @sites.values().sum(site => if site.habitat == :seed { site.stock } else { 0 })
     == old @meals() - handful
 

@@ -66,7 +66,7 @@ pub type Winter {
   }
   // Only seed that lands or is taken back changes the day's handfuls, or which was the last. Only
   // time touches the day's other figures.
-  claim every method except [add_pile, top_up, take_back, break_day] {
+  claim every method except [scatter, take_back, break_day] {
     if @today.day == old @today.day {
       @today.handfuls == old @today.handfuls and @last_handful == old @last_handful
     }
@@ -415,6 +415,8 @@ fn Winter.pass_watch(edit self, edit events: List<Event>) {
   }
 }
 
+// Winter's claims don't hold again until the new day's report is begun, so each step before that is
+// given just the fields that it needs.
 fn Winter.break_day(edit self, edit events: List<Event>) {
   proved require @tick == 0 and not @is_over()
   proved require every member in @birds { member.activity != :busy }
@@ -422,67 +424,91 @@ fn Winter.break_day(edit self, edit events: List<Event>) {
   report = Report { ..@today, survived: @living() }
   @journal.write(report)
   events.push(:dawned(report))
-  if @spell is some(cold) {
-    weather = cold.weather(report.day + 1)
-    @forecast = weather.forecast
-    @field.renew(weather.clearings)
-  } else {
-    @field.renew(Clearings(edit @rng))
-  }
-
-  var room = if @spell is none { newcomers_per_dawn } else { 0 }
-  for seat in 0..flock_size {
-    cause = @birds[seat].cause_of_death() else {
-      @birds[seat].greet_dawn(edit @rng)
-      continue
-    }
-
-    if room > 0 {
-      room -= 1
-      successor = newcomer(@birds, @names_given, @forecast, edit @rng)
-      lost = replace(edit @birds[seat], successor)
-      @names_given += 1
-      events.push(:arrived(seat, Arrival {
-        name: @birds[seat].name,
-        in_place_of: lost.name,
-        cause,
-      }))
-    }
-  }
-
-  @today = Report { day: report.day + 1, flock: count_living(@birds) }
 
   // The line has counted this handful, and a line never changes.
   @last_handful = none
+
+  day = report.day + 1
+  (forecast, clearings) = morning_weather(day, @spell, @forecast, edit @rng)
+  @forecast = forecast
+  @field.renew(clearings)
+
+  room = if @spell is none { newcomers_per_dawn } else { 0 }
+  wake_the_flock(edit @birds, room, forecast, edit @names_given, edit @rng, edit events)
+  @today = Report { day, flock: count_living(@birds) }
+}
+
+// A spell's weather is settled. The endless winter keeps its forecast, and draws its clearings.
+fn morning_weather(
+  day: Int,
+  current: Spell?,
+  forecast: Forecast,
+  edit rng: Rng,
+) -> (Forecast, Clearings) {
+  cold = current else return (forecast, Clearings(edit rng))
+  weather = cold.weather(day)
+  (weather.forecast, weather.clearings)
+}
+
+// The living wake, and up to `room` newcomers take the first seats of the lost.
+fn wake_the_flock(
+  edit flock: List<Bird>,
+  room: Int,
+  forecast: Forecast,
+  edit names_given: Size,
+  edit rng: Rng,
+  edit events: List<Event>,
+) {
+  var seated = 0
+  for seat in 0..flock_size {
+    match flock[seat].cause_of_death() {
+      none => flock[seat].greet_dawn(edit rng)
+      some(cause) => if seated < room {
+        successor = newcomer(flock, names_given, forecast, edit rng)
+        lost = replace(edit flock[seat], successor)
+        events.push(:arrived(seat, Arrival {
+          name: flock[seat].name,
+          in_place_of: lost.name,
+          cause,
+        }))
+
+        names_given += 1
+        seated += 1
+      }
+    }
+  }
 }
 
 // ## Seed
 
-fn Winter.reach_for_a_handful(self) {
-  if @is_over() { fail SpellIsOver {} }
-  if @sack == 0 { fail Refusal.empty_sack }
-}
+// A handful makes a new pile at this exposure, or tops up one that's there.
+pub type Landing = new_pile(Exposure) | top_up(SiteId)
 
-pub fn Winter.add_pile(edit self, exposure: Exposure) -> SiteId {
-  claim if succeeds { @field.sites.get(result)?.exposure == exposure }
+// Returns the pile that the handful landed on.
+pub fn Winter.scatter(edit self, landing: Landing) -> SiteId {
+  claim if succeeds {
+    match landing {
+      :new_pile(exposure) => @field.sites.get(result)?.exposure == exposure
+      :top_up(id) => result == id
+    }
+  }
+
   claim if succeeds { @last_handful == result and @can_take_back() }
 
-  @reach_for_a_handful()
-  pile = @field.add_pile(exposure)
+  if @is_over() { fail SpellIsOver {} }
+  if @sack == 0 { fail Refusal.empty_sack }
+  pile = match landing {
+    :new_pile(exposure) => @field.add_pile(exposure)
+    :top_up(id) => {
+      @field.top_up(id)
+      id
+    }
+  }
+
   @today.handfuls += 1
   if edit @sack is some(handfuls) { handfuls -= 1 }
   @last_handful = pile
   pile
-}
-
-pub fn Winter.top_up(edit self, id: SiteId) {
-  claim if succeeds { @last_handful == id and @can_take_back() }
-
-  @reach_for_a_handful()
-  @field.top_up(id)
-  @today.handfuls += 1
-  if edit @sack is some(handfuls) { handfuls -= 1 }
-  @last_handful = id
 }
 
 // What the birds have eaten can't come back, so the pile must still have a whole handful.

@@ -113,7 +113,7 @@ fn check_one_tick(edit winter: Winter) {
 }
 
 fn scatter(edit winter: Winter, edit rng: Rng) {
-  _ = winter.add_pile(rng.between(0, 100)) catch :too_many_piles {}
+  _ = winter.scatter(:new_pile(rng.between(0, 100))) catch :too_many_piles {}
 }
 
 fn meddle(edit winter: Winter, edit rng: Rng) {
@@ -256,7 +256,7 @@ test "nights fall around the forecast as often as the birds' plans expect" {
 test "a hawk catches a bird at a pile as often as the pile is far from cover" {
   exposure = each(4, 100)
   var winter = Winter(1)
-  pile = winter.add_pile(exposure)
+  pile = winter.scatter(:new_pile(exposure))
   var quarry = Bird("Lured", 60, 12, edit winter.rng)
   for _ in 0..20 { quarry.begin_turn(20, 12, winter.field, edit winter.rng) }
   expect quarry.place().site == pile
@@ -372,11 +372,11 @@ fn skip_to_nightfall(edit winter: Winter, lean: [Text]) {
 test "a first day with three handfuls, 33 meals, two hawks and three deaths" {
   has_refusal = each(false, true)
   var winter = Winter.of_spell(1)
-  pile = winter.add_pile(4)
-  winter.top_up(pile)
+  pile = winter.scatter(:new_pile(4))
+  _ = winter.scatter(:top_up(pile))
   if has_refusal {
-    winter.top_up(pile)
-    expect winter.top_up(pile) fails Refusal.pile_too_large
+    _ = winter.scatter(:top_up(pile))
+    expect winter.scatter(:top_up(pile)) fails Refusal.pile_too_large
   }
 
   while winter.field.sites[pile].stock > winter.today.handfuls * 20 - 33 { _ = winter.advance() }
@@ -388,7 +388,7 @@ test "a first day with three handfuls, 33 meals, two hawks and three deaths" {
 
   skip_to_nightfall(edit winter, ["Fitch", "Ember"])
   while clock.label(winter.tick) != "23:00" { _ = winter.advance() }
-  if not has_refusal { winter.top_up(pile) }
+  if not has_refusal { _ = winter.scatter(:top_up(pile)) }
   line = until_dawn(edit winter)
   expect winter.journal.lines == [line]
   expect (line.handfuls, line.meals, line.hawks, line.survived) == (3, 33, 2, 21)
@@ -451,9 +451,9 @@ fn advance_to(edit winter: Winter, time: Str) {
 test "only the last handful can be taken back, and only once" {
   var winter = each(Winter(1), Winter.of_spell(1))
   expect not winter.can_take_back()
-  first = winter.add_pile(4)
-  _ = winter.add_pile(100)
-  winter.top_up(first)
+  first = winter.scatter(:new_pile(4))
+  _ = winter.scatter(:new_pile(100))
+  _ = winter.scatter(:top_up(first))
   winter.take_back()
   expect piles(winter) == [20, 20] and winter.today.handfuls == 2 and not winter.can_take_back()
 }
@@ -461,7 +461,7 @@ test "only the last handful can be taken back, and only once" {
 test "a bird that chose a pile which is taken back gets no meal, pays, and chooses again" {
   var winter = Winter.of_spell(1)
   advance_to(edit winter, "11:00")
-  pile = winter.add_pile(4)
+  pile = winter.scatter(:new_pile(4))
   while winter.birds.all(member => member.place().site != pile) { _ = winter.advance() }
   (seat, before) = ((winter.tick - 1) % 24, winter.birds)
   winter.take_back()
@@ -479,8 +479,8 @@ test "a handful can be taken back for just as long as the birds leave 20 meals i
   var winter = each(Winter(1), Winter.of_spell(1))
   thrown = each(1, 2, 3)
   advance_to(edit winter, "11:00")
-  pile = winter.add_pile(4)
-  for _ in 1..thrown { winter.top_up(pile) }
+  pile = winter.scatter(:new_pile(4))
+  for _ in 1..thrown { _ = winter.scatter(:top_up(pile)) }
   while piles(winter) is [meals] {
     expect winter.can_take_back() == (meals >= 20)
     if meals >= 20 {
@@ -500,14 +500,14 @@ test "a handful can be taken back for just as long as the birds leave 20 meals i
 test "a night's handful can be taken back until the dawn writes it in the journal" {
   var winter = each(Winter(1), Winter.of_spell(1))
   advance_to(edit winter, "20:00")
-  _ = winter.add_pile(4)
+  _ = winter.scatter(:new_pile(4))
   while winter.is_night() {
     expect winter.can_take_back()
     _ = winter.advance()
   }
 
   expect piles(winter) == [20] and not winter.can_take_back()
-  _ = winter.add_pile(100)
+  _ = winter.scatter(:new_pile(100))
   winter.take_back()
   expect piles(winter) == [20]
   expect (winter.journal.lines[0].handfuls, winter.today.handfuls) == (1, 0)

@@ -27,9 +27,9 @@ pub fn World.scatter(edit self, aim: Vec2, lens: Lens) {
 
   Destination { place, pile } = @pile_places.destination(aim, lens, @winter.field)
   if pile is some(id) {
-    @winter.top_up(id)
+    _ = @winter.scatter(:top_up(id))
   } else {
-    id = @winter.add_pile(ground.exposure_at(place))
+    id = @winter.scatter(:new_pile(ground.exposure_at(place)))
     @pile_places.add(id, place, @winter.field)
   }
 
