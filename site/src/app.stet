@@ -6,6 +6,9 @@ import widgets/dialog
 import widgets/toasts
 import ./paint/painter { Painter }
 import ./play
+import ./play/keyboard
+import ./play/messages
+import ./play/pointer
 import ./rules/clock
 import ./views/almanac { Almanac }
 import ./views/controls { Controls }
@@ -15,7 +18,7 @@ import ./views/notebook { Flock, Notebook }
 
 // Each message comes from an action that's stopped when a winter begins, and goes with it.
 claim never uses toasts.show
-claim never uses toasts.show_with_button except [play.tell, play.explain]
+claim never uses toasts.show_with_button except [messages.tell, messages.explain]
 
 var screen: HTMLCanvasElement? = none
 var has_gpu: Bool? = none
@@ -53,13 +56,13 @@ view Page() {
           tabindex="0"
           aria-label="A snowy field with an old spruce, three hedges and three clearings, where a flock of small birds feeds. The arrow keys aim, and Enter scatters seed."
           on.mount={@screen = element}
-          on.pointerdown={play.make_contact(event)}
-          on.pointermove={play.track(event)}
-          on.pointercancel={play.lose_contact()}
-          on.click={play.touch(event)}
-          on.keydown={play.press(event)}
+          on.pointerdown={pointer.begin_press(event)}
+          on.pointermove={pointer.watch_for_drag(event)}
+          on.pointercancel={pointer.cancel_press()}
+          on.click={pointer.click(event)}
+          on.keydown={keyboard.handle_key(event)}
         ></canvas>
-        <div class="aim" style.left="{play.aim.left}%" style.top="{play.aim.top}%"></div>
+        <div class="aim" style.left="{keyboard.aim.left}%" style.top="{keyboard.aim.top}%"></div>
         <p class="clock">
           "Day {play.world.winter.today.day} · {clock.label(play.world.winter.tick)}"
         </p>

@@ -1,6 +1,8 @@
 // The bar of things that the viewer can do.
 import icons { Icon }
 import ../play
+import ../play/timekeeper { Pace }
+import ../play/winters
 import ../rules/night
 import ./words
 
@@ -9,7 +11,7 @@ pub view Controls() {
   live spell_number = play.world.winter.spell?.number
 
   <div class="controls row">
-    <button id="scatter-button" disabled={play.end is not none} on.click={play.scatter()}>
+    <button id="scatter-button" disabled={play.end is not none} on.click={play.scatter_anywhere()}>
       <Icon name={icons.wheat} class="wide-only"/>"Scatter seed"
     </button>
     <button disabled={not play.world.winter.can_take_back()} on.click={play.take_back()}>
@@ -34,11 +36,11 @@ pub view Controls() {
       />
     </label>
     <div class="segmented" role="group" aria-label="Pace">
-      for pace in play.Pace.all {
+      for pace in Pace.all {
         <button
-          aria-pressed={play.pace == pace}
+          aria-pressed={timekeeper.pace == pace}
           disabled={play.end is not none}
-          on.click={play.set_pace(pace)}
+          on.click={timekeeper.set_pace(pace)}
         >
           {pace.label}
         </button>
@@ -48,7 +50,11 @@ pub view Controls() {
     <button
       id="spell-button"
       on.click={
-        if @spell_number is some(number) { play.leave_spell(number) } else { play.start_spell(1) }
+        if @spell_number is some(number) {
+          winters.leave_spell(number)
+        } else {
+          winters.start_spell(1)
+        }
       }
     >
       <Icon name={icons.snowflake} class="wide-only"/>

@@ -1,5 +1,6 @@
 // What the page says when a spell has ended.
 import ../play
+import ../play/winters
 import ../rules/clock { flock_size }
 import ../rules/ending { Ending }
 import ./diary { Diary }
@@ -20,11 +21,11 @@ pub view Epilogue(end: Ending) {
       }
     </dl>
     <div class="row">
-      <button class="primary" on.click={play.start_spell(end.number)}>
+      <button class="primary" on.click={winters.start_spell(end.number)}>
         "Try spell {end.number} again"
       </button>
-      <button on.click={play.start_spell(end.number + 1)}>"Start spell {end.number + 1}"</button>
-      <button on.click={play.leave_spell(end.number)}>"Endless winter"</button>
+      <button on.click={winters.start_spell(end.number + 1)}>"Start spell {end.number + 1}"</button>
+      <button on.click={winters.leave_spell(end.number)}>"Endless winter"</button>
     </div>
     <Diary lines={play.world.winter.journal.lines}/>
   </section>
