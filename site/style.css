@@ -1,12 +1,15 @@
 @import "stet/look";
 @palette { color: #5b84d6 }
 
-:root { --font-size: 14px; --font-heading: "Iowan Old Style", Palatino, Georgia, serif; }
+:root {
+  --font-size: 14px; --font-heading: "Iowan Old Style", Palatino, Georgia, serif;
+  --notebook-width: 320px;
+}
 body { margin: 0; }
 main { display: flex; height: 100dvh; }
 
 .stage { display: flex; flex-direction: column; flex: 1; min-width: 0; }
-.field { position: relative; flex: 1; anchor-name: --field; }
+.field { position: relative; flex: 1; }
 .field canvas { position: absolute; inset: 0; width: 100%; height: 100%; cursor: crosshair; }
 .field canvas:focus-visible { outline-offset: -2px; }
 .aim {
@@ -42,12 +45,12 @@ canvas:focus-visible + .aim { display: block; }
 }
 .controls button { padding-inline: 0.5rem; }
 .forecast { width: 15rem; gap: 0; text-align: center; white-space: nowrap; }
-.toasts { --toasts-inset: 3rem calc(320px + 1rem) auto auto; }
-/* The newest message comes first. */
-.toast:nth-child(n + 4 of [data-kind="info"]):not(:focus-within) { display: none; }
 dialog { background: #1a2550; }
 
-aside { --gap: 0.8rem; box-sizing: border-box; width: 320px; padding: 1rem 1.1rem; overflow-y: auto; background: #111934; }
+aside {
+  --gap: 0.8rem; box-sizing: border-box; width: var(--notebook-width); padding: 1rem 1.1rem; overflow-y: auto;
+  background: #111934;
+}
 aside h1 { font-size: 1.5rem; font-weight: 500; }
 .notebook { --gap: 0.4rem; }
 .arrival { color: #ffd23c; }
@@ -74,9 +77,9 @@ aside h1 { font-size: 1.5rem; font-weight: 500; }
 
 /* It lies over the field. On a phone it comes after the controls, and in a low window it covers them. */
 .epilogue {
-  --gap: 0.8rem; position: absolute; top: 3.2rem; left: 1rem; right: calc(320px + 1rem); box-sizing: border-box;
-  max-width: 860px; max-height: calc(100dvh - 14rem); margin-inline: auto; padding: 1rem 1.3rem; overflow-y: auto;
-  border-radius: 10px; background: #111934; box-shadow: 0 4px 24px #14204c80;
+  --gap: 0.8rem; position: absolute; top: 3.2rem; left: 1rem; right: calc(var(--notebook-width) + 1rem);
+  box-sizing: border-box; max-width: 860px; max-height: calc(100dvh - 14rem); margin-inline: auto; padding: 1rem 1.3rem;
+  overflow-y: auto; border-radius: 10px; background: #111934; box-shadow: 0 4px 24px #14204c80;
 }
 .epilogue > h2 { font: 500 1.5rem var(--font-heading); outline: none; }
 .epilogue dl { display: flex; flex-wrap: wrap; gap: 0.5rem 1.8rem; margin: 0; }
@@ -113,16 +116,35 @@ aside h1 { font-size: 1.5rem; font-weight: 500; }
   .almanac li { padding-inline: 0; }
   .epilogue { position: static; max-height: none; padding-inline: 1.1rem; border-radius: 0; background: #1a2550; box-shadow: none; }
   aside { width: auto; }
-  .toasts { --toasts-inset: 2.5rem 0.5rem auto; width: auto; max-width: none; }
-
-  /* The ending is scrolled to the top of the window, so a message goes under its buttons and moves with them. */
-  .epilogue .journal { anchor-name: --journal; }
-  main:has(.epilogue) .toasts { --toasts-inset: calc(anchor(top) - 0.5rem) 0.5rem auto; position-anchor: --journal; }
 }
 
 /* A touch screen's larger words would put the three buttons on two rows. */
 @media (max-width: 359px) {
   .controls button { font-size: 14px; }
+}
+
+@media (max-height: 480px) {
+  .almanac { row-gap: 0; padding-block: 0.1rem; }
+  .almanac b + small { display: none; }
+}
+
+@media (max-height: 480px) and (min-width: 761px) {
+  .epilogue { inset: 0 var(--notebook-width) 0 0; max-width: none; max-height: none; border-radius: 0; box-shadow: none; }
+}
+
+/* ## Messages
+   They lie at the top right of the field, under the clock. Later rules override earlier ones. */
+
+.toasts { --toasts-inset: 3rem calc(var(--notebook-width) + 1rem) auto auto; }
+/* The newest message comes first. */
+.toast:nth-child(n + 4 of [data-kind="info"]):not(:focus-within) { display: none; }
+
+@media (max-width: 760px) {
+  .toasts { --toasts-inset: 2.5rem 0.5rem auto; width: auto; max-width: none; }
+
+  /* The ending is scrolled to the top of the window, so a message goes under its buttons and moves with them. */
+  .epilogue .journal { anchor-name: --journal; }
+  main:has(.epilogue) .toasts { --toasts-inset: calc(anchor(top) - 0.5rem) 0.5rem auto; position-anchor: --journal; }
 }
 
 /* A phone has room for one short message, whose OK does what the × would. */
@@ -133,6 +155,7 @@ aside h1 { font-size: 1.5rem; font-weight: 500; }
 
 /* Elsewhere the list is as high as its room, and shows as many as would fit at their longest. */
 @media (min-width: 761px) and (min-height: 481px) {
+  .field { anchor-name: --field; }
   .toasts {
     container: messages / size; pointer-events: none;
     height: min(anchor-size(--field height) - 3rem, var(--room, 100dvh));
@@ -147,17 +170,11 @@ aside h1 { font-size: 1.5rem; font-weight: 500; }
 @container messages (height < 19.5rem) { .toast:nth-child(n + 3) { display: none; } }
 @container messages (height < 13.5rem) { .toast:nth-child(n + 2) { display: none; } }
 
-@media (max-height: 480px) {
-  .almanac { row-gap: 0; padding-block: 0.1rem; }
-  .almanac b + small { display: none; }
-}
-
 /* Where the ending is in the way, or the picture is too low, messages lie over the title instead. */
 @media (min-width: 761px) {
-  main:has(.epilogue) .toasts { --toasts-inset: 0 0.5rem auto auto; max-width: calc(320px - 1rem); }
+  main:has(.epilogue) .toasts { --toasts-inset: 0 0.5rem auto auto; max-width: calc(var(--notebook-width) - 1rem); }
 }
 
 @media (max-height: 480px) and (min-width: 761px) {
-  .toasts { --toasts-inset: 0 0.5rem auto auto; max-width: calc(320px - 1rem); }
-  .epilogue { inset: 0 320px 0 0; max-width: none; max-height: none; border-radius: 0; box-shadow: none; }
+  .toasts { --toasts-inset: 0 0.5rem auto auto; max-width: calc(var(--notebook-width) - 1rem); }
 }
