@@ -11,6 +11,7 @@ test "each of the first fifty spells has its own forecasts, with two bitter and 
     forecasts = five(number)
     expect forecasts.size == 5 and forecasts.all(chill => 0 <= chill <= 30)
     expect forecasts.count(chill => chill >= 26) >= 2 and forecasts.count(chill => chill <= 14) >= 2
+    expect number == 1 or forecasts.count(chill => 15 <= chill <= 24) == 1
     expect seen.add(forecasts)
   }
 
