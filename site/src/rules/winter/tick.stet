@@ -65,6 +65,22 @@ pub fn Winter.advance(edit self) -> List<Event> {
       and @birds[acting].plan.outlook.calm_from == old @birds[acting].experience.calm_from
   }
 
+  // ## Seed
+
+  // The viewer's seed stays where it is, except for a meal that's eaten by the bird which chose it.
+  claim every number: Int {
+    pile = SiteId.pile(number)
+    eater = old @birds[acting]
+    is_chosen =
+      by_day and eater.is_alive() and eater.activity == :busy and eater.place().site == pile
+    @field.stock(pile) == max((old @field).stock(pile) - Int(is_chosen), 0)
+  }
+
+  // A meal that leaves the snow is counted.
+  claim if @tick != 0 {
+    @today.meals - old @today.meals == (old @field).meals() - @field.meals()
+  }
+
   // ## The birds by night
 
   // The living all pay the same.
@@ -117,22 +133,6 @@ pub fn Winter.advance(edit self) -> List<Event> {
       arrival = Arrival { name: @birds[seat].name, in_place_of: was.name, cause }
       @birds[seat] == was or (@tick == 0 and @spell is none and result.has(:arrived(seat, arrival)))
     }
-  }
-
-  // ## Seed
-
-  // The viewer's seed stays where it is, except for a meal that's eaten by the bird which chose it.
-  claim every number: Int {
-    pile = SiteId.pile(number)
-    eater = old @birds[acting]
-    is_chosen =
-      by_day and eater.is_alive() and eater.activity == :busy and eater.place().site == pile
-    @field.stock(pile) == max((old @field).stock(pile) - Int(is_chosen), 0)
-  }
-
-  // A meal that leaves the snow is counted.
-  claim if @tick != 0 {
-    @today.meals - old @today.meals == (old @field).meals() - @field.meals()
   }
 
   // ## The journal
